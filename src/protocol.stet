@@ -1,0 +1,29 @@
+// Parses a client's line into a request.
+import ./refusal { Refusal }
+import ./words { Message, Name }
+
+pub type Request = publish(neighborhoods: List<Name>, message: Message)
+
+pub fn parse(line: [u8]) -> Request {
+  text = line.utf8() else fail Refusal.unknown
+  (verb, rest) = text.trim().cut(' ')
+  arguments = (rest else "").trim_start()
+  match verb {
+    "PUBLISH" => parse_publish(arguments)
+    else => fail Refusal.unknown
+  }
+}
+
+fn parse_publish(arguments: Str) -> Request {
+  (names, text) = arguments.cut(' ')
+  var neighborhoods = names.split(',').list().map(word => parse_name(word))
+  neighborhoods.sort()
+  neighborhoods.dedup()
+  :publish(neighborhoods, Message.of((text else "").trim_start()) else fail Refusal.bad)
+}
+
+fn parse_name(word: Str) -> Name { Name.of(word) else fail Refusal.bad }
+
+expect parse("PUBLISH b,a,b  Go  now ") == :publish(["a", "b"], "Go  now")
+expect parse(each("PUBLISH", "PUBLISH a", "PUBLISH a, Go", "PUBLISH a Go\rOK")) fails :bad
+expect parse(each("", "publish a Go", "GET / HTTP/1.1")) fails :unknown

@@ -1,0 +1,46 @@
+// What the broker keeps on disk.
+import server/saved_state
+import server/store
+import ./refusal { Refusal }
+import ./words { Message, Name }
+
+pub const max_live_notices = 32
+
+// Notices are numbered from 1, and no number is used twice.
+pub type NoticeId = Int
+
+pub data Notice { neighborhoods: List<Name>, message: Message }
+
+pub type Records {
+  pub readonly next_notice: NoticeId = 1,
+  notices: store.Table<NoticeId, Notice> = store.Table(),
+}
+
+pub Records is store.Tables
+
+pub const database = saved_state.Database<Records>.new()
+
+pub Records is saved_state.Stored {
+  // This runs after every change, and nothing is saved if a rule is broken.
+  fn rules(before: Records, after: Records, edit tx: saved_state.Tx) {
+    ids_are_fresh = after.notices.all_changes(
+      before.notices,
+      (id, _, notice) => notice is none or id >= before.next_notice,
+    )
+    tx.guard_rule("a notice's number never stands for other words", ids_are_fresh)
+  }
+}
+
+// Returns the notice's number. If the same notice is live already, it returns that one's, so that
+// a committee member who got no reply can safely publish again.
+pub fn Records.publish(edit self, notice: Notice) -> NoticeId {
+  for row in @notices.all() {
+    if row.value() == notice { return row.key() }
+  }
+
+  if @notices.size() >= max_live_notices { fail Refusal.full }
+  id = @next_notice
+  @notices.insert(id, notice)
+  @next_notice += 1
+  id
+}

@@ -1,28 +1,36 @@
-// doorknock --listen HOST:PORT [--data DIR]
+// doorknock --listen HOST:PORT --map FILE [--data DIR]
 //
 // A notice broker that reaches connected households directly, and divides the rest among nearby
 // volunteers. README.md describes the protocol.
 import cli
+import io
 import net
 import system
 import tasks
+import server/config
 import server/listener
 import server/saved_state
 import ./records { database }
 import ./talk
+import ./village { Village }
 
 data Options is cli.Cli {
   listen: net.Address,  // where clients connect
+  map: cli.File,        // the village's places, paths and households
   data: cli.File?,      // the folder for notices, visits and closed paths (data by default)
 }
 
-fn run_listener(address: net.Address) {
+fn read_map(file: cli.File) -> Village {
+  village.parse(io.read_text(file.path())) catch e { fail config.exit_error(2, "{e}") }
+}
+
+fn run_listener(address: net.Address, map: Village) {
   has_listened = listener.serve(
     address.host,
     address.port,
     talk.options,
     port => Console.line("listening on {address.line_with_port(port)}"),
-    connection => talk.handle_connection(edit connection),
+    connection => talk.handle_connection(edit connection, map),
     talk.send_goodbye,
   )
   if not has_listened { tasks.quit(1) }
@@ -33,8 +41,9 @@ fn run_listener(address: net.Address) {
 fn main() {
   system.private_file_modes()  // so that this machine's other users can't read what it saves
   options = cli.read<Options>("doorknock")
+  map = read_map(options.map)
   data: Path = options.data?.path() else "data"
   with saved_state.Store = database.open_in(data, saved_state.Options {}) {
-    database.upkeep().run(() => run_listener(options.listen))
+    database.upkeep().run(() => run_listener(options.listen, map))
   }
 }

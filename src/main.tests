@@ -4,8 +4,15 @@ import server/scenarios { checkpoint, power_loss, send_sigterm, start, write_byt
 
 with scenarios
 
+const demo_map: [u8] = embed "../demo/village.txt"
+
 fn with_server(scene: fn()) {
-  scenarios.run(main, settings: ["--listen", "127.0.0.1:8090"], scene)
+  scenarios.run(
+    main,
+    settings: ["--listen", "127.0.0.1:8090", "--map", "village.txt"],
+    files: [("village.txt", demo_map)],
+    scene,
+  )
 }
 
 // Sends a line on the named connection, which stays open, and returns the lines that arrive.
@@ -21,18 +28,26 @@ fn exchange(connection: Str, text: Str) -> List<Text> {
 
 test "a notice keeps its number through a power failure, and publishing it again adds nothing" {
   with_server(() => {
-    expect send("before", "PUBLISH riverside,uphill Go") == ["OK 1"]
+    expect send("before", "PUBLISH riverside,poblacion Go") == ["OK 1"]
     power_loss()
     start([])
-    expect send("after", "PUBLISH uphill,riverside Go") == ["OK 1"]
-    expect send("after", "PUBLISH uphill Go") == ["OK 2"]
+    expect send("after", "PUBLISH poblacion,riverside Go") == ["OK 1"]
+    expect send("after", "PUBLISH poblacion Go") == ["OK 2"]
   })
 }
 
 test "notices that are published at once get different numbers" {
   with_server(() => {
-    replies = simulate(only: [], () => tasks.map_index(2, i => send("c{i}", "PUBLISH uphill {i}")))
+    replies =
+      simulate(only: [], () => tasks.map_index(2, i => send("c{i}", "PUBLISH poblacion {i}")))
     expect replies.map(lines => lines[0]).sorted() == ["OK 1", "OK 2"]
+  })
+}
+
+test "a misspelled neighborhood refuses the whole notice" {
+  with_server(() => {
+    expect send("kapitan", "PUBLISH poblacion,riversid Go") == ["ERR no_neighborhood"]
+    expect send("kapitan", "PUBLISH poblacion Go") == ["OK 1"]
   })
 }
 
@@ -40,15 +55,15 @@ test "notices that are published at once get different numbers" {
 
 test "a line that isn't a command closes the connection, and the lines after it aren't run" {
   with_server(() => {
-    reply = write_bytes("stranger", "HI\nPUBLISH uphill Stay\n", 1s)
+    reply = write_bytes("stranger", "HI\nPUBLISH poblacion Stay\n", 1s)
     expect reply.bytes() == "ERR unknown\n" and reply.is_closed()
-    expect send("kapitan", "PUBLISH uphill Go") == ["OK 1"]
+    expect send("kapitan", "PUBLISH poblacion Go") == ["OK 1"]
   })
 }
 
 test "a shutdown doesn't wait for an idle client" {
   with_server(() => {
-    expect send("kapitan", "PUBLISH uphill") == ["ERR bad"]
+    expect send("kapitan", "PUBLISH poblacion") == ["ERR bad"]
     since = checkpoint()
     send_sigterm()
     expect since.exit_codes() == [0]

@@ -1,6 +1,7 @@
 // Why a request was refused. The client gets "ERR" and the case's name.
 pub type Refusal =
-  | unknown  // There's no such command.
-  | bad      // An argument is missing, malformed or out of range.
-  | full     // Too many notices are live. End one first.
-  | down     // The change couldn't be confirmed on disk. It's safe to send it again.
+  | unknown          // There's no such command.
+  | bad              // An argument is missing, malformed or out of range.
+  | no_neighborhood  // No household on the map is in that neighborhood.
+  | full             // Too many notices are live. End one first.
+  | down             // The change couldn't be confirmed on disk. It's safe to send it again.

@@ -6,6 +6,7 @@ import server/rules
 import ./protocol { Request }
 import ./records { database, Notice, Records }
 import ./refusal { Refusal }
+import ./village { Village }
 
 const max_line_size = 8_192
 
@@ -15,11 +16,11 @@ pub const options: listener.Options = listener.Options {
   files_per_connection: 0,
 }
 
-pub fn handle_connection(edit connection: listener.Connection) {
+pub fn handle_connection(edit connection: listener.Connection, village: Village) {
   loop {
     connection.mark_idle()  // A shutdown doesn't wait for a connection that is between requests.
     line = connection.read_line(max_line_size)
-    reply = run(protocol.parse(line)) catch refusal {
+    reply = run(village, protocol.parse(line)) catch refusal {
       // The client may be speaking another protocol, so its later lines mustn't run as commands.
       if refusal is :unknown { return connection.send("ERR unknown\n") }
       "ERR {refusal.name}"
@@ -29,9 +30,13 @@ pub fn handle_connection(edit connection: listener.Connection) {
   }
 }
 
-fn run(request: Request) -> Text {
+fn run(village: Village, request: Request) -> Text {
   match request {
     :publish(neighborhoods, message) => {
+      if not neighborhoods.all(name => village.has_neighborhood(name)) {
+        fail Refusal.no_neighborhood
+      }
+
       "OK {save(records => records.publish(Notice { neighborhoods, message }))}"
     }
   }

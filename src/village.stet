@@ -1,0 +1,111 @@
+// The village's map: its places, the paths between them, and where each household lives. It's read
+// once, at startup, from a file like demo/village.txt.
+import ./words { Name }
+
+// These are several times the size of a large barangay, and keep a new plan quick to make.
+const max_places = 2_000
+const max_paths = 5_000
+const max_households = 5_000
+
+// Each of these is a position in one of Village's lists. They're never saved, since the map may be
+// edited between runs.
+pub type PlaceId = Size
+pub type PathId = Size
+pub type HouseholdId = Size
+
+pub type Meters = u32 where 1 <= it <= 100_000
+
+// A road, a trail or a footbridge, which can be walked both ways.
+pub data Footpath { name: Name, from: PlaceId, to: PlaceId, meters: Meters }
+
+pub data Household { name: Name, neighborhood: Name, place: PlaceId }
+
+pub type Village {
+  pub readonly places: List<Name> = [],
+  pub readonly paths: List<Footpath> = [],
+  pub readonly households: List<Household> = [],
+  place_ids: Map<Text, PlaceId> = Map(),
+  household_ids: Map<Text, HouseholdId> = Map(),
+  path_names: Set<Text> = Set(),
+  neighborhoods: Set<Text> = Set(),
+}
+
+pub fn Village.place_id(self, name: Str) -> PlaceId? { @place_ids.get(name) }
+pub fn Village.household_id(self, name: Str) -> HouseholdId? { @household_ids.get(name) }
+pub fn Village.has_path(self, name: Str) -> Bool { @path_names.has(name) }
+pub fn Village.has_neighborhood(self, name: Str) -> Bool { @neighborhoods.has(name) }
+
+// ## Reading the map
+
+table Problem   | message: Literal {
+  unknown_line  | "it isn't a whole place, path or household line"
+  bad_name      | "a name has to be 1 to 40 bytes, with no comma or control character"
+  repeated_name | "that name is in use already"
+  unknown_place | "it names a place that no earlier line does"
+  bad_length    | "a path has to be 1 to 100000 whole meters long"
+  too_large     | "a map has at most 2000 places, 5000 paths and 5000 households"
+}
+
+pub type BadMap { line_number: Int, problem: Problem }
+
+pub BadMap is Shown {
+  fn text(self) -> LogLine { "line {@line_number} of the map: {@problem.message}" }
+}
+
+pub fn parse(text: Str) -> Village {
+  var village = Village {}
+  for index, line in text.trim_prefix("\u{feff}").lines() {
+    if line.is_blank() or line.trim_start().starts_with("#") { continue }
+    village.add_line(line) catch problem { fail BadMap { line_number: index + 1, problem } }
+  }
+
+  village
+}
+
+fn Village.add_line(edit self, line: Str) {
+  match line.words().list() {
+    ["place", name] => @add_place(parse_name(name))
+    ["path", name, from, to, meters] => @add_path(Footpath {
+      name: parse_name(name),
+      from: @known_place(from),
+      to: @known_place(to),
+      meters: parse_meters(meters) else fail Problem.bad_length,
+    })
+    ["household", name, neighborhood, place] => @add_household(Household {
+      name: parse_name(name),
+      neighborhood: parse_name(neighborhood),
+      place: @known_place(place),
+    })
+    else => fail Problem.unknown_line
+  }
+}
+
+fn Village.add_place(edit self, name: Name) {
+  if @place_ids.has(name) { fail Problem.repeated_name }
+  if @places.size >= max_places { fail Problem.too_large }
+  @place_ids[name] = @places.size
+  @places.push(name)
+}
+
+fn Village.add_path(edit self, path: Footpath) {
+  if @path_names.has(path.name) { fail Problem.repeated_name }
+  if @paths.size >= max_paths { fail Problem.too_large }
+  @path_names.add(path.name)
+  @paths.push(path)
+}
+
+fn Village.add_household(edit self, household: Household) {
+  if @household_ids.has(household.name) { fail Problem.repeated_name }
+  if @households.size >= max_households { fail Problem.too_large }
+  @household_ids[household.name] = @households.size
+  @neighborhoods.add(household.neighborhood)
+  @households.push(household)
+}
+
+fn Village.known_place(self, name: Str) -> PlaceId {
+  @place_id(name) else fail Problem.unknown_place
+}
+
+fn parse_name(word: Str) -> Name { Name.of(word) else fail Problem.bad_name }
+
+fn parse_meters(word: Str) -> Meters? { Meters.of(try u32.of(try word.parse_digits(10))) }

@@ -1,4 +1,4 @@
-// doorknock --listen HOST:PORT --map FILE [--data DIR]
+// doorknock --listen HOST:PORT --map FILE --tokens FILE [--data DIR]
 //
 // A notice broker that reaches connected households directly, and divides the rest among nearby
 // volunteers. README.md describes the protocol.
@@ -10,6 +10,7 @@ import tasks
 import server/config
 import server/listener
 import server/saved_state
+import ./people { People }
 import ./records { database }
 import ./talk
 import ./village { Village }
@@ -17,6 +18,7 @@ import ./village { Village }
 data Options is cli.Cli {
   listen: net.Address,  // where clients connect
   map: cli.File,        // the village's places, paths and households
+  tokens: cli.File,     // who may sign in, and as what
   data: cli.File?,      // the folder for notices, visits and closed paths (data by default)
 }
 
@@ -24,13 +26,13 @@ fn read_map(file: cli.File) -> Village {
   village.parse(io.read_text(file.path())) catch e { fail config.exit_error(2, "{e}") }
 }
 
-fn run_listener(address: net.Address, map: Village) {
+fn run_listener(address: net.Address, map: Village, members: People) {
   has_listened = listener.serve(
     address.host,
     address.port,
     talk.options,
     port => Console.line("listening on {address.line_with_port(port)}"),
-    connection => talk.handle_connection(edit connection, map),
+    connection => talk.handle_connection(edit connection, map, members),
     talk.send_goodbye,
   )
   if not has_listened { tasks.quit(1) }
@@ -42,8 +44,9 @@ fn main() {
   system.private_file_modes()  // so that this machine's other users can't read what it saves
   options = cli.read<Options>("doorknock")
   map = read_map(options.map)
+  members = people.load(options.tokens.path(), map)
   data: Path = options.data?.path() else "data"
   with saved_state.Store = database.open_in(data, saved_state.Options {}) {
-    database.upkeep().run(() => run_listener(options.listen, map))
+    database.upkeep().run(() => run_listener(options.listen, map, members))
   }
 }

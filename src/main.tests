@@ -1,16 +1,29 @@
-// These tests run the real main on a simulated network, disk and clock.
+// These tests run the real main on a simulated network, disk and clock. Each connection is named
+// after the person who uses it.
 import tasks
-import server/scenarios { checkpoint, power_loss, send_sigterm, start, write_bytes }
+import server/scenarios {
+  checkpoint, close, power_loss, run_command, send_sigterm, start, write_bytes, write_file,
+}
 
 with scenarios
 
 const demo_map: [u8] = embed "../demo/village.txt"
+const flags = "--listen 127.0.0.1:8090 --map village.txt --tokens tokens.txt"
+
+fn token_of(name: Str) -> Text { "{name}-0123456789abcdef" }
+
+fn token_lines(names: [Str], role_code: Int) -> Text {
+  names.map(name => "{name} {role_code} {token_of(name)}\n").join("")
+}
 
 fn with_server(scene: fn()) {
+  tokens = token_lines(["santos", "reyes", "cruz", "peña"], 0)
+    + token_lines(["ana", "ben"], 1)
+    + token_lines(["kapitan", "kagawad"], 2)
   scenarios.run(
     main,
-    settings: ["--listen", "127.0.0.1:8090", "--map", "village.txt"],
-    files: [("village.txt", demo_map)],
+    settings: flags.words().list(),
+    files: [("village.txt", demo_map), ("tokens.txt", tokens.bytes)],
     scene,
   )
 }
@@ -24,50 +37,134 @@ fn exchange(connection: Str, text: Str) -> List<Text> {
   write_bytes(connection, text, 200ms).bytes().utf8_lossy().lines().map(line => copy line)
 }
 
-// ## Publishing
+// Signs in, and returns the lines that follow the reply.
+fn hello(name: Str) -> List<Text> {
+  var lines = send(name, "HELLO {token_of(name)}")
+  expect lines.remove(0).ends_with(" {name}")
+  lines
+}
 
-test "a notice keeps its number through a power failure, and publishing it again adds nothing" {
+fn sign_in(names: [Str]) {
+  for name in names { _ = hello(name) }
+}
+
+// Sends a request, and returns just the first line of its reply.
+fn reply_to(connection: Str, request: Str) -> Text {
+  send(connection, request).first_where(line => line.starts_with("OK") or line.starts_with("ERR"))
+    else "no reply"
+}
+
+// Cuts the power, and starts the server again. The named clients notice that it has gone.
+fn restart(connected: [Str]) {
+  power_loss()
+  for name in connected { close(name) }
+  start([])
+}
+
+// Returns what the server logs as it refuses to start with this file.
+fn complaint_about(file: Str, contents: Str) -> Text {
+  send_sigterm()
+  write_file(file, contents)
+  outcome = run_command("{flags} --data data")
+  expect outcome.exit_code == 2
+  outcome.stderr
+}
+
+// ## Starting
+
+test "a mistake in the map stops the server from starting" {
   with_server(() => {
-    expect send("before", "PUBLISH riverside,poblacion Go") == ["OK 1"]
-    power_loss()
-    start([])
-    expect send("after", "PUBLISH poblacion,riverside Go") == ["OK 1"]
-    expect send("after", "PUBLISH poblacion Go") == ["OK 2"]
+    expect complaint_about("village.txt", "place a\nplace a\n").contains("line 2 of the map")
   })
 }
 
-test "notices that are published at once get different numbers" {
+test "a mistake in the tokens stops the server from starting" {
+  crowd = List.filled_by(201, i => "v{i}")
+  (tokens, complaint) = each(
+    (token_lines(["crus"], 0), "isn't a household on the map"),
+    (token_lines(["ana"], 3), "needs a role"),
+    (token_lines(["ana,ben"], 1), "isn't a valid name"),
+    (token_lines(["cruz"], 0) + "cruz 1 another-0123456789abcdef\n", "two roles"),
+    (token_lines(crowd.map(name => name[..]), 1), "more than 200 volunteers"),
+  )
   with_server(() => {
-    replies =
-      simulate(only: [], () => tasks.map_index(2, i => send("c{i}", "PUBLISH poblacion {i}")))
-    expect replies.map(lines => lines[0]).sorted() == ["OK 1", "OK 2"]
+    expect complaint_about("tokens.txt", tokens).contains(complaint)
   })
 }
 
-test "a misspelled neighborhood refuses the whole notice" {
+// ## Signing in
+
+test "a token says who someone is" {
   with_server(() => {
-    expect send("kapitan", "PUBLISH poblacion,riversid Go") == ["ERR no_neighborhood"]
-    expect send("kapitan", "PUBLISH poblacion Go") == ["OK 1"]
+    expect send("a", "HELLO {token_of("peña")}")[0] == "OK household peña"
+    expect send("b", "HELLO {token_of("ana")}")[0] == "OK volunteer ana"
+    expect send("c", "HELLO {token_of("kapitan")}")[0] == "OK committee kapitan"
   })
 }
 
-// ## Connections
-
-test "a line that isn't a command closes the connection, and the lines after it aren't run" {
+test "a wrong token or a line that isn't a command closes the connection, and no later line runs" {
+  (lines, last_reply) = each(
+    ("HELLO {token_of("nobody")}", "ERR denied\n"),
+    ("PING", "ERR unknown\n"),
+    ("HELLO {token_of("kagawad")}\nHI", "ERR unknown\n"),
+  )
   with_server(() => {
-    reply = write_bytes("stranger", "HI\nPUBLISH poblacion Stay\n", 1s)
-    expect reply.bytes() == "ERR unknown\n" and reply.is_closed()
-    expect send("kapitan", "PUBLISH poblacion Go") == ["OK 1"]
+    reply = write_bytes("stranger", "{lines}\nPUBLISH poblacion Stay\n", 1s)
+    expect reply.bytes().ends_with(last_reply) and reply.is_closed()
+    sign_in(["kapitan"])
+    expect reply_to("kapitan", "PUBLISH poblacion Go") == "OK 1"
+  })
+}
+
+test "each role can use only its own commands" {
+  with_server(() => {
+    sign_in(["cruz", "ana", "kapitan"])
+    for (request, owner) in [("PUBLISH poblacion Go", "kapitan")] {
+      for name in ["cruz", "ana", "kapitan"] {
+        expect (reply_to(name, request) == "ERR forbidden") == (name != owner)
+      }
+    }
   })
 }
 
 test "a shutdown doesn't wait for an idle client" {
   with_server(() => {
-    expect send("kapitan", "PUBLISH poblacion") == ["ERR bad"]
+    sign_in(["kapitan"])
     since = checkpoint()
     send_sigterm()
     expect since.exit_codes() == [0]
     expect checkpoint().at - since.at < 1000
     expect receive("kapitan") == ["BYE shutdown"]
+  })
+}
+
+// ## Publishing
+
+test "a notice keeps its number through a power failure, and publishing it again adds nothing" {
+  with_server(() => {
+    sign_in(["kapitan"])
+    expect reply_to("kapitan", "PUBLISH riverside,poblacion Go") == "OK 1"
+    restart(["kapitan"])
+    sign_in(["kapitan"])
+    expect reply_to("kapitan", "PUBLISH poblacion,riverside Go") == "OK 1"
+    expect reply_to("kapitan", "PUBLISH poblacion Go") == "OK 2"
+  })
+}
+
+test "notices that are published at once get different numbers" {
+  with_server(() => {
+    names = ["kapitan", "kagawad"]
+    sign_in(names)
+    replies =
+      simulate(only: [], () => tasks.map(names, name => reply_to(name, "PUBLISH poblacion {name}")))
+    expect replies.sorted() == ["OK 1", "OK 2"]
+  })
+}
+
+test "a misspelled neighborhood refuses the whole notice" {
+  with_server(() => {
+    sign_in(["kapitan"])
+    expect reply_to("kapitan", "PUBLISH poblacion,riversid Go") == "ERR no_neighborhood"
+    expect reply_to("kapitan", "PUBLISH poblacion Go") == "OK 1"
   })
 }

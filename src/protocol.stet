@@ -1,15 +1,32 @@
 // Parses a client's line into a request.
+import ./people { Role }
 import ./refusal { Refusal }
 import ./words { Message, Name }
 
-pub type Request = publish(neighborhoods: List<Name>, message: Message)
+pub type Request = ping | publish(neighborhoods: List<Name>, message: Message)
+
+pub fn Request.is_allowed_for(self, role: Role) -> Bool {
+  match self {
+    :ping => true
+    :publish(_, _) => role is :committee
+  }
+}
+
+// Returns the token in a connection's first line.
+pub fn parse_hello(line: [u8]) -> Text {
+  ["HELLO", token] =
+    (line.utf8() else fail Refusal.unknown).words().list() else fail Refusal.unknown
+  token
+}
 
 pub fn parse(line: [u8]) -> Request {
   text = line.utf8() else fail Refusal.unknown
   (verb, rest) = text.trim().cut(' ')
   arguments = (rest else "").trim_start()
-  match verb {
-    "PUBLISH" => parse_publish(arguments)
+  match (verb, arguments.words().list()) {
+    ("PING", []) => :ping
+    ("PUBLISH", _) => parse_publish(arguments)
+    ("PING", _) => fail Refusal.bad
     else => fail Refusal.unknown
   }
 }

@@ -1,6 +1,9 @@
 // Why a request was refused. The client gets "ERR" and the case's name.
 pub type Refusal =
   | unknown          // There's no such command.
+  | denied           // Nobody has that token.
+  | try_later        // This address has sent too many wrong tokens.
+  | forbidden        // The command is for another role.
   | bad              // An argument is missing, malformed or out of range.
   | no_neighborhood  // No household on the map is in that neighborhood.
   | full             // Too many notices are live. End one first.

@@ -1,11 +1,9 @@
-// Handles one connection: it reads each line, carries it out, and sends the reply.
-import error
+// Handles one connection: it signs the client in, and then answers each line.
 import net
 import server/listener
-import server/rules
-import ./protocol { Request }
-import ./records { database, Notice, Records }
-import ./refusal { Refusal }
+import ./commands
+import ./people { People, Person }
+import ./protocol
 import ./village { Village }
 
 const max_line_size = 8_192
@@ -16,37 +14,29 @@ pub const options: listener.Options = listener.Options {
   files_per_connection: 0,
 }
 
-pub fn handle_connection(edit connection: listener.Connection, village: Village) {
+pub fn handle_connection(edit connection: listener.Connection, village: Village, people: People) {
+  connection.mark_idle()  // A shutdown doesn't wait for a connection that is between requests.
+  line = connection.read_line(max_line_size)
+  person = people.sign_in(connection.socket, protocol.parse_hello(line)) catch refusal {
+    return connection.send("ERR {refusal.name}\n")
+  }
+
+  connection.send("OK {person.role.name} {person.name}\n")
+  serve(edit connection, village, person)
+}
+
+fn serve(edit connection: listener.Connection, village: Village, person: Person) {
   loop {
-    connection.mark_idle()  // A shutdown doesn't wait for a connection that is between requests.
+    connection.mark_idle()
     line = connection.read_line(max_line_size)
-    reply = run(village, protocol.parse(line)) catch refusal {
+    connection.flush()  // Earlier replies shouldn't wait while this request is saved.
+    reply = commands.run(village, person, protocol.parse(line)) catch refusal {
       // The client may be speaking another protocol, so its later lines mustn't run as commands.
       if refusal is :unknown { return connection.send("ERR unknown\n") }
       "ERR {refusal.name}"
     }
 
     connection.send("{reply}\n")
-  }
-}
-
-fn run(village: Village, request: Request) -> Text {
-  match request {
-    :publish(neighborhoods, message) => {
-      if not neighborhoods.all(name => village.has_neighborhood(name)) {
-        fail Refusal.no_neighborhood
-      }
-
-      "OK {save(records => records.publish(Notice { neighborhoods, message }))}"
-    }
-  }
-}
-
-// Runs `apply` on a draft of the records, and waits until its edits are on disk.
-fn save<T: Copy + Owned>(apply: pure fn(edit Records) -> T fails Refusal uses nothing) -> T {
-  database.change(rules.no_caller(), (records, _) => apply(edit records)) catch error.Error(e) {
-    Log.line("can't save a change: {e}")
-    fail Refusal.down
   }
 }
 

@@ -1,0 +1,36 @@
+// Carries out the requests of people who have signed in.
+import error
+import server/rules
+import ./people { Person }
+import ./protocol { Request }
+import ./records { database, Notice, Records }
+import ./refusal { Refusal }
+import ./village { Village }
+
+// Returns the reply. A request that's saved gets its reply only once it's on disk.
+pub fn run(village: Village, person: Person, request: Request) -> Text {
+  // Only the committee publishes.
+  claim if person.role is not :committee { publish never called }
+
+  if not request.is_allowed_for(person.role) { fail Refusal.forbidden }
+  match request {
+    :ping => "OK"
+    :publish(neighborhoods, message) => publish(village, Notice { neighborhoods, message })
+  }
+}
+
+fn publish(village: Village, notice: Notice) -> Text {
+  if not notice.neighborhoods.all(name => village.has_neighborhood(name)) {
+    fail Refusal.no_neighborhood
+  }
+
+  "OK {save(records => records.publish(notice))}"
+}
+
+// Runs `apply` on a draft of the records, and waits until its edits are on disk.
+fn save<T: Copy + Owned>(apply: pure fn(edit Records) -> T fails Refusal uses nothing) -> T {
+  database.change(rules.no_caller(), (records, _) => apply(edit records)) catch error.Error(e) {
+    Log.line("can't save a change: {e}")
+    fail Refusal.down
+  }
+}

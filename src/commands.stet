@@ -2,6 +2,7 @@
 import error
 import server/rules
 import ./people { Person }
+import ./presence
 import ./protocol { Request }
 import ./records { database, Notice, Records }
 import ./refusal { Refusal }
@@ -16,6 +17,10 @@ pub fn run(village: Village, person: Person, request: Request) -> Text {
   match request {
     :ping => "OK"
     :publish(neighborhoods, message) => publish(village, Notice { neighborhoods, message })
+    :end(id) => {
+      save(records => records.end_notice(id))
+      "OK"
+    }
   }
 }
 
@@ -29,8 +34,17 @@ fn publish(village: Village, notice: Notice) -> Text {
 
 // Runs `apply` on a draft of the records, and waits until its edits are on disk.
 fn save<T: Copy + Owned>(apply: pure fn(edit Records) -> T fails Refusal uses nothing) -> T {
+  notice_changes = database.state().notice_changes()
+  _announcement = Announcement { notice_changes }
   database.change(rules.no_caller(), (records, _) => apply(edit records)) catch error.Error(e) {
     Log.line("can't save a change: {e}")
     fail Refusal.down
   }
+}
+
+// A change that fails may still have been saved, so the news goes out however it ends.
+unique type Announcement { notice_changes: Int } cleanup announce(notice_changes)
+
+fn announce(earlier_notice_changes: Int) {
+  if database.state().notice_changes() != earlier_notice_changes { presence.wake_everyone() }
 }

@@ -11,6 +11,7 @@ import server/config
 import server/listener
 import server/saved_state
 import ./people { People }
+import ./presence { Online }
 import ./records { database }
 import ./talk
 import ./village { Village }
@@ -46,7 +47,7 @@ fn main() {
   map = read_map(options.map)
   members = people.load(options.tokens.path(), map)
   data: Path = options.data?.path() else "data"
-  with saved_state.Store = database.open_in(data, saved_state.Options {}) {
+  with saved_state.Store = database.open_in(data, saved_state.Options {}), Online = presence.new() {
     database.upkeep().run(() => run_listener(options.listen, map, members))
   }
 }

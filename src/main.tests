@@ -119,11 +119,23 @@ test "a wrong token or a line that isn't a command closes the connection, and no
 test "each role can use only its own commands" {
   with_server(() => {
     sign_in(["cruz", "ana", "kapitan"])
-    for (request, owner) in [("PUBLISH poblacion Go", "kapitan")] {
+    for (request, owner) in [("PUBLISH poblacion Go", "kapitan"), ("END 1", "kapitan")] {
       for name in ["cruz", "ana", "kapitan"] {
         expect (reply_to(name, request) == "ERR forbidden") == (name != owner)
       }
     }
+  })
+}
+
+test "signing in again replaces the older connection" {
+  with_server(() => {
+    sign_in(["kapitan", "cruz"])
+    expect send("new", "HELLO {token_of("cruz")}") == ["OK household cruz"]
+    goodbye = write_bytes("cruz", "", 1s)
+    expect goodbye.bytes() == "BYE replaced\n" and goodbye.is_closed()
+
+    expect reply_to("kapitan", "PUBLISH riverside Go") == "OK 1"
+    expect receive("new") == ["NOTICE 1 riverside Go"]
   })
 }
 
@@ -166,5 +178,41 @@ test "a misspelled neighborhood refuses the whole notice" {
     sign_in(["kapitan"])
     expect reply_to("kapitan", "PUBLISH poblacion,riversid Go") == "ERR no_neighborhood"
     expect reply_to("kapitan", "PUBLISH poblacion Go") == "OK 1"
+  })
+}
+
+test "a notice goes at once to its neighborhoods and to volunteers, and later to latecomers" {
+  with_server(() => {
+    sign_in(["kapitan", "santos", "cruz", "ana"])
+    expect reply_to("kapitan", "PUBLISH riverside Lumikas na po") == "OK 1"
+    expect receive("cruz") == ["NOTICE 1 riverside Lumikas na po"]
+    expect receive("ana") == ["NOTICE 1 riverside Lumikas na po"]
+    expect receive("santos") == []
+    expect hello("peña") == ["NOTICE 1 riverside Lumikas na po"]
+  })
+}
+
+test "an ended notice is withdrawn, and its number isn't used again" {
+  with_server(() => {
+    sign_in(["kapitan", "cruz"])
+    expect reply_to("kapitan", "PUBLISH riverside Go") == "OK 1"
+    expect send("kapitan", "END 1") == ["OK", "ENDED 1"]
+    expect receive("cruz") == ["NOTICE 1 riverside Go", "ENDED 1"]
+    expect hello("peña") == []
+    expect send("kapitan", "END 1\nEND 2\nEND 0") == ["OK", "ERR no_notice", "ERR no_notice"]
+    expect reply_to("kapitan", "PUBLISH riverside Go") == "OK 2"
+  })
+}
+
+test "a 33rd live notice is refused until another has ended" {
+  with_server(() => {
+    sign_in(["kapitan"])
+    for i in 1..=32 {
+      expect reply_to("kapitan", "PUBLISH riverside Bulletin {i}") == "OK {i}"
+    }
+
+    expect reply_to("kapitan", "PUBLISH riverside Go") == "ERR full"
+    expect reply_to("kapitan", "END 7") == "OK"
+    expect reply_to("kapitan", "PUBLISH riverside Go") == "OK 33"
   })
 }

@@ -1,14 +1,15 @@
 // Parses a client's line into a request.
 import ./people { Role }
+import ./records { NoticeId }
 import ./refusal { Refusal }
 import ./words { Message, Name }
 
-pub type Request = ping | publish(neighborhoods: List<Name>, message: Message)
+pub type Request = ping | publish(neighborhoods: List<Name>, message: Message) | end(NoticeId)
 
 pub fn Request.is_allowed_for(self, role: Role) -> Bool {
   match self {
     :ping => true
-    :publish(_, _) => role is :committee
+    :publish(_, _) | :end(_) => role is :committee
   }
 }
 
@@ -26,7 +27,8 @@ pub fn parse(line: [u8]) -> Request {
   match (verb, arguments.words().list()) {
     ("PING", []) => :ping
     ("PUBLISH", _) => parse_publish(arguments)
-    ("PING", _) => fail Refusal.bad
+    ("END", [id]) => :end(parse_number(id))
+    ("PING" | "END", _) => fail Refusal.bad
     else => fail Refusal.unknown
   }
 }
@@ -39,8 +41,11 @@ fn parse_publish(arguments: Str) -> Request {
   :publish(neighborhoods, Message.of((text else "").trim_start()) else fail Refusal.bad)
 }
 
+fn parse_number(word: Str) -> Int { word.parse_digits(10) else fail Refusal.bad }
+
 fn parse_name(word: Str) -> Name { Name.of(word) else fail Refusal.bad }
 
 expect parse("PUBLISH b,a,b  Go  now ") == :publish(["a", "b"], "Go  now")
 expect parse(each("PUBLISH", "PUBLISH a", "PUBLISH a, Go", "PUBLISH a Go\rOK")) fails :bad
+expect parse(each("END", "END x", "END -1", "END 1 2", "END 99999999999999999999")) fails :bad
 expect parse(each("", "publish a Go", "GET / HTTP/1.1")) fails :unknown

@@ -2,6 +2,7 @@
 import server/saved_state
 import server/store
 import ./refusal { Refusal }
+import ./village { Household }
 import ./words { Message, Name }
 
 pub const max_live_notices = 32
@@ -10,6 +11,10 @@ pub const max_live_notices = 32
 pub type NoticeId = Int
 
 pub data Notice { neighborhoods: List<Name>, message: Message }
+
+pub fn Notice.addresses(self, household: Household) -> Bool {
+  @neighborhoods.has(household.neighborhood)
+}
 
 pub type Records {
   pub readonly next_notice: NoticeId = 1,
@@ -31,6 +36,17 @@ pub Records is saved_state.Stored {
   }
 }
 
+// ## Notices
+
+pub fn Records.live_notices(self) -> Map<NoticeId, Notice> { @notices.all().to_map() }
+
+// This goes up whenever a notice is published or ended.
+pub fn Records.notice_changes(self) -> Int {
+  published = @next_notice - 1
+  ended = published - @notices.size()
+  published + ended
+}
+
 // Returns the notice's number. If the same notice is live already, it returns that one's, so that
 // a committee member who got no reply can safely publish again.
 pub fn Records.publish(edit self, notice: Notice) -> NoticeId {
@@ -43,4 +59,10 @@ pub fn Records.publish(edit self, notice: Notice) -> NoticeId {
   @notices.insert(id, notice)
   @next_notice += 1
   id
+}
+
+// Ending a notice twice is no mistake, since the first reply may have been lost.
+pub fn Records.end_notice(edit self, id: NoticeId) {
+  if not 1 <= id < @next_notice { fail Refusal.no_notice }
+  @notices.remove(id)
 }

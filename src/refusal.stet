@@ -6,5 +6,6 @@ pub type Refusal =
   | forbidden        // The command is for another role.
   | bad              // An argument is missing, malformed or out of range.
   | no_neighborhood  // No household on the map is in that neighborhood.
+  | no_notice        // No notice has had that number.
   | full             // Too many notices are live. End one first.
   | down             // The change couldn't be confirmed on disk. It's safe to send it again.

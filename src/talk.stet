@@ -1,14 +1,19 @@
-// Handles one connection: it signs the client in, and then answers each line.
+// Handles one connection: it signs the client in, and then answers each line and sends news.
 import net
 import server/listener
 import ./commands
+import ./feed { Feed }
 import ./people { People, Person }
+import ./presence { Seat }
 import ./protocol
+import ./records { database }
 import ./village { Village }
 
 const max_line_size = 8_192
 
 pub const options: listener.Options = listener.Options {
+  read_timeout: 30s,
+  write_timeout: 30s,
   request_read_timeout: 30s,
   shutdown_timeout: 4s,
   files_per_connection: 0,
@@ -22,15 +27,26 @@ pub fn handle_connection(edit connection: listener.Connection, village: Village,
   }
 
   connection.send("OK {person.role.name} {person.name}\n")
-  serve(edit connection, village, person)
+  connection.idle_timeout = forever  // A client may only listen.
+  serve(edit connection, village, presence.join(person))
 }
 
-fn serve(edit connection: listener.Connection, village: Village, person: Person) {
+fn serve(edit connection: listener.Connection, village: Village, seat: Seat) {
+  var feed = Feed()
   loop {
+    if seat.is_replaced() { return connection.send("BYE replaced\n") }
+    seen = database.state().notice_changes()
+    connection.send(news(edit feed, village, seat.person))
+
     connection.mark_idle()
-    line = connection.read_line(max_line_size)
+    line = connection.read_line_or(
+      max_line_size,
+      presence.news_for(seat.person),
+      () => seat.is_replaced() or database.state().notice_changes() != seen,
+    ) else continue
+
     connection.flush()  // Earlier replies shouldn't wait while this request is saved.
-    reply = commands.run(village, person, protocol.parse(line)) catch refusal {
+    reply = commands.run(village, seat.person, protocol.parse(line)) catch refusal {
       // The client may be speaking another protocol, so its later lines mustn't run as commands.
       if refusal is :unknown { return connection.send("ERR unknown\n") }
       "ERR {refusal.name}"
@@ -38,6 +54,16 @@ fn serve(edit connection: listener.Connection, village: Village, person: Person)
 
     connection.send("{reply}\n")
   }
+}
+
+fn news(edit feed: Feed, village: Village, person: Person) -> Text {
+  var notices = database.state().live_notices()
+  if person.role is :household {
+    household = village.household(person.name) else panic("only those on the map have tokens")
+    notices.retain((_, notice) => notice.addresses(household))
+  }
+
+  feed.tell_notices(notices)
 }
 
 // The listener calls this whenever a connection ends, unless handle_connection returned normally.

@@ -32,6 +32,11 @@ pub type Village {
 
 pub fn Village.place_id(self, name: Str) -> PlaceId? { @place_ids.get(name) }
 pub fn Village.household_id(self, name: Str) -> HouseholdId? { @household_ids.get(name) }
+
+pub fn Village.household(self, name: Str) -> read Household? {
+  @households[try @household_id(name)]
+}
+
 pub fn Village.has_path(self, name: Str) -> Bool { @path_names.has(name) }
 pub fn Village.has_neighborhood(self, name: Str) -> Bool { @neighborhoods.has(name) }
 

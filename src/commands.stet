@@ -1,12 +1,14 @@
 // Carries out the requests of people who have signed in.
 import error
 import server/rules
+import ./board { Standing }
+import ./latest
 import ./people { Person }
 import ./presence
 import ./protocol { Request }
-import ./records { database, Notice, Records }
+import ./records { database, Notice, NoticeId, Records }
 import ./refusal { Refusal }
-import ./village { Village }
+import ./village { Household, Village }
 
 // Returns the reply. A request that's saved gets its reply only once it's on disk.
 pub fn run(village: Village, person: Person, request: Request) -> Text {
@@ -21,6 +23,8 @@ pub fn run(village: Village, person: Person, request: Request) -> Text {
       save(records => records.end_notice(id))
       "OK"
     }
+    :status(id) => status(id)
+    :got(id) => confirm(person.home(village), id)
   }
 }
 
@@ -30,6 +34,39 @@ fn publish(village: Village, notice: Notice) -> Text {
   }
 
   "OK {save(records => records.publish(notice))}"
+}
+
+fn status(id: NoticeId) -> Text {
+  database.state().check_was_published(id)
+  board = latest.board()
+  if not board.facts.notices.has(id) { fail Refusal.ended }
+
+  listings = board.listings(id)
+  var reply = "OK {listings.size}"
+  for listing in listings {
+    name = board.facts.village.households[listing.household].name
+    reply.add("\n{describe(listing.standing, name)}")
+  }
+
+  reply
+}
+
+// The name doesn't come first, where a household called OK or BYE could pass for something else.
+fn describe(standing: Standing, household: Str) -> Text {
+  match standing {
+    :sent(true) => "sent {household} confirmed"
+    :sent(false) => "sent {household} unconfirmed"
+    :uncovered => "uncovered {household}"
+  }
+}
+
+fn confirm(household: Household, id: NoticeId) -> Text {
+  // A phone confirms every live notice each time that it connects, which needs no new write.
+  if database.state().lacks_receipt(household, id) {
+    save(records => records.confirm(household, id))
+  }
+
+  "OK"
 }
 
 // Runs `apply` on a draft of the records, and waits until its edits are on disk.

@@ -10,6 +10,7 @@ import tasks
 import server/config
 import server/listener
 import server/saved_state
+import ./latest { Latest }
 import ./people { People }
 import ./presence { Online }
 import ./records { database }
@@ -44,10 +45,12 @@ fn run_listener(address: net.Address, map: Village, members: People) {
 fn main() {
   system.private_file_modes()  // so that this machine's other users can't read what it saves
   options = cli.read<Options>("doorknock")
-  map = read_map(options.map)
+  map = Frozen.of(read_map(options.map))
   members = people.load(options.tokens.path(), map)
   data: Path = options.data?.path() else "data"
-  with saved_state.Store = database.open_in(data, saved_state.Options {}), Online = presence.new() {
+  with saved_state.Store = database.open_in(data, saved_state.Options {}),
+      Online = presence.new(),
+      Latest = latest.new(map) {
     database.upkeep().run(() => run_listener(options.listen, map, members))
   }
 }

@@ -54,6 +54,11 @@ fn reply_to(connection: Str, request: Str) -> Text {
     else "no reply"
 }
 
+// Returns the committee's listing of a notice.
+fn status(notice: Int) -> List<Text> {
+  send("kapitan", "STATUS {notice}").filter(line => line[0] is 'a'..='z')
+}
+
 // Cuts the power, and starts the server again. The named clients notice that it has gone.
 fn restart(connected: [Str]) {
   power_loss()
@@ -119,7 +124,12 @@ test "a wrong token or a line that isn't a command closes the connection, and no
 test "each role can use only its own commands" {
   with_server(() => {
     sign_in(["cruz", "ana", "kapitan"])
-    for (request, owner) in [("PUBLISH poblacion Go", "kapitan"), ("END 1", "kapitan")] {
+    for (request, owner) in [
+      ("PUBLISH poblacion Go", "kapitan"),
+      ("END 1", "kapitan"),
+      ("STATUS 1", "kapitan"),
+      ("GOT 1", "cruz"),
+    ] {
       for name in ["cruz", "ana", "kapitan"] {
         expect (reply_to(name, request) == "ERR forbidden") == (name != owner)
       }
@@ -214,5 +224,49 @@ test "a 33rd live notice is refused until another has ended" {
     expect reply_to("kapitan", "PUBLISH riverside Go") == "ERR full"
     expect reply_to("kapitan", "END 7") == "OK"
     expect reply_to("kapitan", "PUBLISH riverside Go") == "OK 33"
+  })
+}
+
+// ## Sending directly
+
+test "a household stays listed as sent after it hangs up only if it has confirmed" {
+  with_server(() => {
+    sign_in(["kapitan", "santos", "reyes"])
+    expect reply_to("kapitan", "PUBLISH poblacion Go") == "OK 1"
+    expect reply_to("santos", "GOT 1") == "OK"
+    expect send("kapitan", "STATUS 1")
+      == ["OK 3", "sent santos confirmed", "sent reyes unconfirmed", "uncovered garcia"]
+
+    for name in ["santos", "reyes"] { close(name) }
+    expect status(1) == ["sent santos confirmed", "uncovered reyes", "uncovered garcia"]
+    restart(["kapitan"])
+    sign_in(["kapitan"])
+    expect status(1) == ["sent santos confirmed", "uncovered reyes", "uncovered garcia"]
+  })
+}
+
+test "a latecomer is listed as sent only once it confirms" {
+  with_server(() => {
+    sign_in(["kapitan"])
+    expect reply_to("kapitan", "PUBLISH poblacion Go") == "OK 1"
+    sign_in(["santos"])
+    expect status(1)[0] == "uncovered santos"
+    expect send("santos", "GOT 1\nGOT 1") == ["OK", "OK"]
+    expect status(1)[0] == "sent santos confirmed"
+  })
+}
+
+test "a household confirms only its own notices, each by itself" {
+  with_server(() => {
+    sign_in(["kapitan"])
+    _ = send("kapitan", "PUBLISH poblacion Go\nPUBLISH riverside Go\nPUBLISH riverside Now")
+    sign_in(["cruz"])
+    expect send("cruz", "GOT 1\nGOT 4\nGOT 3") == ["ERR not_addressed", "ERR no_notice", "OK"]
+    expect status(2)[0] == "uncovered cruz"
+
+    expect reply_to("kapitan", "END 2") == "OK"
+    expect reply_to("cruz", "GOT 2") == "OK"
+    expect status(3)[0] == "sent cruz confirmed"
+    expect send("kapitan", "STATUS 2\nSTATUS 4") == ["ERR ended", "ERR no_notice"]
   })
 }

@@ -3,7 +3,7 @@ import net
 import server/auth_throttle
 import server/config
 import ./refusal { Refusal }
-import ./village { Village }
+import ./village { Household, Village }
 import ./words { Name }
 
 // Each connected volunteer adds a search of the map to every plan.
@@ -18,6 +18,12 @@ pub table Role | code: Int {
 
 // Other modules can only get a Person by signing in. A household's name is its name on the map.
 pub type Person { pub readonly name: Name, pub readonly role: Role }
+
+pub fn Person.home(self, village: Village) -> read Household {
+  require @role is :household
+
+  village.household(@name) else panic("a household needs to be on the map to have a token")
+}
 
 pub type People { tokens: config.Tokens, by_name: Map<Text, Person> }
 

@@ -2,17 +2,26 @@
 import shared_state { SharedState, Table, Visitor }
 import tasks
 import ./people { Person }
+import ./records { NoticeId }
 
 pub shared port Online = SharedState<Presence>
 
-data Session { id: Int, person: Person }
+// `first_notice` is the number of the first notice to be published after the session began.
+data Session { id: Int, first_notice: NoticeId }
 
 // A person has one session at most, which is kept under their name.
-pub type Presence { sessions: Table<Text, Session> = Table(), next_session: Int = 0 }
+pub type Presence {
+  pub readonly revision: Int = 0,  // This goes up with every change.
+  sessions: Table<Text, Session> = Table(),
+}
+
+pub fn Presence.new() -> Presence { Presence {} }
 
 fn Presence.visit_tables(edit self, edit visitor: Visitor) { @sessions.visit(edit visitor) }
 
 pub fn new() -> SharedState<Presence> { shared_state.new(Presence {}, Presence.visit_tables) }
+
+pub fn Presence.listening_from(self, name: Str) -> NoticeId? { @sessions.get(name)?.first_notice }
 
 // ## Arriving and leaving
 
@@ -21,11 +30,11 @@ pub fn new() -> SharedState<Presence> { shared_state.new(Presence {}, Presence.v
 pub unique type Seat { pub readonly person: Person, session: Int } cleanup leave(person, session)
 
 // A phone that lost its signal calls again before we notice, so a new session replaces an old one.
-pub fn join(person: Person) -> Seat {
+pub fn join(person: Person, first_notice: NoticeId) -> Seat {
   session = shared_state.change(Online, (presence, tx) => {
-    id = presence.next_session
-    presence.next_session += 1
-    presence.sessions.put(person.name, Session { id, person })
+    presence.revision += 1
+    id = presence.revision
+    presence.sessions.put(person.name, Session { id, first_notice })
     tx.wake_all(news_for(person))
     id
   })
@@ -35,7 +44,9 @@ pub fn join(person: Person) -> Seat {
 
 fn leave(person: Person, session: Int) {
   shared_state.change(Online, (presence, _) => {
-    if presence.has_session(person, session) { presence.sessions.remove(person.name) }
+    if not presence.has_session(person, session) { return }
+    presence.revision += 1
+    presence.sessions.remove(person.name)
   })
 }
 

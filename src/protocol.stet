@@ -4,12 +4,18 @@ import ./records { NoticeId }
 import ./refusal { Refusal }
 import ./words { Message, Name }
 
-pub type Request = ping | publish(neighborhoods: List<Name>, message: Message) | end(NoticeId)
+pub type Request =
+  | ping
+  | publish(neighborhoods: List<Name>, message: Message)
+  | end(NoticeId)
+  | status(NoticeId)
+  | got(NoticeId)
 
 pub fn Request.is_allowed_for(self, role: Role) -> Bool {
   match self {
     :ping => true
-    :publish(_, _) | :end(_) => role is :committee
+    :publish(_, _) | :end(_) | :status(_) => role is :committee
+    :got(_) => role is :household
   }
 }
 
@@ -28,7 +34,9 @@ pub fn parse(line: [u8]) -> Request {
     ("PING", []) => :ping
     ("PUBLISH", _) => parse_publish(arguments)
     ("END", [id]) => :end(parse_number(id))
-    ("PING" | "END", _) => fail Refusal.bad
+    ("STATUS", [id]) => :status(parse_number(id))
+    ("GOT", [id]) => :got(parse_number(id))
+    ("PING" | "END" | "STATUS" | "GOT", _) => fail Refusal.bad
     else => fail Refusal.unknown
   }
 }

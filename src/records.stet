@@ -16,16 +16,27 @@ pub fn Notice.addresses(self, household: Household) -> Bool {
   @neighborhoods.has(household.neighborhood)
 }
 
+// Word that a notice has reached a household.
+pub data Receipt { notice: NoticeId }
+
 pub type Records {
+  pub readonly revision: Int = 0,  // This goes up with every change.
   pub readonly next_notice: NoticeId = 1,
   notices: store.Table<NoticeId, Notice> = store.Table(),
+  receipts: store.Table<Text, List<Receipt>> = store.Table(),  // by household, for live notices
 }
 
 pub Records is store.Tables
 
 pub const database = saved_state.Database<Records>.new()
 
+pub fn Records.new() -> Records { Records {} }
+
 pub Records is saved_state.Stored {
+  fn add_to_change(_before: Records, edit after: Records, edit _tx: saved_state.Tx) {
+    after.revision += 1
+  }
+
   // This runs after every change, and nothing is saved if a rule is broken.
   fn rules(before: Records, after: Records, edit tx: saved_state.Tx) {
     ids_are_fresh = after.notices.all_changes(
@@ -63,6 +74,39 @@ pub fn Records.publish(edit self, notice: Notice) -> NoticeId {
 
 // Ending a notice twice is no mistake, since the first reply may have been lost.
 pub fn Records.end_notice(edit self, id: NoticeId) {
-  if not 1 <= id < @next_notice { fail Refusal.no_notice }
+  @check_was_published(id)
   @notices.remove(id)
+  for (household, receipts) in @receipts.all().to_list() {
+    kept = receipts.filter(receipt => receipt.notice != id)
+    if kept.is_empty() {
+      @receipts.remove(household)
+    } else if kept.size < receipts.size {
+      @receipts.put(household, kept)
+    }
+  }
+}
+
+pub fn Records.check_was_published(self, id: NoticeId) {
+  if not 1 <= id < @next_notice { fail Refusal.no_notice }
+}
+
+// ## Receipts
+
+pub fn Records.receipts_of(self, household: Str) -> List<Receipt> {
+  @receipts.get(household) else []
+}
+
+// Returns false if the household has a receipt already, or the notice has ended, as it may while
+// the receipt is on its way.
+pub fn Records.lacks_receipt(self, household: Household, id: NoticeId) -> Bool {
+  @check_was_published(id)
+  notice = @notices.get(id) else return false
+  if not notice.addresses(household) { fail Refusal.not_addressed }
+  not @receipts_of(household.name).any(receipt => receipt.notice == id)
+}
+
+pub fn Records.confirm(edit self, household: Household, id: NoticeId) {
+  if @lacks_receipt(household, id) {
+    @receipts.put(household.name, @receipts_of(household.name) + [Receipt { notice: id }])
+  }
 }

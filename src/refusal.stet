@@ -7,5 +7,7 @@ pub type Refusal =
   | bad              // An argument is missing, malformed or out of range.
   | no_neighborhood  // No household on the map is in that neighborhood.
   | no_notice        // No notice has had that number.
+  | ended            // That notice has ended.
+  | not_addressed    // That notice isn't for that household.
   | full             // Too many notices are live. End one first.
   | down             // The change couldn't be confirmed on disk. It's safe to send it again.

@@ -28,7 +28,7 @@ pub fn handle_connection(edit connection: listener.Connection, village: Village,
 
   connection.send("OK {person.role.name} {person.name}\n")
   connection.idle_timeout = forever  // A client may only listen.
-  serve(edit connection, village, presence.join(person))
+  serve(edit connection, village, presence.join(person, database.state().next_notice))
 }
 
 fn serve(edit connection: listener.Connection, village: Village, seat: Seat) {
@@ -59,7 +59,7 @@ fn serve(edit connection: listener.Connection, village: Village, seat: Seat) {
 fn news(edit feed: Feed, village: Village, person: Person) -> Text {
   var notices = database.state().live_notices()
   if person.role is :household {
-    household = village.household(person.name) else panic("only those on the map have tokens")
+    household = person.home(village)
     notices.retain((_, notice) => notice.addresses(household))
   }
 

@@ -2,7 +2,7 @@
 // after the person who uses it.
 import tasks
 import server/scenarios {
-  checkpoint, close, power_loss, run_command, send_sigterm, start, write_bytes, write_file,
+  checkpoint, close, power_loss, run_command, send_sigterm, start, wait, write_bytes, write_file,
 }
 
 with scenarios
@@ -268,5 +268,51 @@ test "a household confirms only its own notices, each by itself" {
     expect reply_to("cruz", "GOT 2") == "OK"
     expect status(3)[0] == "sent cruz confirmed"
     expect send("kapitan", "STATUS 2\nSTATUS 4") == ["ERR ended", "ERR no_notice"]
+  })
+}
+
+test "a phone that doesn't confirm within a minute is dropped, whatever else it sends" {
+  with_server(() => {
+    sign_in(["kapitan", "santos", "reyes"])
+    wait(10m)  // A household may be silent while it has nothing to confirm.
+    expect reply_to("kapitan", "PUBLISH poblacion Go") == "OK 1"
+    wait(55s)
+    expect reply_to("kapitan", "PUBLISH poblacion Now") == "OK 2"
+    expect send("santos", "GOT 1\nGOT 2").last() == "OK"
+    expect send("reyes", "GOT 2\nPING").last() == "OK"
+    expect status(1)[1] == "sent reyes unconfirmed"
+
+    wait(5s)
+    expect status(1) == ["sent santos confirmed", "uncovered reyes", "uncovered garcia"]
+    expect receive("reyes") == ["BYE silent"]
+    wait(10m)
+    expect send("santos", "PING") == ["OK"]
+  })
+}
+
+test "a line may arrive in pieces, with news in between, but it has to end" {
+  with_server(() => {
+    sign_in(["kapitan", "cruz", "peña", "santos"])
+    for name in ["cruz", "peña"] { expect exchange(name, "GO") == [] }
+    expect reply_to("kapitan", "PUBLISH riverside Go") == "OK 1"
+    expect exchange("cruz", "T 1\r\nPI") == ["NOTICE 1 riverside Go", "OK"]
+    expect send("cruz", "NG") == ["OK"]
+
+    expect send("santos", "PING".pad_end(8_192)) == ["OK"]
+    expect exchange("santos", "PING".pad_end(8_194)) == ["BYE too_long"]
+    wait(30s)
+    expect receive("peña") == ["NOTICE 1 riverside Go", "BYE silent"]
+  })
+}
+
+// ## Volunteers
+
+test "a volunteer who is silent for 90 seconds is dropped" {
+  with_server(() => {
+    sign_in(["ana", "ben"])
+    wait(88s)
+    expect send("ana", "PING") == ["OK"] and receive("ben") == []
+    wait(2s)
+    expect send("ana", "PING") == ["OK"] and receive("ben") == ["BYE silent"]
   })
 }

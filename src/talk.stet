@@ -1,5 +1,6 @@
 // Handles one connection: it signs the client in, and then answers each line and sends news.
 import net
+import tasks
 import server/listener
 import ./commands
 import ./feed { Feed }
@@ -10,6 +11,10 @@ import ./records { database }
 import ./village { Village }
 
 const max_line_size = 8_192
+
+// A phone that goes flat or loses its signal closes nothing, so only its silence shows it.
+const time_to_confirm = 60s
+const max_volunteer_silence = 90s
 
 pub const options: listener.Options = listener.Options {
   read_timeout: 30s,
@@ -27,20 +32,20 @@ pub fn handle_connection(edit connection: listener.Connection, village: Village,
   }
 
   connection.send("OK {person.role.name} {person.name}\n")
-  connection.idle_timeout = forever  // A client may only listen.
+  connection.idle_timeout = forever  // `deadline` says how long each role may be silent.
   serve(edit connection, village, presence.join(person, database.state().next_notice))
 }
 
 fn serve(edit connection: listener.Connection, village: Village, seat: Seat) {
-  var feed = Feed()
+  var feed = Feed(), last_heard = Clock.monotonic()
   loop {
     if seat.is_replaced() { return connection.send("BYE replaced\n") }
     seen = database.state().notice_changes()
     connection.send(news(edit feed, village, seat.person))
 
-    connection.mark_idle()
-    line = connection.read_line_or(
-      max_line_size,
+    line = next_line(
+      edit connection,
+      deadline(seat.person, feed, last_heard),
       presence.news_for(seat.person),
       () => seat.is_replaced() or database.state().notice_changes() != seen,
     ) else continue
@@ -53,6 +58,42 @@ fn serve(edit connection: listener.Connection, village: Village, seat: Seat) {
     }
 
     connection.send("{reply}\n")
+    last_heard = Clock.monotonic()
+  }
+}
+
+// Returns the time by which a client has to be heard from.
+fn deadline(person: Person, feed: Feed, last_heard: MonotonicTime) -> MonotonicTime? {
+  match person.role {
+    :household => {
+      (try feed.unconfirmed_since(database.state().receipts_of(person.name))) + time_to_confirm
+    }
+    :volunteer => last_heard + max_volunteer_silence
+    :committee => none
+  }
+}
+
+// Returns none if there's news before a whole line has arrived.
+fn next_line(
+  edit connection: listener.Connection,
+  by: MonotonicTime?,
+  key: tasks.Notify,
+  has_news: concurrent nonblocking fn() -> Bool,
+) -> List<u8>? {
+  connection.mark_idle()
+  loop {
+    timeout = if by is some(time) { max(time - Clock.monotonic(), 0s) } else { forever }
+    match connection.wait_for_more_input_or(key, timeout, has_news) {
+      :condition_met => return none
+      :timed_out => fail listener.EndReason.idle
+      :input => {
+        // One byte more than the limit may be a CR. Past that, read_line fails without waiting.
+        is_too_long = connection.buffered_size() > max_line_size + 1
+        if connection.buffered().has('\n') or is_too_long {
+          return connection.read_line(max_line_size)
+        }
+      }
+    }
   }
 }
 
@@ -63,7 +104,7 @@ fn news(edit feed: Feed, village: Village, person: Person) -> Text {
     notices.retain((_, notice) => notice.addresses(household))
   }
 
-  feed.tell_notices(notices)
+  feed.tell_notices(notices, Clock.monotonic())
 }
 
 // The listener calls this whenever a connection ends, unless handle_connection returned normally.

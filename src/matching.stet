@@ -1,0 +1,63 @@
+// Divides doors among volunteers, cheapest walk first. Both are known here only by their positions.
+
+// A door that a volunteer could be sent to.
+pub data Candidate { volunteer: Size, door: Size, cost: Int }
+
+// How many doors a volunteer has.
+pub spec fn load(owners: [Size?], volunteer: Int) -> Int {
+  owners.count(owner => owner is some(each) and each == volunteer)
+}
+
+// Returns each door's volunteer, if it has one. `room` has how many doors each volunteer will take.
+// Of two candidates that cost the same, the earlier goes first.
+pub fn assign(take candidates: List<Candidate>, room: [Size], door_count: Size) -> List<Size?> {
+  claim result.size == door_count
+
+  // Nobody gets more doors than they have room for.
+  claim every volunteer in 0..room.size { load(result, volunteer) <= room[volunteer] }
+
+  // A door goes only to one of its candidates.
+  claim every door in 0..door_count {
+    if result[door] is some(volunteer) {
+      volunteer < room.size
+        and any pair in old candidates { pair.door == door and pair.volunteer == volunteer }
+    }
+  }
+
+  // A door is left over only if all its candidates are full.
+  claim every pair in old candidates {
+    pair.door < door_count
+      and pair.volunteer < room.size
+      and (result[pair.door] is not none or load(result, pair.volunteer) == room[pair.volunteer])
+  }
+
+  candidates.sort_by_int(pair => pair.cost)
+  var owners: List<Size?> = List.filled(door_count, none), left = copy room
+  for at, pair in candidates {
+    invariant owners.size == door_count and left.size == room.size
+    invariant every volunteer in 0..room.size {
+      load(owners, volunteer) + left[volunteer] == room[volunteer]
+    }
+
+    invariant every door in 0..door_count {
+      if owners[door] is some(volunteer) {
+        volunteer < room.size
+          and any other in candidates { other.door == door and other.volunteer == volunteer }
+      }
+    }
+
+    invariant every done in candidates[..at] {
+      done.door < door_count
+        and done.volunteer < room.size
+        and (owners[done.door] is not none or left[done.volunteer] == 0)
+    }
+
+    is_free = owners[pair.door] is none
+    if left[pair.volunteer] > 0 and is_free {
+      owners[pair.door] = pair.volunteer
+      left[pair.volunteer] -= 1
+    }
+  }
+
+  owners
+}

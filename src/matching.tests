@@ -1,0 +1,25 @@
+// `costs` has a row for each volunteer, and in it the cost of each door.
+fn assign_by(costs: List<List<Int>>, room: List<Size>) -> List<Size?> {
+  var candidates = List<Candidate>()
+  for volunteer, row in costs {
+    for door, cost in row { candidates.push(Candidate { volunteer, door, cost }) }
+  }
+
+  assign(candidates, room, costs[0].size)
+}
+
+test "each door goes to the nearest volunteer who has room" {
+  expect assign_by([[10, 90, 20], [50, 30, 40]], [3, 3]) == [0, 1, 0]
+  expect assign_by([[10, 90, 20], [50, 30, 40]], [1, 3]) == [0, 1, 1]
+}
+
+test "when there's too little room, the farthest doors are left" {
+  expect assign_by([[30, 10, 20]], [2]) == [none, 0, 0]
+  expect assign_by([[30, 10, 20]], [0]) == [none, none, none]
+}
+
+test "a tie goes to the earlier volunteer and the earlier door" {
+  expect assign_by([[5, 5, 5], [5, 5, 5]], [1, 1]) == [0, 1, none]
+}
+
+expect assign([], [3], 2) == [none, none]

@@ -1,0 +1,169 @@
+// Decides which volunteer knocks on which door, and how they get there.
+import ./matching { Candidate, load }
+import ./village { HouseholdId, PlaceId }
+import ./walking { end_of_walk, is_open, Route, Terrain, Walks }
+import ./words { Name }
+
+// A volunteer who has a door counts as this many meters nearer to it, so that a small saving
+// doesn't change a list that someone is already walking.
+const head_start = 100
+
+// Where a volunteer is, and how many more doors they'll knock on.
+pub data Offer { volunteer: Name, place: PlaceId, doors: Size }
+
+// `is_waiting` and `owners` have an item for each household, and an owner is a position in
+// `offers`.
+pub type Plan {
+  pub readonly terrain: Terrain,
+  pub readonly offers: List<Offer>,
+  pub readonly is_waiting: List<Bool>,
+  pub readonly owners: List<Size?>,
+  walks: List<Walks>,
+}
+  claim @owners.size == @is_waiting.size and @is_waiting.size == @terrain.village.households.size
+  claim @walks.size == @offers.size
+  claim every at in 0..@offers.size { @walks[at].start == @offers[at].place }
+
+  // **Capacity.** Nobody has more doors than they offered.
+  claim every at in 0..@offers.size { load(@owners, at) <= @offers[at].doors }
+
+  // Only a household that's waiting has an owner, who is one of those who offered.
+  claim every home in 0..@owners.size {
+    if @owners[home] is some(at) { at < @offers.size and @is_waiting[home] }
+  }
+
+// `holders` has who each door was assigned to before.
+pub fn Plan.new(
+  take terrain: Terrain,
+  take offers: List<Offer>,
+  take is_waiting: List<Bool>,
+  holders: [Name?],
+) -> Plan {
+  require is_waiting.size == terrain.village.households.size and holders.size == is_waiting.size
+  claim identical(result.terrain, terrain)
+  claim result.offers == offers and result.is_waiting == is_waiting
+
+  // **Coverage.** A household is left waiting only if everyone who can reach it is full.
+  claim every home in 0..is_waiting.size {
+    every at in 0..offers.size {
+      if is_waiting[home] and can_reach(terrain, result.walks[at], home) {
+        result.owners[home] is not none or load(result.owners, at) == offers[at].doors
+      }
+    }
+  }
+
+  walks = offers.map(offer => terrain.walks_from(offer.place))
+  candidates = list_candidates(terrain, offers, walks, is_waiting, holders)
+  owners = matching.assign(candidates, offers.map(offer => offer.doors), is_waiting.size)
+  Plan { terrain, offers, is_waiting, owners, walks }
+}
+
+// Pairs each volunteer with each waiting household that they can reach.
+fn list_candidates(
+  terrain: Terrain,
+  offers: [Offer],
+  walks: [Walks],
+  is_waiting: [Bool],
+  holders: [Name?],
+) -> List<Candidate> {
+  require is_waiting.size == terrain.village.households.size
+  claim every pair in result { pair.door < is_waiting.size and is_waiting[pair.door] }
+  claim every at in 0..walks.size {
+    every home in 0..is_waiting.size {
+      if is_waiting[home] and can_reach(terrain, walks[at], home) { has_pair(result, at, home) }
+    }
+  }
+
+  var candidates = List<Candidate>()
+  for volunteer, from_there in walks {
+    invariant every at in 0..volunteer {
+      every home in 0..is_waiting.size {
+        if is_waiting[home] and can_reach(terrain, walks[at], home) {
+          has_pair(candidates, at, home)
+        }
+      }
+    }
+
+    candidates.append(
+      candidates_of(terrain, volunteer, offers[volunteer], from_there, is_waiting, holders)
+    )
+  }
+
+  candidates
+}
+
+fn candidates_of(
+  terrain: Terrain,
+  volunteer: Size,
+  offer: Offer,
+  walks: Walks,
+  is_waiting: [Bool],
+  holders: [Name?],
+) -> List<Candidate> {
+  require is_waiting.size == terrain.village.households.size
+  claim every pair in result { pair.door < is_waiting.size and is_waiting[pair.door] }
+  claim every home in 0..is_waiting.size {
+    if is_waiting[home] and can_reach(terrain, walks, home) { has_pair(result, volunteer, home) }
+  }
+
+  var candidates = List<Candidate>()
+  for door, household in terrain.village.households {
+    invariant every home in 0..door {
+      if is_waiting[home] and can_reach(terrain, walks, home) {
+        has_pair(candidates, volunteer, home)
+      }
+    }
+
+    if is_waiting[door] and walks.meters_to(household.place) is some(meters) {
+      cost = if holders[door] == offer.volunteer { meters - head_start } else { meters }
+      candidates.push(Candidate { volunteer, door, cost })
+    }
+  }
+
+  candidates
+}
+
+spec fn has_pair(candidates: [Candidate], volunteer: Int, door: Int) -> Bool {
+  any pair in candidates { pair.volunteer == volunteer and pair.door == door }
+}
+
+spec fn can_reach(terrain: Terrain, walks: Walks, home: HouseholdId) -> Bool {
+  walks.meters_to(terrain.village.households[home].place) is not none
+}
+
+pub fn Plan.holder(self, household: HouseholdId) -> Name? {
+  @offers[try @owners[household]].volunteer
+}
+
+pub data Door { household: HouseholdId, route: Route }
+
+// Returns the doors of the volunteer who made `offers[at]`, nearest first.
+pub fn Plan.doors(self, at: Size) -> List<Door> {
+  require at < @offers.size
+  claim result.size <= @offers[at].doors
+
+  // The list has exactly this volunteer's doors.
+  claim every door in result { @owners.get(door.household) == some(some(at)) }
+  claim every home in 0..@owners.size {
+    if @owners[home] == at {
+      any door in result { door.household == home }
+    }
+  }
+
+  claim every door in result {
+    every path in door.route.paths { is_open(@terrain.village, @terrain.closed, path) }
+  }
+
+  var doors = List<Door>()
+  for household, owner in @owners {
+    invariant doors.size == load(@owners[..household], at)
+
+    if owner == at {
+      place = @terrain.village.households[household].place
+      doors.push(Door { household, route: @terrain.route(@walks[at], place) })
+    }
+  }
+
+  doors.sort_by_int(door => door.route.meters)
+  doors
+}

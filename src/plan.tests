@@ -1,0 +1,51 @@
+import ./village as maps
+
+// One road, with a household at each end and one in the middle.
+const road = """
+  place west
+  place near-middle
+  place middle
+  place east
+  path a west near-middle 440
+  path b near-middle middle 60
+  path bridge middle east 500
+  household w all west
+  household m all middle
+  household e all east
+  """
+
+fn plan_for(offers: [(Name, Str, Size)], holders: [Name?], closed: List<Text> = []) -> Plan {
+  map = maps.parse(road)
+  Plan(
+    Terrain(Frozen.of(map), Set.of(closed)),
+    offers.map(((volunteer, place, doors)) => {
+      Offer { volunteer, place: map.place_id(place) else panic("no such place"), doors }
+    }),
+    [true, true, true],
+    holders,
+  )
+}
+
+fn Plan.summary(self) -> Text {
+  List.filled_by(3, home => "{@holder(home) else "-"}").join(" ")
+}
+
+const nobody: List<Name?> = [none, none, none]
+
+test "doors go to whoever is nearest by the open paths" {
+  offers: List<(Name, Str, Size)> = [("ana", "west", 3), ("ben", "middle", 3)]
+  expect plan_for(offers, nobody).summary() == "ana ben ben"
+  expect plan_for(offers, nobody, closed: ["bridge"]).summary() == "ana ben -"
+}
+
+test "a door changes hands for a large saving, but not for a small one" {
+  holders: List<Name?> = ["ana", "ana", "ana"]
+  expect plan_for([("ana", "near-middle", 3), ("ben", "middle", 3)], holders).summary()
+    == "ana ana ana"
+  expect plan_for([("ana", "west", 3), ("ben", "middle", 3)], holders).summary() == "ana ben ben"
+}
+
+test "a list has the nearest door first" {
+  doors = plan_for([("ana", "east", 2)], nobody).doors(0)
+  expect doors.map(door => (door.household, door.route.meters)) == [(2, 0), (1, 500)]
+}

@@ -1,21 +1,20 @@
 // Carries out the requests of people who have signed in.
 import error
 import server/rules
-import ./board { Standing }
+import ./board { Board, Listing }
 import ./latest
-import ./people { Person }
-import ./presence
+import ./presence { Seat }
 import ./protocol { Request }
 import ./records { database, Notice, NoticeId, Records }
 import ./refusal { Refusal }
 import ./village { Household, Village }
 
 // Returns the reply. A request that's saved gets its reply only once it's on disk.
-pub fn run(village: Village, person: Person, request: Request) -> Text {
+pub fn run(village: Village, seat: Seat, request: Request) -> Text {
   // Only the committee publishes.
-  claim if person.role is not :committee { publish never called }
+  claim if seat.person.role is not :committee { publish never called }
 
-  if not request.is_allowed_for(person.role) { fail Refusal.forbidden }
+  if not request.is_allowed_for(seat.person.role) { fail Refusal.forbidden }
   match request {
     :ping => "OK"
     :publish(neighborhoods, message) => publish(village, Notice { neighborhoods, message })
@@ -24,7 +23,11 @@ pub fn run(village: Village, person: Person, request: Request) -> Text {
       "OK"
     }
     :status(id) => status(id)
-    :got(id) => confirm(person.home(village), id)
+    :got(id) => confirm(seat.person.home(village), id)
+    :offer(doors, place) => {
+      seat.offer(village.place_id(place) else fail Refusal.no_place, doors)
+      "OK"
+    }
   }
 }
 
@@ -39,23 +42,22 @@ fn publish(village: Village, notice: Notice) -> Text {
 fn status(id: NoticeId) -> Text {
   database.state().check_was_published(id)
   board = latest.board()
-  if not board.facts.notices.has(id) { fail Refusal.ended }
+  if not board.notices.has(id) { fail Refusal.ended }
 
   listings = board.listings(id)
   var reply = "OK {listings.size}"
-  for listing in listings {
-    name = board.facts.village.households[listing.household].name
-    reply.add("\n{describe(listing.standing, name)}")
-  }
+  for listing in listings { reply.add("\n{describe(board, listing)}") }
 
   reply
 }
 
 // The name doesn't come first, where a household called OK or BYE could pass for something else.
-fn describe(standing: Standing, household: Str) -> Text {
-  match standing {
+fn describe(board: Board, listing: Listing) -> Text {
+  household = board.village().households[listing.household].name
+  match listing.standing {
     :sent(true) => "sent {household} confirmed"
     :sent(false) => "sent {household} unconfirmed"
+    :assigned(at) => "assigned {household} {board.plan.offers[at].volunteer}"
     :uncovered => "uncovered {household}"
   }
 }
@@ -83,5 +85,6 @@ fn save<T: Copy + Owned>(apply: pure fn(edit Records) -> T fails Refusal uses no
 unique type Announcement { notice_changes: Int } cleanup announce(notice_changes)
 
 fn announce(earlier_notice_changes: Int) {
-  if database.state().notice_changes() != earlier_notice_changes { presence.wake_everyone() }
+  if database.state().notice_changes() != earlier_notice_changes { presence.wake_households() }
+  presence.wake_board_followers()
 }

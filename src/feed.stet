@@ -1,10 +1,24 @@
 // Works out what a client hasn't been told yet. A feed compares the present with what it last sent,
 // so a slow client skips ahead, and nothing queues up for it.
+import ./board { Board, Errand }
+import ./people { Person }
 import ./records { Notice, NoticeId, Receipt }
+import ./village { Village }
 
-pub type Feed { sent_at: Map<NoticeId, MonotonicTime> = Map() }
+pub type Feed { sent_at: Map<NoticeId, MonotonicTime> = Map(), errands: List<Errand>? = none }
 
 pub fn Feed.new() -> Feed { Feed {} }
+
+// Returns the news for a volunteer or a member of the committee. The notices come first, since the
+// other lines refer to them.
+pub fn Feed.tell_board(edit self, board: Board, person: Person, now: MonotonicTime) -> Text {
+  var lines = @tell_notices(board.notices, now)
+  if person.role is :volunteer {
+    lines.add(@tell_errands(board.village(), board.errands(person.name)))
+  }
+
+  lines
+}
 
 // `live` is all the notices that this client should have.
 pub fn Feed.tell_notices(edit self, live: Map<NoticeId, Notice>, now: MonotonicTime) -> Text {
@@ -21,6 +35,21 @@ pub fn Feed.tell_notices(edit self, live: Map<NoticeId, Notice>, now: MonotonicT
     }
   }
 
+  lines
+}
+
+fn Feed.tell_errands(edit self, village: Village, take errands: List<Errand>) -> Text {
+  if @errands == errands { return "" }
+  var lines = "DOORS {errands.size}\n"
+  for errand in errands {
+    home = village.households[errand.household]
+    notices = errand.notices.map(id => "{id}").join(",")
+    lines.add("DOOR {home.name} {notices} {village.places[home.place]} {errand.route.meters}")
+    for path in errand.route.paths { lines.add(" {village.paths[path].name}") }
+    lines.add("\n")
+  }
+
+  @errands = errands
   lines
 }
 

@@ -14,8 +14,7 @@ pub type Cache { version: Version?, board: Frozen<Board> }
 pub data Version { records: Int, presence: Int }
 
 pub fn new(village: Frozen<Village>) -> SharedState<Cache> {
-  empty = Board(gather_facts(village, Records.new(), Presence.new()))
-  shared_state.new(Cache { version: none, board: Frozen.of(empty) })
+  shared_state.new(Cache { version: none, board: Frozen.of(Board(village)) })
 }
 
 pub fn version() -> Version {
@@ -32,20 +31,19 @@ pub fn board() -> Frozen<Board> {
   if cache.version == now { return cache.board }
 
   saved = database.state()
-  facts =
-    shared_state.read(Online, online => gather_facts(cache.board.facts.village, saved, online))
-  fresh = Frozen.of(Board(facts))
+  facts = shared_state.read(Online, online => gather_facts(cache.board.village(), saved, online))
+  fresh = Frozen.of(cache.board.next(facts))
   shared_state.change(Latest, (kept, _) => { kept = Cache { version: now, board: fresh } })
   fresh
 }
 
-fn gather_facts(village: Frozen<Village>, saved: Records, online: Presence) -> Facts {
+fn gather_facts(village: Village, saved: Records, online: Presence) -> Facts {
   Facts {
-    village,
     notices: saved.live_notices(),
     contacts: village.households.map(household => Contact {
       receipts: saved.receipts_of(household.name),
       listening_from: online.listening_from(household.name),
     }),
+    offers: online.offers(),
   }
 }

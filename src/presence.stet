@@ -2,12 +2,14 @@
 import shared_state { SharedState, Table, Visitor }
 import tasks
 import ./people { Person }
+import ./plan { Offer }
 import ./records { NoticeId }
+import ./village { PlaceId }
 
 pub shared port Online = SharedState<Presence>
 
 // `first_notice` is the number of the first notice to be published after the session began.
-data Session { id: Int, first_notice: NoticeId }
+data Session { id: Int, first_notice: NoticeId, offer: Offer? = none }
 
 // A person has one session at most, which is kept under their name.
 pub type Presence {
@@ -15,13 +17,21 @@ pub type Presence {
   sessions: Table<Text, Session> = Table(),
 }
 
-pub fn Presence.new() -> Presence { Presence {} }
-
 fn Presence.visit_tables(edit self, edit visitor: Visitor) { @sessions.visit(edit visitor) }
 
 pub fn new() -> SharedState<Presence> { shared_state.new(Presence {}, Presence.visit_tables) }
 
 pub fn Presence.listening_from(self, name: Str) -> NoticeId? { @sessions.get(name)?.first_notice }
+
+// Returns the offers in the order of the volunteers' names.
+pub fn Presence.offers(self) -> List<Offer> {
+  var offers = List<Offer>()
+  @sessions.each((_, session) => {
+    if session.offer is some(offer) { offers.push(offer) }
+  })
+
+  offers.sorted_by(offer => offer.volunteer)
+}
 
 // ## Arriving and leaving
 
@@ -36,6 +46,7 @@ pub fn join(person: Person, first_notice: NoticeId) -> Seat {
     id = presence.revision
     presence.sessions.put(person.name, Session { id, first_notice })
     tx.wake_all(news_for(person))
+    tx.wake_all(board_changed)
     id
   })
 
@@ -43,10 +54,11 @@ pub fn join(person: Person, first_notice: NoticeId) -> Seat {
 }
 
 fn leave(person: Person, session: Int) {
-  shared_state.change(Online, (presence, _) => {
+  shared_state.change(Online, (presence, tx) => {
     if not presence.has_session(person, session) { return }
     presence.revision += 1
     presence.sessions.remove(person.name)
+    tx.wake_all(board_changed)
   })
 }
 
@@ -58,15 +70,43 @@ fn Presence.has_session(self, person: Person, id: Int) -> Bool {
   @sessions.get(person.name) is some(session) and session.id == id
 }
 
+// ## Offering
+
+// The offer replaces any earlier one, and lasts as long as the session.
+pub fn Seat.offer(self, place: PlaceId, doors: Size) {
+  shared_state.change(Online, (presence, tx) => {
+    if not presence.has_session(@person, @session) { return }
+    presence.revision += 1
+    presence.sessions.at_to_edit(@person.name).offer = Offer {
+      volunteer: @person.name,
+      place,
+      doors,
+    }
+
+    tx.wake_all(board_changed)
+  })
+}
+
 // ## Waking connections
 
-const news = tasks.Notify.new()
+// Volunteers and the committee follow the whole board. There are thousands of households, so each
+// is woken by itself, and only for a notice or a newer session.
+const board_changed = tasks.Notify.new()
+const household_news = tasks.Notify.new()
 
 // Returns what a person's connection waits on.
-pub fn news_for(person: Person) -> tasks.Notify { news.derive_from_text(person.name) }
+pub fn news_for(person: Person) -> tasks.Notify {
+  if person.role is :household {
+    household_news.derive_from_text(person.name)
+  } else {
+    board_changed
+  }
+}
 
-pub fn wake_everyone() {
+pub fn wake_board_followers() { board_changed.wake_all() }
+
+pub fn wake_households() {
   for name in shared_state.read(Online, presence => presence.sessions.keys()) {
-    news.derive_from_text(name).wake_all()
+    household_news.derive_from_text(name).wake_all()
   }
 }

@@ -4,18 +4,23 @@ import ./records { NoticeId }
 import ./refusal { Refusal }
 import ./words { Message, Name }
 
+// This keeps a door list short enough to read on a phone.
+type DoorCount = Int where 0 <= it <= 50
+
 pub type Request =
   | ping
   | publish(neighborhoods: List<Name>, message: Message)
   | end(NoticeId)
   | status(NoticeId)
   | got(NoticeId)
+  | offer(doors: DoorCount, place: Name)
 
 pub fn Request.is_allowed_for(self, role: Role) -> Bool {
   match self {
     :ping => true
     :publish(_, _) | :end(_) | :status(_) => role is :committee
     :got(_) => role is :household
+    :offer(_, _) => role is :volunteer
   }
 }
 
@@ -36,7 +41,10 @@ pub fn parse(line: [u8]) -> Request {
     ("END", [id]) => :end(parse_number(id))
     ("STATUS", [id]) => :status(parse_number(id))
     ("GOT", [id]) => :got(parse_number(id))
-    ("PING" | "END" | "STATUS" | "GOT", _) => fail Refusal.bad
+    ("OFFER", [doors, place]) => {
+      :offer(DoorCount.of(parse_number(doors)) else fail Refusal.bad, parse_name(place))
+    }
+    ("PING" | "END" | "STATUS" | "GOT" | "OFFER", _) => fail Refusal.bad
     else => fail Refusal.unknown
   }
 }
@@ -56,4 +64,6 @@ fn parse_name(word: Str) -> Name { Name.of(word) else fail Refusal.bad }
 expect parse("PUBLISH b,a,b  Go  now ") == :publish(["a", "b"], "Go  now")
 expect parse(each("PUBLISH", "PUBLISH a", "PUBLISH a, Go", "PUBLISH a Go\rOK")) fails :bad
 expect parse(each("END", "END x", "END -1", "END 1 2", "END 99999999999999999999")) fails :bad
+expect parse("OFFER 50 plaza") == :offer(50, "plaza")
+expect parse(each("OFFER 51 plaza", "OFFER -1 plaza", "OFFER 3", "OFFER plaza 3")) fails :bad
 expect parse(each("", "publish a Go", "GET / HTTP/1.1")) fails :unknown

@@ -30,8 +30,6 @@ pub Records is store.Tables
 
 pub const database = saved_state.Database<Records>.new()
 
-pub fn Records.new() -> Records { Records {} }
-
 pub Records is saved_state.Stored {
   fn add_to_change(_before: Records, edit after: Records, edit _tx: saved_state.Tx) {
     after.revision += 1

@@ -4,6 +4,7 @@ import tasks
 import server/listener
 import ./commands
 import ./feed { Feed }
+import ./latest
 import ./people { People, Person }
 import ./presence { Seat }
 import ./protocol
@@ -37,21 +38,22 @@ pub fn handle_connection(edit connection: listener.Connection, village: Village,
 }
 
 fn serve(edit connection: listener.Connection, village: Village, seat: Seat) {
-  var feed = Feed(), last_heard = Clock.monotonic()
+  var feed = Feed(), told: Version? = none, last_heard = Clock.monotonic()
   loop {
     if seat.is_replaced() { return connection.send("BYE replaced\n") }
-    seen = database.state().notice_changes()
-    connection.send(news(edit feed, village, seat.person))
+    version = version_for(seat.person)
+    if told != version { connection.send(news(edit feed, village, seat.person)) }
+    told = version
 
     line = next_line(
       edit connection,
       deadline(seat.person, feed, last_heard),
       presence.news_for(seat.person),
-      () => seat.is_replaced() or database.state().notice_changes() != seen,
+      () => seat.is_replaced() or version_for(seat.person) != version,
     ) else continue
 
     connection.flush()  // Earlier replies shouldn't wait while this request is saved.
-    reply = commands.run(village, seat.person, protocol.parse(line)) catch refusal {
+    reply = commands.run(village, seat, protocol.parse(line)) catch refusal {
       // The client may be speaking another protocol, so its later lines mustn't run as commands.
       if refusal is :unknown { return connection.send("ERR unknown\n") }
       "ERR {refusal.name}"
@@ -97,14 +99,21 @@ fn next_line(
   }
 }
 
-fn news(edit feed: Feed, village: Village, person: Person) -> Text {
-  var notices = database.state().live_notices()
-  if person.role is :household {
-    household = person.home(village)
-    notices.retain((_, notice) => notice.addresses(household))
-  }
+// The version of what a person follows, which differs whenever there may be news for them.
+type Version = of_notices(Int) | of_board(latest.Version)
 
-  feed.tell_notices(notices, Clock.monotonic())
+fn version_for(person: Person) -> Version {
+  if person.role is :household { return :of_notices(database.state().notice_changes()) }
+  :of_board(latest.version())
+}
+
+fn news(edit feed: Feed, village: Village, person: Person) -> Text {
+  now = Clock.monotonic()
+  if person.role is not :household { return feed.tell_board(latest.board(), person, now) }
+
+  var notices = database.state().live_notices()
+  notices.retain((_, notice) => notice.addresses(person.home(village)))
+  feed.tell_notices(notices, now)
 }
 
 // The listener calls this whenever a connection ends, unless handle_connection returned normally.

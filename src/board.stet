@@ -10,7 +10,12 @@ import ./walking { Route, Terrain }
 pub data Contact { receipts: List<Receipt>, listening_from: NoticeId? }
 
 // All that can change. There's a contact for each household on the map.
-pub data Facts { notices: Map<NoticeId, Notice>, contacts: List<Contact>, offers: List<Offer> }
+pub data Facts {
+  notices: Map<NoticeId, Notice>,
+  contacts: List<Contact>,
+  offers: List<Offer>,
+  closed: Set<Text>,
+}
 
 // `assigned` holds a position in the plan's offers.
 pub type Standing = sent(is_confirmed: Bool) | assigned(Size) | uncovered
@@ -55,11 +60,14 @@ pub fn Board.next(self, take facts: Facts) -> Board {
   })
 
   // Most changes, such as a phone's confirmation, leave the plan as it is.
-  plan = if @plan.is_waiting == is_waiting and @plan.offers == facts.offers {
+  is_unchanged = @plan.is_waiting == is_waiting
+    and @plan.offers == facts.offers
+    and @plan.terrain.closed == facts.closed
+  plan = if is_unchanged {
     @plan
   } else {
     holders = List.filled_by(is_waiting.size, household => @plan.holder(household))
-    Frozen.of(Plan(@plan.terrain, facts.offers, is_waiting, holders))
+    Frozen.of(Plan(Terrain(@plan.terrain.village, facts.closed), facts.offers, is_waiting, holders))
   }
 
   Board { notices: facts.notices, contacts: facts.contacts, plan }

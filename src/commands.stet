@@ -11,17 +11,17 @@ import ./village { Household, Village }
 
 // Returns the reply. A request that's saved gets its reply only once it's on disk.
 pub fn run(village: Village, seat: Seat, request: Request) -> Text {
-  // Only the committee publishes.
-  claim if seat.person.role is not :committee { publish never called }
+  // Only the committee publishes or ends a notice, closes or opens a path, or sees the listings.
+  claim if seat.person.role is not :committee {
+    publish never called and end never called and set_path never called and status never called
+  }
 
   if not request.is_allowed_for(seat.person.role) { fail Refusal.forbidden }
   match request {
     :ping => "OK"
     :publish(neighborhoods, message) => publish(village, Notice { neighborhoods, message })
-    :end(id) => {
-      save(records => records.end_notice(id))
-      "OK"
-    }
+    :end(id) => end(id)
+    :set_path(name, is_open) => set_path(village, name, is_open)
     :status(id) => status(id)
     :got(id) => confirm(seat.person.home(village), id)
     :offer(doors, place) => {
@@ -37,6 +37,17 @@ fn publish(village: Village, notice: Notice) -> Text {
   }
 
   "OK {save(records => records.publish(notice))}"
+}
+
+fn end(id: NoticeId) -> Text {
+  save(records => records.end_notice(id))
+  "OK"
+}
+
+fn set_path(village: Village, name: Str, is_open: Bool) -> Text {
+  if not village.has_path(name) { fail Refusal.no_path }
+  save(records => records.set_path(name, is_open))
+  "OK"
 }
 
 fn status(id: NoticeId) -> Text {

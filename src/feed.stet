@@ -5,14 +5,18 @@ import ./people { Person }
 import ./records { Notice, NoticeId, Receipt }
 import ./village { Village }
 
-pub type Feed { sent_at: Map<NoticeId, MonotonicTime> = Map(), errands: List<Errand>? = none }
+pub type Feed {
+  sent_at: Map<NoticeId, MonotonicTime> = Map(),
+  closed: Set<Text> = Set(),
+  errands: List<Errand>? = none,
+}
 
 pub fn Feed.new() -> Feed { Feed {} }
 
 // Returns the news for a volunteer or a member of the committee. The notices come first, since the
 // other lines refer to them.
 pub fn Feed.tell_board(edit self, board: Board, person: Person, now: MonotonicTime) -> Text {
-  var lines = @tell_notices(board.notices, now)
+  var lines = @tell_notices(board.notices, now) + @tell_paths(board.plan.terrain.closed)
   if person.role is :volunteer {
     lines.add(@tell_errands(board.village(), board.errands(person.name)))
   }
@@ -35,6 +39,14 @@ pub fn Feed.tell_notices(edit self, live: Map<NoticeId, Notice>, now: MonotonicT
     }
   }
 
+  lines
+}
+
+fn Feed.tell_paths(edit self, closed: Set<Text>) -> Text {
+  var lines = ""
+  for path in closed.difference(@closed) { lines.add("CLOSED {path}\n") }
+  for path in @closed.difference(closed) { lines.add("OPENED {path}\n") }
+  @closed = closed
   lines
 }
 

@@ -45,5 +45,6 @@ fn gather_facts(village: Village, saved: Records, online: Presence) -> Facts {
       listening_from: online.listening_from(household.name),
     }),
     offers: online.offers(),
+    closed: Set.of(saved.closed_path_names()),
   }
 }

@@ -51,6 +51,10 @@ fn main() {
   with saved_state.Store = database.open_in(data, saved_state.Options {}),
       Online = presence.new(),
       Latest = latest.new(map) {
+    if database.state().name_missing_from(map) is some(name) {
+      fail config.exit_error(2, "{name} is closed or has a live notice, but isn't on the map")
+    }
+
     database.upkeep().run(() => run_listener(options.listen, map, members))
   }
 }

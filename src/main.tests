@@ -98,6 +98,16 @@ test "a mistake in the tokens stops the server from starting" {
   })
 }
 
+test "a map that has lost a closed path or an addressed neighborhood is refused" {
+  name = each("bamboo-bridge", "riverside")
+  with_server(() => {
+    sign_in(["kapitan"])
+    _ = send("kapitan", "CLOSE bamboo-bridge\nPUBLISH riverside Go")
+    complaint = complaint_about("village.txt", demo_map.utf8_lossy().replace(name, "renamed"))
+    expect complaint.contains(name) and complaint.contains("isn't on the map")
+  })
+}
+
 // ## Signing in
 
 test "a token says who someone is" {
@@ -129,6 +139,8 @@ test "each role can use only its own commands" {
       ("PUBLISH poblacion Go", "kapitan"),
       ("END 1", "kapitan"),
       ("STATUS 1", "kapitan"),
+      ("CLOSE river-walk", "kapitan"),
+      ("OPEN river-walk", "kapitan"),
       ("GOT 1", "cruz"),
       ("OFFER 1 plaza", "ana"),
     ] {
@@ -393,5 +405,37 @@ test "a door joins a list when its phone drops, and leaves it when the phone con
     expect receive("ana") == []
     expect send("peña", "GOT 1") == ["OK"]
     expect receive("ana") == ["DOORS 1", "DOOR cruz 1 landing 250 river-walk"]
+  })
+}
+
+// ## Paths
+
+test "a route goes around a closed bridge, and doors that are cut off are uncovered" {
+  with_server(() => {
+    warn_riverside()
+    expect send("ana", "OFFER 1 plaza").last() == "DOOR cruz 1 landing 120 bamboo-bridge"
+    expect reply_to("kapitan", "CLOSE bamboo") == "ERR no_path"
+    expect reply_to("kapitan", "CLOSE bamboo-bridge") == "OK"
+    expect receive("ana")
+      == ["CLOSED bamboo-bridge", "DOORS 1", "DOOR peña 1 fishpond 450 chapel-road steel-bridge"]
+
+    expect reply_to("kapitan", "CLOSE steel-bridge") == "OK"
+    expect receive("ana") == ["CLOSED steel-bridge", "DOORS 0"]
+    expect status(1).all(line => line.starts_with("uncovered"))
+
+    expect reply_to("kapitan", "OPEN bamboo-bridge") == "OK"
+    expect receive("ana")
+      == ["OPENED bamboo-bridge", "DOORS 1", "DOOR cruz 1 landing 120 bamboo-bridge"]
+  })
+}
+
+test "a closed path stays closed through a power failure" {
+  with_server(() => {
+    warn_riverside()
+    expect reply_to("kapitan", "CLOSE bamboo-bridge") == "OK"
+    restart(["ana"])
+    expect hello("ana") == ["NOTICE 1 riverside Go", "CLOSED bamboo-bridge", "DOORS 0"]
+    expect send("ana", "OFFER 1 plaza").last()
+      == "DOOR peña 1 fishpond 450 chapel-road steel-bridge"
   })
 }

@@ -12,13 +12,14 @@ pub type Request =
   | publish(neighborhoods: List<Name>, message: Message)
   | end(NoticeId)
   | status(NoticeId)
+  | set_path(name: Name, is_open: Bool)
   | got(NoticeId)
   | offer(doors: DoorCount, place: Name)
 
 pub fn Request.is_allowed_for(self, role: Role) -> Bool {
   match self {
     :ping => true
-    :publish(_, _) | :end(_) | :status(_) => role is :committee
+    :publish(_, _) | :end(_) | :status(_) | :set_path(_, _) => role is :committee
     :got(_) => role is :household
     :offer(_, _) => role is :volunteer
   }
@@ -40,11 +41,13 @@ pub fn parse(line: [u8]) -> Request {
     ("PUBLISH", _) => parse_publish(arguments)
     ("END", [id]) => :end(parse_number(id))
     ("STATUS", [id]) => :status(parse_number(id))
+    ("CLOSE", [path]) => :set_path(parse_name(path), false)
+    ("OPEN", [path]) => :set_path(parse_name(path), true)
     ("GOT", [id]) => :got(parse_number(id))
     ("OFFER", [doors, place]) => {
       :offer(DoorCount.of(parse_number(doors)) else fail Refusal.bad, parse_name(place))
     }
-    ("PING" | "END" | "STATUS" | "GOT" | "OFFER", _) => fail Refusal.bad
+    ("PING" | "END" | "STATUS" | "CLOSE" | "OPEN" | "GOT" | "OFFER", _) => fail Refusal.bad
     else => fail Refusal.unknown
   }
 }

@@ -2,7 +2,7 @@
 import server/saved_state
 import server/store
 import ./refusal { Refusal }
-import ./village { Household }
+import ./village { Household, Village }
 import ./words { Message, Name }
 
 pub const max_live_notices = 32
@@ -19,11 +19,14 @@ pub fn Notice.addresses(self, household: Household) -> Bool {
 // Word that a notice has reached a household.
 pub data Receipt { notice: NoticeId }
 
+data Closure {}
+
 pub type Records {
   pub readonly revision: Int = 0,  // This goes up with every change.
   pub readonly next_notice: NoticeId = 1,
   notices: store.Table<NoticeId, Notice> = store.Table(),
   receipts: store.Table<Text, List<Receipt>> = store.Table(),  // by household, for live notices
+  closed_paths: store.Table<Text, Closure> = store.Table(),
 }
 
 pub Records is store.Tables
@@ -107,4 +110,30 @@ pub fn Records.confirm(edit self, household: Household, id: NoticeId) {
   if @lacks_receipt(household, id) {
     @receipts.put(household.name, @receipts_of(household.name) + [Receipt { notice: id }])
   }
+}
+
+// ## Paths
+
+pub fn Records.closed_path_names(self) -> List<Text> { @closed_paths.all().keys() }
+
+pub fn Records.set_path(edit self, name: Str, is_open: Bool) {
+  if is_open { @closed_paths.remove(name) } else { @closed_paths.put(name, Closure {}) }
+}
+
+// ## A new map
+
+// Returns a closed path, or a live notice's neighborhood, that the map lacks. If either has been
+// renamed, carrying on would open the path or drop the households without a word.
+pub fn Records.name_missing_from(self, village: Village) -> Text? {
+  for path in @closed_path_names() {
+    if not village.has_path(path) { return path }
+  }
+
+  for _, notice in @live_notices() {
+    for neighborhood in notice.neighborhoods {
+      if not village.has_neighborhood(neighborhood) { return neighborhood }
+    }
+  }
+
+  none
 }

@@ -7,6 +7,7 @@ pub type Refusal =
   | bad              // An argument is missing, malformed or out of range.
   | no_neighborhood  // No household on the map is in that neighborhood.
   | no_place         // The map has no such place.
+  | no_path          // The map has no such path.
   | no_notice        // No notice has had that number.
   | ended            // That notice has ended.
   | not_addressed    // That notice isn't for that household.

@@ -4,6 +4,7 @@ import ./plan { Offer, Plan }
 import ./records { Notice, NoticeId, Receipt }
 import ./village { Household, HouseholdId, Village }
 import ./walking { Route, Terrain }
+import ./words { Name }
 
 // What's known of one household. If its phone is connected, `listening_from` is the first notice
 // that was published after it connected.
@@ -18,13 +19,16 @@ pub data Facts {
 }
 
 // `assigned` holds a position in the plan's offers.
-pub type Standing = sent(is_confirmed: Bool) | assigned(Size) | uncovered
+pub type Standing = sent(is_confirmed: Bool) | visited(Name) | assigned(Size) | uncovered
 
 // Returns none if the household still needs a knock. A phone that was connected when the notice
 // went out is trusted until it confirms or drops. One that connects later has to confirm first, or
 // a weak signal would keep taking its door off a volunteer's list.
 fn Contact.reached_by(self, id: NoticeId) -> Standing? {
-  if @receipts.any(receipt => receipt.notice == id) { return :sent(true) }
+  if @receipts.first_where(receipt => receipt.notice == id) is some(found) {
+    return if found.visitor is some(volunteer) { :visited(volunteer) } else { :sent(true) }
+  }
+
   if @listening_from is some(first) and first <= id { :sent(false) } else { none }
 }
 
@@ -103,7 +107,7 @@ fn Board.standing(self, id: NoticeId, household: HouseholdId) -> Standing {
 pub data Errand { household: HouseholdId, notices: List<NoticeId>, route: Route }
 
 pub fn Board.errands(self, volunteer: Str) -> List<Errand> {
-  at = @plan.offers.find_where(offer => offer.volunteer == volunteer) else return []
+  at = @plan.find_offer(volunteer) else return []
   @plan.doors(at).map(door => Errand {
     household: door.household,
     notices: @awaited_by(door.household),

@@ -3,11 +3,13 @@ import error
 import server/rules
 import ./board { Board, Listing }
 import ./latest
+import ./plan { Offer }
+import ./pledge { Pledge }
 import ./presence { Seat }
 import ./protocol { Request }
-import ./records { database, Notice, NoticeId, Records }
+import ./records { database, Notice, NoticeId, Receipt, Records }
 import ./refusal { Refusal }
-import ./village { Household, Village }
+import ./village { Household, PlaceId, Village }
 
 // Returns the reply. A request that's saved gets its reply only once it's on disk.
 pub fn run(village: Village, seat: Seat, request: Request) -> Text {
@@ -24,9 +26,9 @@ pub fn run(village: Village, seat: Seat, request: Request) -> Text {
     :set_path(name, is_open) => set_path(village, name, is_open)
     :status(id) => status(id)
     :got(id) => confirm(seat.person.home(village), id)
-    :offer(doors, place) => {
-      seat.offer(village.place_id(place) else fail Refusal.no_place, doors)
-      "OK"
+    :offer(doors, place) => offer(seat, village.place_id(place) else fail Refusal.no_place, doors)
+    :visited(name, notices) => {
+      report_visit(seat, village.household(name) else fail Refusal.no_household, notices)
     }
   }
 }
@@ -68,6 +70,7 @@ fn describe(board: Board, listing: Listing) -> Text {
   match listing.standing {
     :sent(true) => "sent {household} confirmed"
     :sent(false) => "sent {household} unconfirmed"
+    :visited(volunteer) => "visited {household} {volunteer}"
     :assigned(at) => "assigned {household} {board.plan.offers[at].volunteer}"
     :uncovered => "uncovered {household}"
   }
@@ -76,9 +79,23 @@ fn describe(board: Board, listing: Listing) -> Text {
 fn confirm(household: Household, id: NoticeId) -> Text {
   // A phone confirms every live notice each time that it connects, which needs no new write.
   if database.state().lacks_receipt(household, id) {
-    save(records => records.confirm(household, id))
+    _ = save(records => records.add_receipt(household, Receipt { notice: id, visitor: none }))
   }
 
+  "OK"
+}
+
+fn offer(seat: Seat, place: PlaceId, doors: Size) -> Text {
+  volunteer = seat.person.name
+  visits_before = database.state().round_of(volunteer).visits
+  seat.set_pledge(Pledge { offer: Offer { volunteer, place, doors }, visits_before })
+  "OK"
+}
+
+// The door needn't be on the volunteer's list, since they may have lost their signal on the way.
+fn report_visit(seat: Seat, household: Household, notices: [NoticeId]) -> Text {
+  volunteer = seat.person.name
+  save(records => records.add_visit(volunteer, household, notices))
   "OK"
 }
 

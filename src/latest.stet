@@ -44,7 +44,8 @@ fn gather_facts(village: Village, saved: Records, online: Presence) -> Facts {
       receipts: saved.receipts_of(household.name),
       listening_from: online.listening_from(household.name),
     }),
-    offers: online.offers(),
+    offers: online.pledges()
+      .map(pledge => pledge.remainder(saved.round_of(pledge.offer.volunteer), village)),
     closed: Set.of(saved.closed_path_names()),
   }
 }

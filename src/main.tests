@@ -143,6 +143,7 @@ test "each role can use only its own commands" {
       ("OPEN river-walk", "kapitan"),
       ("GOT 1", "cruz"),
       ("OFFER 1 plaza", "ana"),
+      ("VISITED cruz 1", "ana"),
     ] {
       for name in ["cruz", "ana", "kapitan"] {
         expect (reply_to(name, request) == "ERR forbidden") == (name != owner)
@@ -437,5 +438,62 @@ test "a closed path stays closed through a power failure" {
     expect hello("ana") == ["NOTICE 1 riverside Go", "CLOSED bamboo-bridge", "DOORS 0"]
     expect send("ana", "OFFER 1 plaza").last()
       == "DOOR peña 1 fishpond 450 chapel-road steel-bridge"
+  })
+}
+
+// ## Visits
+
+test "a visit uses up one offered door, and the next route starts from there" {
+  with_server(() => {
+    warn_riverside()
+    _ = send("ana", "OFFER 2 school")
+    expect send("ana", "VISITED cruz 1") == ["OK", "DOORS 1", "DOOR bautista 1 landing 0"]
+    expect send("ana", "VISITED cruz 1") == ["OK"]
+    expect send("ana", "VISITED bautista 1") == ["OK", "DOORS 0"]
+    expect status(1)
+      == ["visited cruz ana", "visited bautista ana", "uncovered peña", "uncovered ramos"]
+    expect send("ana", "OFFER 1 landing")
+      == ["OK", "DOORS 1", "DOOR peña 1 fishpond 250 river-walk"]
+  })
+}
+
+test "a volunteer who leaves gives up only the doors that they haven't visited" {
+  with_server(() => {
+    warn_riverside()
+    _ = send("ana", "OFFER 2 landing\nVISITED cruz 1")
+    expect send("ben", "OFFER 1 fishpond") == ["OK", "DOORS 1", "DOOR peña 1 fishpond 0"]
+    expect send("ben", "OFFER 3 fishpond") == ["OK"]
+    close("ana")
+    expect status(1)
+      == ["visited cruz ana", "assigned bautista ben", "assigned peña ben", "uncovered ramos"]
+
+    // She got to the other door after losing her signal.
+    sign_in(["ana"])
+    expect send("ana", "VISITED bautista 1") == ["OK"]
+    expect receive("ben").last_items(2) == ["DOORS 1", "DOOR peña 1 fishpond 0"]
+  })
+}
+
+test "a visit doesn't count for a notice that the volunteer didn't carry" {
+  with_server(() => {
+    warn_riverside()
+    _ = send("ana", "OFFER 2 landing")
+    expect reply_to("kapitan", "PUBLISH riverside Now") == "OK 2"
+    expect send("ana", "VISITED cruz 1").last() == "DOOR cruz 2 landing 0"
+    expect status(1)[0] == "visited cruz ana" and status(2)[0] == "assigned cruz ana"
+
+    // A notice that has ended meanwhile doesn't spoil the report.
+    expect reply_to("kapitan", "END 1") == "OK"
+    expect reply_to("ana", "VISITED cruz 1,2") == "OK"
+    expect status(2)[0] == "visited cruz ana"
+  })
+}
+
+test "a report with a mistake in it records nothing" {
+  with_server(() => {
+    warn_riverside()
+    expect send("ana", "VISITED crus 1\nVISITED santos 1\nVISITED cruz 1,2")
+      == ["ERR no_household", "ERR not_addressed", "ERR no_notice"]
+    expect status(1).all(line => line.starts_with("uncovered"))
   })
 }

@@ -135,6 +135,10 @@ pub fn Plan.holder(self, household: HouseholdId) -> Name? {
   @offers[try @owners[household]].volunteer
 }
 
+pub fn Plan.find_offer(self, volunteer: Str) -> Size? {
+  @offers.find_where(offer => offer.volunteer == volunteer)
+}
+
 pub data Door { household: HouseholdId, route: Route }
 
 // Returns the doors of the volunteer who made `offers[at]`, nearest first.

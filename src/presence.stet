@@ -2,14 +2,13 @@
 import shared_state { SharedState, Table, Visitor }
 import tasks
 import ./people { Person }
-import ./plan { Offer }
+import ./pledge { Pledge }
 import ./records { NoticeId }
-import ./village { PlaceId }
 
 pub shared port Online = SharedState<Presence>
 
 // `first_notice` is the number of the first notice to be published after the session began.
-data Session { id: Int, first_notice: NoticeId, offer: Offer? = none }
+data Session { id: Int, first_notice: NoticeId, pledge: Pledge? = none }
 
 // A person has one session at most, which is kept under their name.
 pub type Presence {
@@ -23,14 +22,14 @@ pub fn new() -> SharedState<Presence> { shared_state.new(Presence {}, Presence.v
 
 pub fn Presence.listening_from(self, name: Str) -> NoticeId? { @sessions.get(name)?.first_notice }
 
-// Returns the offers in the order of the volunteers' names.
-pub fn Presence.offers(self) -> List<Offer> {
-  var offers = List<Offer>()
+// Returns the pledges in the order of the volunteers' names.
+pub fn Presence.pledges(self) -> List<Pledge> {
+  var pledges = List<Pledge>()
   @sessions.each((_, session) => {
-    if session.offer is some(offer) { offers.push(offer) }
+    if session.pledge is some(pledge) { pledges.push(pledge) }
   })
 
-  offers.sorted_by(offer => offer.volunteer)
+  pledges.sorted_by(pledge => pledge.offer.volunteer)
 }
 
 // ## Arriving and leaving
@@ -72,17 +71,12 @@ fn Presence.has_session(self, person: Person, id: Int) -> Bool {
 
 // ## Offering
 
-// The offer replaces any earlier one, and lasts as long as the session.
-pub fn Seat.offer(self, place: PlaceId, doors: Size) {
+// A pledge replaces any earlier one, and lasts no longer than the session.
+pub fn Seat.set_pledge(self, pledge: Pledge?) {
   shared_state.change(Online, (presence, tx) => {
     if not presence.has_session(@person, @session) { return }
     presence.revision += 1
-    presence.sessions.at_to_edit(@person.name).offer = Offer {
-      volunteer: @person.name,
-      place,
-      doors,
-    }
-
+    presence.sessions.at_to_edit(@person.name).pledge = pledge
     tx.wake_all(board_changed)
   })
 }

@@ -15,13 +15,14 @@ pub type Request =
   | set_path(name: Name, is_open: Bool)
   | got(NoticeId)
   | offer(doors: DoorCount, place: Name)
+  | visited(household: Name, notices: List<NoticeId>)
 
 pub fn Request.is_allowed_for(self, role: Role) -> Bool {
   match self {
     :ping => true
     :publish(_, _) | :end(_) | :status(_) | :set_path(_, _) => role is :committee
     :got(_) => role is :household
-    :offer(_, _) => role is :volunteer
+    :offer(_, _) | :visited(_, _) => role is :volunteer
   }
 }
 
@@ -47,7 +48,11 @@ pub fn parse(line: [u8]) -> Request {
     ("OFFER", [doors, place]) => {
       :offer(DoorCount.of(parse_number(doors)) else fail Refusal.bad, parse_name(place))
     }
-    ("PING" | "END" | "STATUS" | "CLOSE" | "OPEN" | "GOT" | "OFFER", _) => fail Refusal.bad
+    ("VISITED", [household, ids]) => {
+      :visited(parse_name(household), ids.split(',').list().map(id => parse_number(id)))
+    }
+    ("PING" | "END" | "STATUS" | "CLOSE" | "OPEN" | "GOT" | "OFFER" | "VISITED", _) =>
+      fail Refusal.bad
     else => fail Refusal.unknown
   }
 }
@@ -69,4 +74,6 @@ expect parse(each("PUBLISH", "PUBLISH a", "PUBLISH a, Go", "PUBLISH a Go\rOK")) 
 expect parse(each("END", "END x", "END -1", "END 1 2", "END 99999999999999999999")) fails :bad
 expect parse("OFFER 50 plaza") == :offer(50, "plaza")
 expect parse(each("OFFER 51 plaza", "OFFER -1 plaza", "OFFER 3", "OFFER plaza 3")) fails :bad
+expect parse("VISITED cruz 1,3") == :visited("cruz", [1, 3])
+expect parse(each("VISITED cruz", "VISITED cruz 1,", "VISITED cruz 1 3")) fails :bad
 expect parse(each("", "publish a Go", "GET / HTTP/1.1")) fails :unknown

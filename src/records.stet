@@ -16,8 +16,11 @@ pub fn Notice.addresses(self, household: Household) -> Bool {
   @neighborhoods.has(household.neighborhood)
 }
 
-// Word that a notice has reached a household.
-pub data Receipt { notice: NoticeId }
+// Word that a notice has reached a household, from a volunteer or else from its own phone.
+pub data Receipt { notice: NoticeId, visitor: Name? }
+
+// How many visits a volunteer has ever made, and the household of the last one.
+pub data Round { visits: Size = 0, last_door: Text = "" }
 
 data Closure {}
 
@@ -26,6 +29,7 @@ pub type Records {
   pub readonly next_notice: NoticeId = 1,
   notices: store.Table<NoticeId, Notice> = store.Table(),
   receipts: store.Table<Text, List<Receipt>> = store.Table(),  // by household, for live notices
+  rounds: store.Table<Text, Round> = store.Table(),            // by volunteer
   closed_paths: store.Table<Text, Closure> = store.Table(),
 }
 
@@ -106,11 +110,28 @@ pub fn Records.lacks_receipt(self, household: Household, id: NoticeId) -> Bool {
   not @receipts_of(household.name).any(receipt => receipt.notice == id)
 }
 
-pub fn Records.confirm(edit self, household: Household, id: NoticeId) {
-  if @lacks_receipt(household, id) {
-    @receipts.put(household.name, @receipts_of(household.name) + [Receipt { notice: id }])
+// The first receipt stands, so this returns false for a repeat.
+pub fn Records.add_receipt(edit self, household: Household, receipt: Receipt) -> Bool {
+  if not @lacks_receipt(household, receipt.notice) { return false }
+  @receipts.put(household.name, @receipts_of(household.name) + [receipt])
+  true
+}
+
+// A visit is counted in the same change as its receipts. Otherwise a plan could be made between
+// the two, and give the volunteer a door too many.
+pub fn Records.add_visit(edit self, volunteer: Name, household: Household, notices: [NoticeId]) {
+  var is_new = false
+  for notice in notices {
+    if @add_receipt(household, Receipt { notice, visitor: volunteer }) { is_new = true }
+  }
+
+  if is_new {
+    visits = @round_of(volunteer).visits + 1
+    @rounds.put(volunteer, Round { visits, last_door: household.name })
   }
 }
+
+pub fn Records.round_of(self, volunteer: Str) -> Round { @rounds.get(volunteer) else Round {} }
 
 // ## Paths
 

@@ -6,6 +6,7 @@ pub type Refusal =
   | forbidden        // The command is for another role.
   | bad              // An argument is missing, malformed or out of range.
   | no_neighborhood  // No household on the map is in that neighborhood.
+  | no_household     // The map has no such household.
   | no_place         // The map has no such place.
   | no_path          // The map has no such path.
   | no_notice        // No notice has had that number.

@@ -95,8 +95,15 @@ fn offer(seat: Seat, place: PlaceId, doors: Size) -> Text {
 // The door needn't be on the volunteer's list, since they may have lost their signal on the way.
 fn report_visit(seat: Seat, household: Household, notices: [NoticeId]) -> Text {
   volunteer = seat.person.name
+  for id in notices { database.state().check_addresses(household, id) }
+
+  // Either they crossed before a path closed, or they're back and reporting late. A wrong guess
+  // would send them over that path, so they have to say where they are.
+  is_lost = latest.board().plan.is_cut_off(volunteer, household.place)
+  if is_lost { seat.set_pledge(none) }
+
   save(records => records.add_visit(volunteer, household, notices))
-  "OK"
+  if is_lost { "OK offer_again" } else { "OK" }
 }
 
 // Runs `apply` on a draft of the records, and waits until its edits are on disk.

@@ -497,3 +497,15 @@ test "a report with a mistake in it records nothing" {
     expect status(1).all(line => line.starts_with("uncovered"))
   })
 }
+
+test "a volunteer who reports from beyond a closed bridge has to say where they are" {
+  with_server(() => {
+    warn_riverside()
+    _ = send("kapitan", "PUBLISH poblacion Go\nCLOSE steel-bridge\nCLOSE bamboo-bridge")
+    expect send("ana", "OFFER 2 plaza").last() == "DOOR reyes 2 school 200 school-road"
+    expect send("ana", "VISITED cruz 2") == ["ERR not_addressed"]
+    expect send("ana", "VISITED cruz 1") == ["OK offer_again", "DOORS 0"]
+    expect status(1).first_items(2) == ["visited cruz ana", "uncovered bautista"]
+    expect send("ana", "OFFER 1 landing") == ["OK", "DOORS 1", "DOOR bautista 1 landing 0"]
+  })
+}

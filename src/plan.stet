@@ -139,6 +139,11 @@ pub fn Plan.find_offer(self, volunteer: Str) -> Size? {
   @offers.find_where(offer => offer.volunteer == volunteer)
 }
 
+// Returns true if the volunteer has an offer, and no open path leads from its place to this one.
+pub fn Plan.is_cut_off(self, volunteer: Str, place: PlaceId) -> Bool {
+  @find_offer(volunteer) is some(at) and @walks[at].meters_to(place) is none
+}
+
 pub data Door { household: HouseholdId, route: Route }
 
 // Returns the doors of the volunteer who made `offers[at]`, nearest first.

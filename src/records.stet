@@ -101,13 +101,18 @@ pub fn Records.receipts_of(self, household: Str) -> List<Receipt> {
   @receipts.get(household) else []
 }
 
-// Returns false if the household has a receipt already, or the notice has ended, as it may while
-// the receipt is on its way.
-pub fn Records.lacks_receipt(self, household: Household, id: NoticeId) -> Bool {
+// A notice that has ended passes, since it may end while a receipt is on its way.
+pub fn Records.check_addresses(self, household: Household, id: NoticeId) {
   @check_was_published(id)
-  notice = @notices.get(id) else return false
-  if not notice.addresses(household) { fail Refusal.not_addressed }
-  not @receipts_of(household.name).any(receipt => receipt.notice == id)
+  if @notices.get(id) is some(notice) and not notice.addresses(household) {
+    fail Refusal.not_addressed
+  }
+}
+
+// Returns false if the household has a receipt already, or the notice has ended.
+pub fn Records.lacks_receipt(self, household: Household, id: NoticeId) -> Bool {
+  @check_addresses(household, id)
+  @notices.has(id) and not @receipts_of(household.name).any(receipt => receipt.notice == id)
 }
 
 // The first receipt stands, so this returns false for a repeat.

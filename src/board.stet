@@ -96,6 +96,12 @@ pub fn Board.listings(self, id: NoticeId) -> List<Listing> {
   listings
 }
 
+pub fn Board.uncovered(self, id: NoticeId) -> List<HouseholdId> {
+  require @notices.has(id)
+
+  @listings(id).filter(listing => listing.standing is :uncovered).map(listing => listing.household)
+}
+
 fn Board.standing(self, id: NoticeId, household: HouseholdId) -> Standing {
   if @contacts[household].reached_by(id) is some(standing) { return standing }
   if @plan.owners[household] is some(at) { :assigned(at) } else { :uncovered }

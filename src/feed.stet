@@ -3,12 +3,13 @@
 import ./board { Board, Errand }
 import ./people { Person }
 import ./records { Notice, NoticeId, Receipt }
-import ./village { Village }
+import ./village { HouseholdId, Village }
 
 pub type Feed {
   sent_at: Map<NoticeId, MonotonicTime> = Map(),
   closed: Set<Text> = Set(),
   errands: List<Errand>? = none,
+  uncovered: Map<NoticeId, List<HouseholdId>> = Map(),
 }
 
 pub fn Feed.new() -> Feed { Feed {} }
@@ -17,7 +18,9 @@ pub fn Feed.new() -> Feed { Feed {} }
 // other lines refer to them.
 pub fn Feed.tell_board(edit self, board: Board, person: Person, now: MonotonicTime) -> Text {
   var lines = @tell_notices(board.notices, now) + @tell_paths(board.plan.terrain.closed)
-  if person.role is :volunteer {
+  if person.role is :committee {
+    lines.add(@tell_uncovered(board))
+  } else {
     lines.add(@tell_errands(board.village(), board.errands(person.name)))
   }
 
@@ -47,6 +50,21 @@ fn Feed.tell_paths(edit self, closed: Set<Text>) -> Text {
   for path in closed.difference(@closed) { lines.add("CLOSED {path}\n") }
   for path in @closed.difference(closed) { lines.add("OPENED {path}\n") }
   @closed = closed
+  lines
+}
+
+fn Feed.tell_uncovered(edit self, board: Board) -> Text {
+  var lines = ""
+  @uncovered.retain((id, _) => board.notices.has(id))
+  for id, _ in board.notices {
+    households = board.uncovered(id)
+    if @uncovered.get(id) == households { continue }
+    lines.add("UNCOVERED {id} {households.size}")
+    for household in households { lines.add(" {board.village().households[household].name}") }
+    lines.add("\n")
+    @uncovered[id] = households
+  }
+
   lines
 }
 

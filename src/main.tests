@@ -509,3 +509,35 @@ test "a volunteer who reports from beyond a closed bridge has to say where they 
     expect send("ana", "OFFER 1 landing") == ["OK", "DOORS 1", "DOOR bautista 1 landing 0"]
   })
 }
+
+// ## What the committee sees
+
+test "the committee is told who is uncovered, as connections and paths change" {
+  with_server(() => {
+    sign_in(["kapitan", "cruz", "ana"])
+    expect send("kapitan", "PUBLISH riverside Go")
+      == ["OK 1", "NOTICE 1 riverside Go", "UNCOVERED 1 3 bautista peña ramos"]
+    _ = send("ana", "OFFER 2 plaza")
+    expect receive("kapitan") == ["UNCOVERED 1 1 ramos"]
+    close("cruz")
+    expect receive("kapitan") == ["UNCOVERED 1 2 peña ramos"]
+
+    expect send("kapitan", "CLOSE steel-bridge") == ["OK", "CLOSED steel-bridge"]
+    expect send("kapitan", "CLOSE bamboo-bridge")
+      == ["OK", "CLOSED bamboo-bridge", "UNCOVERED 1 4 cruz bautista peña ramos"]
+    _ = send("ana", "OFFER 5 landing")
+    expect receive("kapitan") == ["UNCOVERED 1 1 ramos"]
+    expect hello("kagawad") == [
+      "NOTICE 1 riverside Go",
+      "CLOSED bamboo-bridge",
+      "CLOSED steel-bridge",
+      "UNCOVERED 1 1 ramos",
+    ]
+
+    _ = send("ana", "VISITED ramos 1")
+    _ = send("ana", "OFFER 3 landing")
+    expect receive("kapitan").last() == "UNCOVERED 1 0"
+    close("ana")
+    expect receive("kapitan") == ["UNCOVERED 1 3 cruz bautista peña"]
+  })
+}

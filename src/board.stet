@@ -12,7 +12,7 @@ pub data Contact { receipts: List<Receipt>, listening_from: NoticeId? }
 
 // All that can change. There's a contact for each household on the map.
 pub data Facts {
-  notices: Map<NoticeId, Notice>,
+  notices: Map<NoticeId, Frozen<Notice>>,
   contacts: List<Contact>,
   offers: List<Offer>,
   closed: Set<Text>,
@@ -37,7 +37,7 @@ fn awaits(home: Household, contact: Contact, id: NoticeId, notice: Notice) -> Bo
 }
 
 pub type Board {
-  pub readonly notices: Map<NoticeId, Notice>,
+  pub readonly notices: Map<NoticeId, Frozen<Notice>>,
   contacts: List<Contact>,
   pub readonly plan: Frozen<Plan>,
 }

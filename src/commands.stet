@@ -54,7 +54,7 @@ fn set_path(village: Village, name: Str, is_open: Bool) -> Text {
 
 fn status(id: NoticeId) -> Text {
   database.state().check_was_published(id)
-  board = latest.board()
+  board = fresh_board()
   if not board.notices.has(id) { fail Refusal.ended }
 
   listings = board.listings(id)
@@ -99,12 +99,14 @@ fn report_visit(seat: Seat, household: Household, notices: [NoticeId]) -> Text {
 
   // Either they crossed before a path closed, or they're back and reporting late. A wrong guess
   // would send them over that path, so they have to say where they are.
-  is_lost = latest.board().plan.is_cut_off(volunteer, household.place)
+  is_lost = fresh_board().plan.is_cut_off(volunteer, household.place)
   if is_lost { seat.set_pledge(none) }
 
   save(records => records.add_visit(volunteer, household, notices))
   if is_lost { "OK offer_again" } else { "OK" }
 }
+
+fn fresh_board() -> Frozen<Board> { latest.fresh_board() else fail Refusal.down }
 
 // Runs `apply` on a draft of the records, and waits until its edits are on disk.
 fn save<T: Copy + Owned>(apply: pure fn(edit Records) -> T fails Refusal uses nothing) -> T {
@@ -121,5 +123,5 @@ unique type Announcement { notice_changes: Int } cleanup announce(notice_changes
 
 fn announce(earlier_notice_changes: Int) {
   if database.state().notice_changes() != earlier_notice_changes { presence.wake_households() }
-  presence.wake_board_followers()
+  presence.facts_changed.wake_all()
 }

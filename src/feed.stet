@@ -28,7 +28,11 @@ pub fn Feed.tell_board(edit self, board: Board, person: Person, now: MonotonicTi
 }
 
 // `live` is all the notices that this client should have.
-pub fn Feed.tell_notices(edit self, live: Map<NoticeId, Notice>, now: MonotonicTime) -> Text {
+pub fn Feed.tell_notices(
+  edit self,
+  live: Map<NoticeId, Frozen<Notice>>,
+  now: MonotonicTime,
+) -> Text {
   var lines = ""
   for id, _ in @sent_at {
     if not live.has(id) { lines.add("ENDED {id}\n") }
@@ -38,7 +42,7 @@ pub fn Feed.tell_notices(edit self, live: Map<NoticeId, Notice>, now: MonotonicT
   for id, notice in live {
     if not @sent_at.has(id) {
       @sent_at[id] = now
-      lines.add("NOTICE {id} {notice.neighborhoods.join(",")} {notice.message}\n")
+      lines.add("NOTICE {id} {notice.neighborhoods.keys().join(",")} {notice.message}\n")
     }
   }
 

@@ -1,20 +1,24 @@
-// Keeps the latest board. A new one is made when someone asks and the facts have moved on, so
-// nobody is shown a stale board, and a burst of changes costs only one.
+// Keeps the board up to date. One task makes each new board, so a burst of changes costs only a
+// few.
+import cores
 import shared_state { SharedState }
+import tasks
 import ./board { Board, Contact, Facts }
-import ./presence { Online, Presence }
-import ./records { database, Records }
+import ./presence { Online }
+import ./records { database }
 import ./village { Village }
 
-pub shared port Latest = SharedState<Cache>
+pub shared port Latest = SharedState<Edition>
 
-pub type Cache { version: Version?, board: Frozen<Board> }
+// A board, and the version of the facts that it was made from.
+pub data Edition { version: Version, board: Frozen<Board> }
 
 // This differs after any change to what's saved or to who is connected.
 pub data Version { records: Int, presence: Int }
 
-pub fn new(village: Frozen<Village>) -> SharedState<Cache> {
-  shared_state.new(Cache { version: none, board: Frozen.of(Board(village)) })
+pub fn new(village: Frozen<Village>) -> SharedState<Edition> {
+  before_any = Version { records: -1, presence: -1 }
+  shared_state.new(Edition { version: before_any, board: Frozen.of(Board(village)) })
 }
 
 pub fn version() -> Version {
@@ -24,21 +28,58 @@ pub fn version() -> Version {
   }
 }
 
-// Nothing here waits, so the facts can't change partway through.
-pub fn board() -> Frozen<Board> {
-  cache = shared_state.read(Latest, kept => copy kept)
-  now = version()
-  if cache.version == now { return cache.board }
+// ## Reading
 
-  saved = database.state()
-  facts = shared_state.read(Online, online => gather_facts(cache.board.village(), saved, online))
-  fresh = Frozen.of(cache.board.next(facts))
-  shared_state.change(Latest, (kept, _) => { kept = Cache { version: now, board: fresh } })
-  fresh
+// Returns none while the board is older than `oldest`, or than the last change to a path, in which
+// case a newer one is on its way. So nobody is handed a route over a path that has just closed.
+pub fn since(oldest: Version) -> Edition? {
+  edition = last_made()
+  is_recent = edition.version.presence >= oldest.presence
+    and edition.version.records >= oldest.records
+    and edition.version.records > database.state().revision_before_path_change
+  if is_recent { edition } else { none }
 }
 
-fn gather_facts(village: Village, saved: Records, online: Presence) -> Facts {
-  Facts {
+// Waits for a board that has every change so far. Returns none if the task is canceled.
+pub fn fresh_board() -> Frozen<Board>? {
+  now = version()
+  _ = presence.new_board.wait_until(() => since(now) is not none)
+  since(now)?.board
+}
+
+fn last_made() -> Edition { shared_state.read(Latest, edition => copy edition) }
+
+// ## Making
+
+// Runs until it's canceled.
+pub fn keep_up_to_date() {
+  while presence.facts_changed.wait_until(() => last_made().version != version()) {
+    edition = make_edition() else return
+    shared_state.change(Latest, (kept, tx) => {
+      kept = edition
+      tx.wake_all(presence.new_board)
+    })
+
+    // Rest for as long as the board's followers take to read it. In a busy hour they then leave
+    // half of the time to the households' phones, and in a quiet one this is no delay.
+    started = Clock.monotonic()
+    _ = tasks.sleep(0s)
+    if tasks.sleep(Clock.monotonic() - started) is not :woke { return }
+  }
+}
+
+fn make_edition() -> Edition? {
+  previous = last_made().board
+
+  // There's no wait between these two, so the version is that of the facts.
+  now = version()
+  facts = gather_facts(previous.village())
+  Edition { version: now, board: try cores.compute(() => Frozen.of(previous.next(facts))) }
+}
+
+fn gather_facts(village: Village) -> Facts {
+  saved = database.state()
+  shared_state.read(Online, online => Facts {
     notices: saved.live_notices(),
     contacts: village.households.map(household => Contact {
       receipts: saved.receipts_of(household.name),
@@ -47,5 +88,5 @@ fn gather_facts(village: Village, saved: Records, online: Presence) -> Facts {
     offers: online.pledges()
       .map(pledge => pledge.remainder(saved.round_of(pledge.offer.volunteer), village)),
     closed: Set.of(saved.closed_path_names()),
-  }
+  })
 }

@@ -36,6 +36,7 @@ fn run_listener(address: net.Address, map: Village, members: People) {
     port => Console.line("listening on {address.line_with_port(port)}"),
     connection => talk.handle_connection(edit connection, map, members),
     talk.send_goodbye,
+    background: latest.keep_up_to_date,
   )
   if not has_listened { tasks.quit(1) }
 }

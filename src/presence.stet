@@ -45,7 +45,7 @@ pub fn join(person: Person, first_notice: NoticeId) -> Seat {
     id = presence.revision
     presence.sessions.put(person.name, Session { id, first_notice })
     tx.wake_all(news_for(person))
-    tx.wake_all(board_changed)
+    tx.wake_all(facts_changed)
     id
   })
 
@@ -57,7 +57,7 @@ fn leave(person: Person, session: Int) {
     if not presence.has_session(person, session) { return }
     presence.revision += 1
     presence.sessions.remove(person.name)
-    tx.wake_all(board_changed)
+    tx.wake_all(facts_changed)
   })
 }
 
@@ -77,27 +77,24 @@ pub fn Seat.set_pledge(self, pledge: Pledge?) {
     if not presence.has_session(@person, @session) { return }
     presence.revision += 1
     presence.sessions.at_to_edit(@person.name).pledge = pledge
-    tx.wake_all(board_changed)
+    tx.wake_all(facts_changed)
   })
 }
 
-// ## Waking connections
+// ## Waking tasks
+
+// This is woken by any change that may alter the board.
+pub const facts_changed = tasks.Notify.new()
 
 // Volunteers and the committee follow the whole board. There are thousands of households, so each
 // is woken by itself, and only for a notice or a newer session.
-const board_changed = tasks.Notify.new()
+pub const new_board = tasks.Notify.new()
 const household_news = tasks.Notify.new()
 
 // Returns what a person's connection waits on.
 pub fn news_for(person: Person) -> tasks.Notify {
-  if person.role is :household {
-    household_news.derive_from_text(person.name)
-  } else {
-    board_changed
-  }
+  if person.role is :household { household_news.derive_from_text(person.name) } else { new_board }
 }
-
-pub fn wake_board_followers() { board_changed.wake_all() }
 
 pub fn wake_households() {
   for name in shared_state.read(Online, presence => presence.sessions.keys()) {

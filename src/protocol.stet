@@ -9,7 +9,7 @@ type DoorCount = Int where 0 <= it <= 50
 
 pub type Request =
   | ping
-  | publish(neighborhoods: List<Name>, message: Message)
+  | publish(neighborhoods: Set<Name>, message: Message)
   | end(NoticeId)
   | status(NoticeId)
   | set_path(name: Name, is_open: Bool)
@@ -59,9 +59,7 @@ pub fn parse(line: [u8]) -> Request {
 
 fn parse_publish(arguments: Str) -> Request {
   (names, text) = arguments.cut(' ')
-  var neighborhoods = names.split(',').list().map(word => parse_name(word))
-  neighborhoods.sort()
-  neighborhoods.dedup()
+  neighborhoods = Set.of(names.split(',').list().map(word => parse_name(word)))
   :publish(neighborhoods, Message.of((text else "").trim_start()) else fail Refusal.bad)
 }
 
@@ -69,7 +67,7 @@ fn parse_number(word: Str) -> Int { word.parse_digits(10) else fail Refusal.bad 
 
 fn parse_name(word: Str) -> Name { Name.of(word) else fail Refusal.bad }
 
-expect parse("PUBLISH b,a,b  Go  now ") == :publish(["a", "b"], "Go  now")
+expect parse("PUBLISH b,a,b  Go  now ") == :publish(Set.of([Name("a"), Name("b")]), "Go  now")
 expect parse(each("PUBLISH", "PUBLISH a", "PUBLISH a, Go", "PUBLISH a Go\rOK")) fails :bad
 expect parse(each("END", "END x", "END -1", "END 1 2", "END 99999999999999999999")) fails :bad
 expect parse("OFFER 50 plaza") == :offer(50, "plaza")

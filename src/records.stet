@@ -10,7 +10,7 @@ pub const max_live_notices = 32
 // Notices are numbered from 1, and no number is used twice.
 pub type NoticeId = Int
 
-pub data Notice { neighborhoods: List<Name>, message: Message }
+pub data Notice { neighborhoods: Set<Name>, message: Message }
 
 pub fn Notice.addresses(self, household: Household) -> Bool {
   @neighborhoods.has(household.neighborhood)
@@ -26,8 +26,9 @@ data Closure {}
 
 pub type Records {
   pub readonly revision: Int = 0,  // This goes up with every change.
+  pub readonly revision_before_path_change: Int = -1,
   pub readonly next_notice: NoticeId = 1,
-  notices: store.Table<NoticeId, Notice> = store.Table(),
+  notices: store.Table<NoticeId, Frozen<Notice>> = store.Table(),
   receipts: store.Table<Text, List<Receipt>> = store.Table(),  // by household, for live notices
   rounds: store.Table<Text, Round> = store.Table(),            // by volunteer
   closed_paths: store.Table<Text, Closure> = store.Table(),
@@ -54,7 +55,7 @@ pub Records is saved_state.Stored {
 
 // ## Notices
 
-pub fn Records.live_notices(self) -> Map<NoticeId, Notice> { @notices.all().to_map() }
+pub fn Records.live_notices(self) -> Map<NoticeId, Frozen<Notice>> { @notices.all().to_map() }
 
 // This goes up whenever a notice is published or ended.
 pub fn Records.notice_changes(self) -> Int {
@@ -67,12 +68,12 @@ pub fn Records.notice_changes(self) -> Int {
 // a committee member who got no reply can safely publish again.
 pub fn Records.publish(edit self, notice: Notice) -> NoticeId {
   for row in @notices.all() {
-    if row.value() == notice { return row.key() }
+    if row.value().value == notice { return row.key() }
   }
 
   if @notices.size() >= max_live_notices { fail Refusal.full }
   id = @next_notice
-  @notices.insert(id, notice)
+  @notices.insert(id, Frozen.of(notice))
   @next_notice += 1
   id
 }
@@ -143,6 +144,7 @@ pub fn Records.round_of(self, volunteer: Str) -> Round { @rounds.get(volunteer) 
 pub fn Records.closed_path_names(self) -> List<Text> { @closed_paths.all().keys() }
 
 pub fn Records.set_path(edit self, name: Str, is_open: Bool) {
+  @revision_before_path_change = @revision
   if is_open { @closed_paths.remove(name) } else { @closed_paths.put(name, Closure {}) }
 }
 

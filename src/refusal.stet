@@ -13,4 +13,4 @@ pub type Refusal =
   | ended            // That notice has ended.
   | not_addressed    // That notice isn't for that household.
   | full             // Too many notices are live. End one first.
-  | down             // The change couldn't be confirmed on disk. It's safe to send it again.
+  | down             // The disk failed, or the server is stopping. It's safe to try again.

@@ -3,9 +3,8 @@ import net
 import tasks
 import server/listener
 import ./commands
-import ./feed { Feed }
-import ./latest
-import ./people { People, Person }
+import ./follower { Follower }
+import ./people { People }
 import ./presence { Seat }
 import ./protocol
 import ./records { database }
@@ -38,18 +37,16 @@ pub fn handle_connection(edit connection: listener.Connection, village: Village,
 }
 
 fn serve(edit connection: listener.Connection, village: Village, seat: Seat) {
-  var feed = Feed(), told: Version? = none, last_heard = Clock.monotonic()
+  var follower = Follower(seat.person), last_heard = Clock.monotonic()
   loop {
     if seat.is_replaced() { return connection.send("BYE replaced\n") }
-    version = version_for(seat.person)
-    if told != version { connection.send(news(edit feed, village, seat.person)) }
-    told = version
+    connection.send(follower.take_news(village))
 
     line = next_line(
       edit connection,
-      deadline(seat.person, feed, last_heard),
+      deadline(follower, last_heard),
       presence.news_for(seat.person),
-      () => seat.is_replaced() or version_for(seat.person) != version,
+      () => seat.is_replaced() or follower.has_news(),
     ) else continue
 
     connection.flush()  // Earlier replies shouldn't wait while this request is saved.
@@ -59,17 +56,16 @@ fn serve(edit connection: listener.Connection, village: Village, seat: Seat) {
       "ERR {refusal.name}"
     }
 
+    follower.skip_older_boards()
     connection.send("{reply}\n")
     last_heard = Clock.monotonic()
   }
 }
 
 // Returns the time by which a client has to be heard from.
-fn deadline(person: Person, feed: Feed, last_heard: MonotonicTime) -> MonotonicTime? {
-  match person.role {
-    :household => {
-      (try feed.unconfirmed_since(database.state().receipts_of(person.name))) + time_to_confirm
-    }
+fn deadline(follower: Follower, last_heard: MonotonicTime) -> MonotonicTime? {
+  match follower.person.role {
+    :household => (try follower.unconfirmed_since()) + time_to_confirm
     :volunteer => last_heard + max_volunteer_silence
     :committee => none
   }
@@ -97,23 +93,6 @@ fn next_line(
       }
     }
   }
-}
-
-// The version of what a person follows, which differs whenever there may be news for them.
-type Version = of_notices(Int) | of_board(latest.Version)
-
-fn version_for(person: Person) -> Version {
-  if person.role is :household { return :of_notices(database.state().notice_changes()) }
-  :of_board(latest.version())
-}
-
-fn news(edit feed: Feed, village: Village, person: Person) -> Text {
-  now = Clock.monotonic()
-  if person.role is not :household { return feed.tell_board(latest.board(), person, now) }
-
-  var notices = database.state().live_notices()
-  notices.retain((_, notice) => notice.addresses(person.home(village)))
-  feed.tell_notices(notices, now)
 }
 
 // The listener calls this whenever a connection ends, unless handle_connection returned normally.

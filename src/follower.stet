@@ -1,0 +1,56 @@
+// Keeps one client up to date. A household follows its own notices, and everyone else the board.
+import ./feed { Feed }
+import ./latest { Edition, Version }
+import ./people { Person }
+import ./records { database }
+import ./village { Village }
+
+pub type Follower {
+  pub readonly person: Person,
+  feed: Feed = Feed(),
+  notice_changes_told: Int = 0,
+  board_told: Version? = none,
+  oldest_board: Version,
+}
+
+pub fn Follower.new(person: Person) -> Follower {
+  Follower { person, oldest_board: latest.version() }
+}
+
+// Call this after each request. A board from before it might have more doors than a new offer.
+pub fn Follower.skip_older_boards(edit self) { @oldest_board = latest.version() }
+
+pub fn Follower.has_news(self) -> Bool {
+  if @person.role is :household {
+    return database.state().notice_changes() != @notice_changes_told
+  }
+
+  @untold_edition() is not none
+}
+
+// Returns the lines to send, if there are any.
+pub fn Follower.take_news(edit self, village: Village) -> Text {
+  if @person.role is :household { return @take_notices(village) }
+  edition = @untold_edition() else return ""
+  @board_told = edition.version
+  @feed.tell_board(edition.board, @person, Clock.monotonic())
+}
+
+fn Follower.untold_edition(self) -> Edition? {
+  edition = try latest.since(@oldest_board)
+  if @board_told == edition.version { none } else { edition }
+}
+
+fn Follower.take_notices(edit self, village: Village) -> Text {
+  if not @has_news() { return "" }
+  saved = database.state()
+  @notice_changes_told = saved.notice_changes()
+  var notices = saved.live_notices()
+  notices.retain((_, notice) => notice.addresses(@person.home(village)))
+  @feed.tell_notices(notices, Clock.monotonic())
+}
+
+// Returns when a household was sent the oldest notice that it has yet to confirm.
+pub fn Follower.unconfirmed_since(self) -> MonotonicTime? {
+  @feed.unconfirmed_since(database.state().receipts_of(@person.name))
+}

@@ -1,0 +1,175 @@
+#!/usr/bin/env python3
+# Runs the built server at its limits: 2,000 places, 5,000 paths, 5,000 households, 200 volunteers
+# and 32 of the longest notices. The test runner sets PROGRAM and PORT.
+import asyncio
+import collections
+import contextlib
+import os
+import resource
+import subprocess
+import time
+
+PORT = int(os.environ["PORT"])
+WIDTH, HEIGHT, HOUSEHOLDS, VOLUNTEERS, NOTICES = 50, 40, 5000, 200, 32
+
+
+def long_name(kind, number):
+    return f"{kind}{number}".ljust(40, "_")
+
+
+places = [long_name("place", n) for n in range(WIDTH * HEIGHT)]
+households = [long_name("house", n) for n in range(HOUSEHOLDS)]
+volunteers = [long_name("volunteer", n) for n in range(VOLUNTEERS)]
+neighborhoods = [long_name("purok", n) for n in range(100)]
+
+# A grid, with enough diagonals to reach the limit.
+ends = [(n, n + 1) for n in range(len(places)) if (n + 1) % WIDTH]
+ends += [(n, n + WIDTH) for n in range(len(places) - WIDTH)]
+ends += [(n, n + WIDTH + 1) for n in range(5000 - len(ends))]
+paths = [long_name("path", n) for n in range(len(ends))]
+
+
+def write_files():
+    with open("village.txt", "w") as file:
+        for place in places:
+            print("place", place, file=file)
+        for n, (a, b) in enumerate(ends):
+            print("path", paths[n], places[a], places[b], 20 + n * 37 % 90, file=file)
+        for n, name in enumerate(households):
+            print("household", name, neighborhoods[n % 100], places[n % len(places)], file=file)
+    with open("tokens.txt", "w") as file:
+        for role, names in enumerate([households, volunteers, [long_name("kapitan", 0)]]):
+            for name in names:
+                print(name, role, f"token-{name}", file=file)
+
+
+class Client:
+    """Follows what it's told. A household confirms each notice."""
+
+    async def connect(self, name):
+        self.is_household = name.startswith("house")
+        self.replies = asyncio.Queue()
+        self.doors, self.listings, self.uncovered = [], [], {}
+        self.reader, self.writer = await asyncio.open_connection("127.0.0.1", PORT, limit=1 << 20)
+        self.task = asyncio.create_task(self.follow())
+        await self.ask(f"HELLO token-{name}")
+        return self
+
+    async def follow(self):
+        async for line in self.reader:
+            verb, *words = line.decode().split()
+            if verb in ("OK", "ERR", "BYE"):
+                self.replies.put_nowait([verb, *words])
+            elif verb == "NOTICE" and self.is_household:
+                self.writer.write(f"GOT {words[0]}\n".encode())
+            elif verb == "DOORS":
+                self.doors = []
+            elif verb == "DOOR":
+                self.doors.append(words)
+            elif verb == "UNCOVERED":
+                self.uncovered[int(words[0])] = int(words[1])
+            elif verb.islower():
+                self.listings.append(verb)
+        self.doors = []  # A list ends with its connection.
+
+    async def reply(self):
+        verb, *words = await self.replies.get()
+        assert verb == "OK", (verb, words)
+        return words
+
+    async def ask(self, request):
+        self.writer.write(f"{request}\n".encode())
+        return await self.reply()
+
+    async def tally(self, notice):
+        self.listings = []
+        await self.ask(f"STATUS {notice}")
+        await self.ask("PING")
+        return collections.Counter(self.listings)
+
+
+async def until(condition):
+    while not condition():
+        await asyncio.sleep(0.01)
+
+
+@contextlib.contextmanager
+def timed(what):
+    start = time.monotonic()
+    yield
+    print(f"{time.monotonic() - start:6.2f} s  {what}", flush=True)
+
+
+async def connect_all(names):
+    clients = []
+    for at in range(0, len(names), 250):
+        clients += await asyncio.gather(*(Client().connect(name) for name in names[at : at + 250]))
+    return clients
+
+
+async def before_the_kill():
+    [kapitan] = await connect_all([long_name("kapitan", 0)])
+    walkers = await connect_all(volunteers)
+
+    def listed():
+        return sorted(door[0] for walker in walkers for door in walker.doors)
+
+    with timed("32 notices go to 5,000 households whose phones are off"):
+        for n in range(NOTICES):
+            await kapitan.ask(f"PUBLISH {','.join(neighborhoods)} {str(n).ljust(2000, '!')}")
+    with timed("200 volunteers offer 50 doors each, from one corner"):
+        await asyncio.gather(*(walker.ask(f"OFFER 50 {places[0]}") for walker in walkers))
+        await until(lambda: listed() == sorted(households))
+    with timed("their busiest path closes"):
+        [(busiest, _)] = collections.Counter(
+            path for walker in walkers for door in walker.doors for path in door[4:5]
+        ).most_common(1)
+        await kapitan.ask(f"CLOSE {busiest}")
+        await until(lambda: not any(busiest in door for w in walkers for door in w.doors))
+        await until(lambda: listed() == sorted(households))
+    with timed("everyone with a list reports a visit"):
+        busy = [walker for walker in walkers if walker.doors]
+        await asyncio.gather(*(w.ask(f"VISITED {w.doors[0][0]} {w.doors[0][1]}") for w in busy))
+        waiting = HOUSEHOLDS - len(busy)
+        assert await kapitan.tally(NOTICES) == {"visited": len(busy), "assigned": waiting}
+    with timed("all but 50 volunteers leave"):
+        for walker in walkers[50:]:
+            walker.writer.close()
+        del walkers[50:]
+        room = sum(49 if walker in busy else 50 for walker in walkers)
+        await until(lambda: kapitan.uncovered[NOTICES] == waiting - room)
+    with timed("5,000 phones connect, and each confirms 32 notices"):
+        phones = await connect_all(households)
+        for phone in phones:
+            for _ in range(NOTICES):
+                await phone.reply()
+        await until(lambda: not any(kapitan.uncovered.values()) and not listed())
+    with timed("a notice ends, and another reaches 5,000 phones"):
+        await kapitan.ask("END 1")
+        await kapitan.ask(f"PUBLISH {','.join(neighborhoods)} Lumikas na")
+        for phone in phones:
+            await phone.reply()
+
+
+async def after_the_kill():
+    [kapitan] = await connect_all([long_name("kapitan", 0)])
+    assert await kapitan.tally(NOTICES + 1) == {"sent": HOUSEHOLDS}
+
+
+def run_server(scene, stop):
+    flags = f"--listen 127.0.0.1:{PORT} --map village.txt --tokens tokens.txt --data data"
+    server = subprocess.Popen([os.environ["PROGRAM"], *flags.split()], stdout=subprocess.PIPE)
+    try:
+        assert server.stdout.readline().startswith(b"listening on")
+        asyncio.run(asyncio.wait_for(scene(), 300))
+        stop(server)
+        return server.wait(20)
+    finally:
+        server.kill()
+
+
+_, most_files = resource.getrlimit(resource.RLIMIT_NOFILE)
+resource.setrlimit(resource.RLIMIT_NOFILE, (min(most_files, 20_000), most_files))
+write_files()
+run_server(before_the_kill, subprocess.Popen.kill)
+assert run_server(after_the_kill, subprocess.Popen.terminate) == 0

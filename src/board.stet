@@ -3,7 +3,7 @@
 import ./plan { Offer, Plan }
 import ./records { Notice, NoticeId, Receipt }
 import ./village { Household, HouseholdId, Village }
-import ./walking { Route, Terrain }
+import ./walking { is_open, Route, Terrain }
 import ./words { Name }
 
 // What's known of one household. If its phone is connected, `listening_from` is the first notice
@@ -36,11 +36,22 @@ fn awaits(home: Household, contact: Contact, id: NoticeId, notice: Notice) -> Bo
   notice.addresses(home) and contact.reached_by(id) is none
 }
 
+fn awaits_any(home: Household, contact: Contact, notices: Map<NoticeId, Frozen<Notice>>) -> Bool {
+  notices.any((id, notice) => awaits(home, contact, id, notice))
+}
+
 pub type Board {
   pub readonly notices: Map<NoticeId, Frozen<Notice>>,
   contacts: List<Contact>,
   pub readonly plan: Frozen<Plan>,
 }
+  claim @contacts.size == @plan.is_waiting.size
+
+  // The plan is for exactly the households that lack a notice.
+  claim every at in 0..@contacts.size {
+    @plan.is_waiting[at]
+      == awaits_any(@plan.terrain.village.households[at], @contacts[at], @notices)
+  }
 
 pub fn Board.village(self) -> read Village { @plan.terrain.village }
 
@@ -57,10 +68,15 @@ pub fn Board.new(village: Frozen<Village>) -> Board {
 
 // Returns the board that follows this one.
 pub fn Board.next(self, take facts: Facts) -> Board {
+  require facts.contacts.size == @contacts.size
+
+  // Nothing of the old plan outlives a change to the offers or the paths. So a volunteer who has
+  // left has no doors, and the rule on coverage applies to those who remain.
+  claim result.plan.offers == facts.offers and result.plan.terrain.closed == facts.closed
+  claim identical(result.notices, facts.notices) and result.contacts == facts.contacts
+
   is_waiting = List.filled_by(facts.contacts.size, at => {
-    facts.notices.any(
-      (id, notice) => awaits(@village().households[at], facts.contacts[at], id, notice)
-    )
+    awaits_any(@village().households[at], facts.contacts[at], facts.notices)
   })
 
   // Most changes, such as a phone's confirmation, leave the plan as it is.
@@ -85,15 +101,32 @@ pub data Listing { household: HouseholdId, standing: Standing }
 pub fn Board.listings(self, id: NoticeId) -> List<Listing> {
   require @notices.has(id)
 
+  // **Listings.** Each addressed household is listed once, and no other is.
+  claim every at in 0..@village().households.size {
+    times_listed(result, at)
+      == if @notices[id].addresses(@village().households[at]) { 1 } else { 0 }
+  }
+
+  claim every listing in result { listing.standing == @standing(id, listing.household) }
+
   notice = @notices[id]
   var listings = List<Listing>()
   for household, home in @village().households {
+    invariant every at in 0..@village().households.size {
+      times_listed(listings, at)
+        == if at < household and notice.addresses(@village().households[at]) { 1 } else { 0 }
+    }
+
     if notice.addresses(home) {
       listings.push(Listing { household, standing: @standing(id, household) })
     }
   }
 
   listings
+}
+
+spec fn times_listed(listings: [Listing], household: Int) -> Int {
+  listings.count(listing => listing.household == household)
 }
 
 pub fn Board.uncovered(self, id: NoticeId) -> List<HouseholdId> {
@@ -103,6 +136,17 @@ pub fn Board.uncovered(self, id: NoticeId) -> List<HouseholdId> {
 }
 
 fn Board.standing(self, id: NoticeId, household: HouseholdId) -> Standing {
+  require household < @contacts.size
+
+  // A household is listed as sent or visited only if there's a receipt, or its phone is connected.
+  spec contact = @contacts[household]
+
+  claim if result is :sent(_) | :visited(_) {
+    contact.listening_from is not none or any receipt in contact.receipts { receipt.notice == id }
+  }
+
+  claim if result is :assigned(at) { @plan.owners[household] == at }
+
   if @contacts[household].reached_by(id) is some(standing) { return standing }
   if @plan.owners[household] is some(at) { :assigned(at) } else { :uncovered }
 }
@@ -113,6 +157,31 @@ fn Board.standing(self, id: NoticeId, household: HouseholdId) -> Standing {
 pub data Errand { household: HouseholdId, notices: List<NoticeId>, route: Route }
 
 pub fn Board.errands(self, volunteer: Str) -> List<Errand> {
+  // **Capacity.** A list is no longer than its volunteer's offer, and is empty without one.
+  claim result.is_empty()
+    or any offer in @plan.offers { offer.volunteer == volunteer and result.size <= offer.doors }
+
+  // **Closed paths.** No route on it uses one.
+  claim every errand in result {
+    every path in errand.route.paths { is_open(@village(), @plan.terrain.closed, path) }
+  }
+
+  // **One volunteer.** Every door on it is this volunteer's alone.
+  claim every errand in result {
+    @plan.holder(errand.household) is some(name) and name == volunteer
+  }
+
+  // A household that the committee sees as assigned to them is on it, with that notice.
+  claim every household in 0..@contacts.size {
+    every id, notice in @notices {
+      if notice.addresses(@village().households[household])
+          and @standing(id, household) is :assigned(at)
+          and @plan.find_offer(volunteer) == at {
+        any errand in result { errand.household == household and errand.notices.has(id) }
+      }
+    }
+  }
+
   at = @plan.find_offer(volunteer) else return []
   @plan.doors(at).map(door => Errand {
     household: door.household,
@@ -122,6 +191,11 @@ pub fn Board.errands(self, volunteer: Str) -> List<Errand> {
 }
 
 fn Board.awaited_by(self, household: HouseholdId) -> List<NoticeId> {
+  require household < @contacts.size
+  claim every id, notice in @notices {
+    result.has(id) == awaits(@village().households[household], @contacts[household], id, notice)
+  }
+
   home = @village().households[household]
   @notices.keys().filter(id => awaits(home, @contacts[household], id, @notices[id]))
 }

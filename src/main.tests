@@ -485,3 +485,74 @@ test "the committee is told who is uncovered, as connections and paths change" {
     expect receive("kapitan") == ["UNCOVERED 1 3 cruz bautista peña"]
   })
 }
+
+// ## Races and failures
+
+test "when volunteers offer, leave and report at once, each door ends up in one place" {
+  with_server(() => {
+    warn_riverside()
+    _ = send("ana", "OFFER 3 landing")
+    simulate(only: [], () => {
+      _ = tasks.all(
+        () => {
+          _ = send("ana", "VISITED cruz 1")
+          close("ana")
+        },
+        () => {
+          _ = send("ben", "OFFER 5 plaza\nVISITED cruz 1\nOFFER 1 plaza")
+        },
+        () => { _ = send("kapitan", "CLOSE bamboo-bridge") },
+      )
+      wait(1s)
+    })
+
+    listings = status(1)
+    expect listings[0] == "visited cruz ana" or listings[0] == "visited cruz ben"
+    expect listings[1..] == ["uncovered bautista", "assigned peña ben", "uncovered ramos"]
+  })
+}
+
+test "a list that was planned for a larger offer isn't sent after a smaller one" {
+  with_server(() => {
+    warn_riverside()
+    lines = simulate(only: [], () => {
+      send("ana", "OFFER 3 landing\nOFFER 1 landing") + receive("ana")
+    })
+
+    expect lines.last_items(3) == ["OK", "DOORS 1", "DOOR cruz 1 landing 0"]
+  })
+}
+
+test "a change that can't be saved is refused, and shows nowhere" {
+  with_server(() => {
+    warn_riverside()
+    _ = send("ana", "OFFER 1 plaza")
+    set_disk_fault(:full)
+    expect reply_to("kapitan", "CLOSE bamboo-bridge") == "ERR down"
+    expect send("ana", "VISITED cruz 1") == ["ERR down"]
+    expect status(1)[0] == "assigned cruz ana"
+
+    set_disk_fault(:ok)
+    expect send("ana", "VISITED cruz 1") == ["OK", "DOORS 0"]
+  })
+}
+
+// This runs many times, with a crash, a power loss or a bad disk at each write in turn.
+test "whatever fails, what the broker has confirmed is kept" {
+  (name, request, evidence) = each(
+    ("kapitan", "PUBLISH poblacion Now", "NOTICE 2 poblacion Now"),
+    ("kapitan", "CLOSE river-walk", "CLOSED river-walk"),
+    ("ana", "VISITED peña 1", "visited peña ana"),
+    ("cruz", "GOT 1", "sent cruz confirmed"),
+  )
+  with_server(() => {
+    warn_riverside()
+    sign_in(["cruz"])
+    reply = simulate(() => reply_to(name, request))
+
+    restart([])
+    seen = hello("kagawad") + send("kagawad", "STATUS 1")
+    expect seen.has("NOTICE 1 riverside Go")
+    expect seen.has(evidence) or not reply.starts_with("OK")
+  })
+}

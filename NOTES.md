@@ -14,3 +14,17 @@
 5. A connected household gets its copy immediately, and a household whose phone is dead doesn't stay listed as sent.
 6. Only the committee publishes or closes paths, and nobody can answer in another's name.
 7. A notice, a visit or a closed path that the broker has confirmed isn't lost when the power fails.
+
+## Other rules that a user would notice
+- A phone that was connected when a notice went out is listed as `sent … unconfirmed` until it confirms or drops. One that connects later keeps its volunteer until it confirms.
+- A door is a household, however many notices it lacks. Two households at one place are two doors.
+- The shortest walks are handed out first, each measured from where the volunteer is. Ties go by the volunteer's name, and then by the order of the map.
+- A volunteer counts as 100 meters nearer to a door that they already have. Beyond that, a door can move to someone nearer, or give way to a nearer door.
+- Any volunteer may report a visit to any addressed household, on their list or not, since they may have lost their signal on the way. The listing names them.
+- A household's first receipt for a notice stands. A report that adds no receipt uses none of the offer and doesn't move the volunteer. A receipt for an ended notice is accepted and ignored.
+- The broker knows where a volunteer is only from `OFFER` and `VISITED`. If they report a door that no open path joins to that place, their offer is withdrawn, since they could be on either side.
+- Publishing the words and neighborhoods of a live notice again returns its number, and sends nothing.
+- A newer connection under the same name replaces the older one.
+- While the disk is full, nothing can be published, closed, confirmed or reported. Offers and departures still take effect.
+- The server won't start if the map lacks a closed path, a live notice's neighborhood or a household that has a token. Open the path or end the notice before you rename it.
+- A household that's added to the map is addressed by its neighborhood's live notices. One that's renamed needs them again.

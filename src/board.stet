@@ -146,6 +146,7 @@ fn Board.standing(self, id: NoticeId, household: HouseholdId) -> Standing {
   }
 
   claim if result is :assigned(at) { @plan.owners[household] == at }
+  claim if result is :uncovered { @plan.owners[household] is none }
 
   if @contacts[household].reached_by(id) is some(standing) { return standing }
   if @plan.owners[household] is some(at) { :assigned(at) } else { :uncovered }

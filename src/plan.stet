@@ -32,6 +32,15 @@ pub type Plan {
     if @owners[home] is some(at) { at < @offers.size and @is_waiting[home] }
   }
 
+  // **Coverage.** A household is left waiting only if everyone who can reach it is full.
+  claim every home in 0..@owners.size {
+    every at in 0..@offers.size {
+      if @is_waiting[home] and can_reach(@terrain, @walks[at], home) {
+        @owners[home] is not none or load(@owners, at) == @offers[at].doors
+      }
+    }
+  }
+
 // `holders` has who each door was assigned to before.
 pub fn Plan.new(
   take terrain: Terrain,
@@ -42,15 +51,6 @@ pub fn Plan.new(
   require is_waiting.size == terrain.village.households.size and holders.size == is_waiting.size
   claim identical(result.terrain, terrain)
   claim result.offers == offers and result.is_waiting == is_waiting
-
-  // **Coverage.** A household is left waiting only if everyone who can reach it is full.
-  claim every home in 0..is_waiting.size {
-    every at in 0..offers.size {
-      if is_waiting[home] and can_reach(terrain, result.walks[at], home) {
-        result.owners[home] is not none or load(result.owners, at) == offers[at].doors
-      }
-    }
-  }
 
   walks = offers.map(offer => terrain.walks_from(offer.place))
   candidates = list_candidates(terrain, offers, walks, is_waiting, holders)
@@ -136,6 +136,9 @@ pub fn Plan.holder(self, household: HouseholdId) -> Name? {
 }
 
 pub fn Plan.find_offer(self, volunteer: Str) -> Size? {
+  claim (result is none) == every offer in @offers { offer.volunteer != volunteer }
+  claim if result is some(at) { at < @offers.size and @offers[at].volunteer == volunteer }
+
   @offers.find_where(offer => offer.volunteer == volunteer)
 }
 

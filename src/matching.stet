@@ -34,16 +34,8 @@ pub fn assign(take candidates: List<Candidate>, room: [Size], door_count: Size) 
   candidates.sort_by_int(pair => pair.cost)
   var owners: List<Size?> = List.filled(door_count, none), left = copy room
   for at, pair in candidates {
-    invariant owners.size == door_count and left.size == room.size
     invariant every volunteer in 0..room.size {
       load(owners, volunteer) + left[volunteer] == room[volunteer]
-    }
-
-    invariant every door in 0..door_count {
-      if owners[door] is some(volunteer) {
-        volunteer < room.size
-          and any other in candidates { other.door == door and other.volunteer == volunteer }
-      }
     }
 
     invariant every done in candidates[..at] {

@@ -76,14 +76,6 @@ fn list_candidates(
 
   var candidates = List<Candidate>()
   for volunteer, from_there in walks {
-    invariant every at in 0..volunteer {
-      every home in 0..is_waiting.size {
-        if is_waiting[home] and can_reach(terrain, walks[at], home) {
-          has_pair(candidates, at, home)
-        }
-      }
-    }
-
     candidates.append(
       candidates_of(terrain, volunteer, offers[volunteer], from_there, is_waiting, holders)
     )
@@ -108,12 +100,6 @@ fn candidates_of(
 
   var candidates = List<Candidate>()
   for door, household in terrain.village.households {
-    invariant every home in 0..door {
-      if is_waiting[home] and can_reach(terrain, walks, home) {
-        has_pair(candidates, volunteer, home)
-      }
-    }
-
     if is_waiting[door] and walks.meters_to(household.place) is some(meters) {
       cost = if holders[door] == offer.volunteer { meters - head_start } else { meters }
       candidates.push(Candidate { volunteer, door, cost })

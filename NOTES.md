@@ -24,6 +24,7 @@
 - A household's first receipt for a notice stands. A report that adds no receipt uses none of the offer and doesn't move the volunteer. A receipt for an ended notice is accepted and ignored.
 - The broker knows where a volunteer is only from `OFFER` and `VISITED`. If they report a door that no open path joins to that place, their offer is withdrawn, since they could be on either side.
 - Publishing the words and neighborhoods of a live notice again returns its number, and sends nothing.
+- A volunteer or a member of the committee may have the name of a household that has no token. Their connection doesn't count as its phone.
 - A newer connection under the same name replaces the older one.
 - While the disk is full, nothing can be published, closed, confirmed or reported. Offers and departures still take effect.
 - The server won't start if the map lacks a closed path, a live notice's neighborhood or a household that has a token. Open the path or end the notice before you rename it.

@@ -215,6 +215,15 @@ test "a latecomer is listed as sent only once it confirms" {
   })
 }
 
+test "a household isn't listed as sent because someone else of that name is connected" {
+  with_server(() => {
+    sign_in(["kapitan", "garcia", "bautista"])
+    expect reply_to("kapitan", "PUBLISH poblacion,riverside Go") == "OK 1"
+    expect status(1).has("uncovered garcia") and status(1).has("uncovered bautista")
+    expect send("garcia", "OFFER 1 chapel").last() == "DOOR garcia 1 chapel 0"
+  })
+}
+
 test "a household confirms only its own notices, each by itself" {
   with_server(() => {
     sign_in(["kapitan"])

@@ -1,14 +1,14 @@
 // Who is connected now. None of this is saved, so a departure never waits for the disk.
 import shared_state { SharedState, Table, Visitor }
 import tasks
-import ./people { Person }
+import ./people { Person, Role }
 import ./pledge { Pledge }
 import ./records { NoticeId }
 
 pub shared port Online = SharedState<Presence>
 
 // `first_notice` is the number of the first notice to be published after the session began.
-data Session { id: Int, first_notice: NoticeId, pledge: Pledge? = none }
+data Session { id: Int, role: Role, first_notice: NoticeId, pledge: Pledge? = none }
 
 // A person has one session at most, which is kept under their name.
 pub type Presence {
@@ -20,7 +20,14 @@ fn Presence.visit_tables(edit self, edit visitor: Visitor) { @sessions.visit(edi
 
 pub fn new() -> SharedState<Presence> { shared_state.new(Presence {}, Presence.visit_tables) }
 
-pub fn Presence.listening_from(self, name: Str) -> NoticeId? { @sessions.get(name)?.first_notice }
+// Returns none unless the household's own phone is connected. If it has no token, a volunteer or a
+// member of the committee may have the same name.
+pub fn Presence.listening_from(self, household: Str) -> NoticeId? {
+  claim (result is not none) == (@sessions.get(household)?.role == :household)
+
+  session = try @sessions.get(household)
+  if session.role is :household { session.first_notice } else { none }
+}
 
 // Returns the pledges in the order of the volunteers' names.
 pub fn Presence.pledges(self) -> List<Pledge> {
@@ -43,7 +50,7 @@ pub fn join(person: Person, first_notice: NoticeId) -> Seat {
   session = shared_state.change(Online, (presence, tx) => {
     presence.revision += 1
     id = presence.revision
-    presence.sessions.put(person.name, Session { id, first_notice })
+    presence.sessions.put(person.name, Session { id, role: person.role, first_notice })
     tx.wake_all(news_for(person))
     tx.wake_all(facts_changed)
     id

@@ -11,10 +11,11 @@ pub fn token_lines(names: [Str], role_code: Int) -> Text {
   names.map(name => "{name} {role_code} {token_of(name)}\n").join("")
 }
 
+// Two households with no phone, garcia and bautista, have namesakes in other roles.
 pub fn with_server(scene: fn()) {
   tokens = token_lines(["santos", "reyes", "cruz", "peña"], 0)
-    + token_lines(["ana", "ben"], 1)
-    + token_lines(["kapitan", "kagawad"], 2)
+    + token_lines(["ana", "ben", "garcia"], 1)
+    + token_lines(["kapitan", "kagawad", "bautista"], 2)
   scenarios.run(
     main.main,
     settings: flags.words().list(),

@@ -99,11 +99,11 @@ fn report_visit(seat: Seat, household: Household, notices: [NoticeId]) -> Text {
 
   // Either they crossed before a path closed, or they're back and reporting late. A wrong guess
   // would send them over that path, so they have to say where they are.
-  is_lost = fresh_board().plan.is_cut_off(volunteer, household.place)
-  if is_lost { seat.set_pledge(none) }
+  if fresh_board().plan.is_cut_off(volunteer, household.place) { seat.set_pledge(none) }
 
+  // If this fails, the offer stays withdrawn, so the reply to their next try has to say so.
   save(records => records.add_visit(volunteer, household, notices))
-  if is_lost { "OK offer_again" } else { "OK" }
+  if seat.must_offer_again() { "OK offer_again" } else { "OK" }
 }
 
 fn fresh_board() -> Frozen<Board> { latest.fresh_board() else fail Refusal.down }

@@ -463,6 +463,20 @@ test "a volunteer who reports from beyond a closed bridge has to say where they 
   })
 }
 
+test "a volunteer is told to offer again even if their report couldn't be saved at first" {
+  with_server(() => {
+    warn_riverside()
+    _ = send("kapitan", "PUBLISH poblacion Go\nCLOSE steel-bridge\nCLOSE bamboo-bridge")
+    _ = send("ana", "OFFER 2 plaza")
+    set_disk_fault(:full)
+    expect send("ana", "VISITED cruz 1") == ["ERR down", "DOORS 0"]
+    set_disk_fault(:ok)
+    expect send("ana", "VISITED cruz 1") == ["OK offer_again"]
+    expect reply_to("ana", "OFFER 1 landing") == "OK"
+    expect send("ana", "VISITED bautista 1") == ["OK", "DOORS 0"]
+  })
+}
+
 // ## What the committee sees
 
 test "the committee is told who is uncovered, as connections and paths change" {

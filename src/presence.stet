@@ -8,7 +8,13 @@ import ./records { NoticeId }
 pub shared port Online = SharedState<Presence>
 
 // `first_notice` is the number of the first notice to be published after the session began.
-data Session { id: Int, role: Role, first_notice: NoticeId, pledge: Pledge? = none }
+data Session {
+  id: Int,
+  role: Role,
+  first_notice: NoticeId,
+  pledge: Pledge? = none,
+  is_withdrawn: Bool = false,  // There was a pledge, and no other has taken its place.
+}
 
 // A person has one session at most, which is kept under their name.
 pub type Presence {
@@ -78,14 +84,21 @@ fn Presence.has_session(self, person: Person, id: Int) -> Bool {
 
 // ## Offering
 
-// A pledge replaces any earlier one, and lasts no longer than the session.
+// A pledge replaces any earlier one, and lasts no longer than the session. To withdraw it, pass
+// none.
 pub fn Seat.set_pledge(self, pledge: Pledge?) {
   shared_state.change(Online, (presence, tx) => {
     if not presence.has_session(@person, @session) { return }
     presence.revision += 1
-    presence.sessions.at_to_edit(@person.name).pledge = pledge
+    edit session = presence.sessions.at_to_edit(@person.name)
+    session.pledge = pledge
+    session.is_withdrawn = pledge is none
     tx.wake_all(facts_changed)
   })
+}
+
+pub fn Seat.must_offer_again(self) -> Bool {
+  shared_state.read(Online, presence => presence.sessions.get(@person.name)?.is_withdrawn == true)
 }
 
 // ## Waking tasks

@@ -324,6 +324,17 @@ test "an offer covers all notices together, and a new one replaces it" {
   })
 }
 
+test "a tie goes by the volunteer's name, and then by the order of the map" {
+  names = each(["ana", "ben"], ["ben", "ana"])
+  with_server(() => {
+    sign_in(["kapitan"])
+    sign_in(names)
+    for name in names { expect send(name, "OFFER 1 plaza") == ["OK"] }
+    expect reply_to("kapitan", "PUBLISH riverside Go") == "OK 1"
+    expect status(1).first_items(2) == ["assigned cruz ana", "assigned bautista ben"]
+  })
+}
+
 test "a departed volunteer's doors go to another at once, however they leave" {
   departure = each("hangs up", "sends nonsense", "signs in again", "goes silent")
   with_server(() => {
@@ -543,6 +554,19 @@ test "a list that was planned for a larger offer isn't sent after a smaller one"
     })
 
     expect lines.last_items(3) == ["OK", "DOORS 1", "DOOR cruz 1 landing 0"]
+  })
+}
+
+test "a replaced connection's waiting requests don't run" {
+  with_server(() => {
+    warn_riverside()
+    set_disk_fault(:slow(2s))
+    expect send("ana", "VISITED ramos 1\nOFFER 5 landing\nVISITED peña 1") == []
+    _ = send("new", "HELLO {token_of("ana")}")
+    wait(10s)
+    expect receive("ana") == ["OK", "BYE replaced"]
+    expect status(1)
+      == ["uncovered cruz", "uncovered bautista", "uncovered peña", "visited ramos ana"]
   })
 }
 

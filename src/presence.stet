@@ -37,6 +37,8 @@ pub fn Presence.listening_from(self, household: Str) -> NoticeId? {
 
 // Returns the pledges in the order of the volunteers' names.
 pub fn Presence.pledges(self) -> List<Pledge> {
+  claim every at in 1..result.size { result[at - 1].offer.volunteer <= result[at].offer.volunteer }
+
   var pledges = List<Pledge>()
   @sessions.each((_, session) => {
     if session.pledge is some(pledge) { pledges.push(pledge) }
@@ -54,24 +56,51 @@ pub unique type Seat { pub readonly person: Person, session: Int } cleanup leave
 // A phone that lost its signal calls again before we notice, so a new session replaces an old one.
 pub fn join(person: Person, first_notice: NoticeId) -> Seat {
   session = shared_state.change(Online, (presence, tx) => {
-    presence.revision += 1
-    id = presence.revision
-    presence.sessions.put(person.name, Session { id, role: person.role, first_notice })
     tx.wake_all(news_for(person))
     tx.wake_all(facts_changed)
-    id
+    presence.begin_session(person, first_notice)
   })
 
   Seat { person, session }
 }
 
+// Returns the session's id.
+fn Presence.begin_session(edit self, person: Person, first_notice: NoticeId) -> Int {
+  // An offer doesn't carry over from an earlier connection.
+  claim @sessions.get(person.name) == Session { id: result, role: person.role, first_notice }
+  claim result == @revision and @differs_only_for(old self, person.name)
+
+  @revision += 1
+  @sessions.put(person.name, Session { id: @revision, role: person.role, first_notice })
+  @revision
+}
+
 fn leave(person: Person, session: Int) {
   shared_state.change(Online, (presence, tx) => {
-    if not presence.has_session(person, session) { return }
-    presence.revision += 1
-    presence.sessions.remove(person.name)
-    tx.wake_all(facts_changed)
+    if presence.end_session(person, session) { tx.wake_all(facts_changed) }
   })
+}
+
+// Returns false if the session has been replaced.
+fn Presence.end_session(edit self, person: Person, id: Int) -> Bool {
+  claim result == ((old self).sessions.get(person.name)?.id == id)
+  claim if result {
+    @sessions.get(person.name) is none and @differs_only_for(old self, person.name)
+  } else {
+    identical(self, old self)
+  }
+
+  if not @has_session(person, id) { return false }
+  @revision += 1
+  @sessions.remove(person.name)
+  true
+}
+
+// Nobody else's session has changed, and the revision shows that a new board is due.
+spec fn Presence.differs_only_for(self, before: Presence, name: Text) -> Bool {
+  @revision > before.revision and every other: Text {
+    other == name or identical(@sessions.get(other), before.sessions.get(other))
+  }
 }
 
 pub fn Seat.is_replaced(self) -> Bool {
@@ -87,14 +116,31 @@ fn Presence.has_session(self, person: Person, id: Int) -> Bool {
 // A pledge replaces any earlier one, and lasts no longer than the session. To withdraw it, pass
 // none.
 pub fn Seat.set_pledge(self, pledge: Pledge?) {
+  // Nobody offers in another's name.
+  proved require if pledge is some(made) { made.offer.volunteer == @person.name }
+
   shared_state.change(Online, (presence, tx) => {
-    if not presence.has_session(@person, @session) { return }
-    presence.revision += 1
-    edit session = presence.sessions.at_to_edit(@person.name)
-    session.pledge = pledge
-    session.is_withdrawn = pledge is none
-    tx.wake_all(facts_changed)
+    if presence.set_pledge(@person, @session, pledge) { tx.wake_all(facts_changed) }
   })
+}
+
+// Returns false if the session has been replaced, since the newer one's offer isn't its to change.
+fn Presence.set_pledge(edit self, person: Person, id: Int, pledge: Pledge?) -> Bool {
+  claim result == ((old self).sessions.get(person.name)?.id == id)
+  claim if result {
+    @sessions.get(person.name) is some(session)
+      and session.id == id
+      and session.pledge == pledge
+      and @differs_only_for(old self, person.name)
+  } else {
+    identical(self, old self)
+  }
+
+  if not @has_session(person, id) { return false }
+  @revision += 1
+  earlier = @sessions.at(person.name)
+  @sessions.put(person.name, Session { ..earlier, pledge, is_withdrawn: pledge is none })
+  true
 }
 
 pub fn Seat.must_offer_again(self) -> Bool {

@@ -1,0 +1,2 @@
+// Lets a test of one module act as someone without signing in.
+pub fn volunteer_named(name: Name) -> Person { Person { name, role: :volunteer } }

@@ -3,9 +3,10 @@
 import cores
 import shared_state { SharedState }
 import tasks
+import server/saved_state
 import ./board { Board, Contact, Facts }
 import ./presence { Online }
-import ./records { database }
+import ./records { database, Records }
 import ./village { Village }
 
 pub shared port Latest = SharedState<Edition>
@@ -33,6 +34,13 @@ pub fn version() -> Version {
 // Returns none while the board is older than `oldest`, or than the last change to a path, in which
 // case a newer one is on its way. So nobody is handed a route over a path that has just closed.
 pub fn since(oldest: Version) -> Edition? {
+  claim if result is some(edition) {
+    edition.version.presence >= oldest.presence
+      and edition.version.records >= oldest.records
+      and last saved_state.Database<Records>.state returned saved
+      and edition.version.records > saved.revision_before_path_change
+  }
+
   edition = last_made()
   is_recent = edition.version.presence >= oldest.presence
     and edition.version.records >= oldest.records
@@ -54,11 +62,7 @@ fn last_made() -> Edition { shared_state.read(Latest, edition => copy edition) }
 // Runs until it's canceled.
 pub fn keep_up_to_date() {
   while presence.facts_changed.wait_until(() => last_made().version != version()) {
-    edition = make_edition() else return
-    shared_state.change(Latest, (kept, tx) => {
-      kept = edition
-      tx.wake_all(presence.new_board)
-    })
+    release(make_edition() else return)
 
     // Rest for as long as the board's followers take to read it. In a busy hour they then leave
     // half of the time to the households' phones, and in a quiet one this is no delay.
@@ -75,6 +79,13 @@ fn make_edition() -> Edition? {
   now = version()
   facts = gather_facts(previous.village())
   Edition { version: now, board: try cores.compute(() => Frozen.of(previous.next(facts))) }
+}
+
+fn release(edition: Edition) {
+  shared_state.change(Latest, (kept, tx) => {
+    kept = edition
+    tx.wake_all(presence.new_board)
+  })
 }
 
 fn gather_facts(village: Village) -> Facts {

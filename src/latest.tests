@@ -1,0 +1,116 @@
+// A board takes time to make, and things change meanwhile. In a scene it takes none, so these tests
+// stand in for the background task, and choose when each board is begun and when it's released.
+import system { FakeDisk, FakeEnv }
+import server/saved_state
+import ./commands
+import ./follower { Follower }
+import ./people { committee_member, volunteer_named }
+import ./presence { Seat }
+import ./protocol
+import ./village as maps
+
+const demo_map: [u8] = embed "../demo/village.txt"
+
+fn demo_village() -> Frozen<Village> { Frozen.of(maps.parse(demo_map.utf8_lossy())) }
+
+with Fs, Disk, FileInfo, FileControl = FakeDisk.new(), Env = FakeEnv.new()
+with saved_state.Store = database.open_in("data", saved_state.Options {})
+with Online = presence.new(), Latest = new(demo_village())
+
+// Runs `scene` once notice 1 has gone to the riverside, and passes it the committee's seat.
+fn with_notice(scene: fn(Seat)) {
+  database.upkeep().run(() => {
+    kapitan = presence.join(committee_member(), 1)
+    ask(kapitan, "PUBLISH riverside Go")
+    scene(kapitan)
+  })
+}
+
+fn ask(seat: Seat, line: Str) {
+  expect commands.run(demo_village(), seat, protocol.parse(line)).starts_with("OK")
+}
+
+fn begin_board() -> Edition { make_edition() else panic("nothing cancels a test") }
+
+fn Follower.hear(edit self) -> List<Text> {
+  @take_news(demo_village()).lines().map(line => copy line)
+}
+
+test "a list that was planned before a bridge closed isn't sent after it" {
+  with_notice(kapitan => {
+    ana = presence.join(volunteer_named("ana"), 2)
+    var follower = Follower(ana.person)
+    ask(ana, "OFFER 1 plaza")
+    over_the_bridge = begin_board()
+    expect over_the_bridge.board.errands("ana")[0].route.meters == 120
+
+    ask(kapitan, "CLOSE bamboo-bridge")
+    release(over_the_bridge)
+    expect not follower.has_news() and follower.hear() == []
+
+    release(begin_board())
+    expect follower.hear().last() == "DOOR peña 1 fishpond 450 chapel-road steel-bridge"
+  })
+}
+
+test "a new connection isn't sent the list of the one that it replaced" {
+  with_notice(_ => {
+    older = presence.join(volunteer_named("ana"), 2)
+    ask(older, "OFFER 1 plaza")
+    release(begin_board())
+
+    newer = presence.join(volunteer_named("ana"), 2)
+    var follower = Follower(newer.person)
+    expect follower.hear() == []
+    release(begin_board())
+    expect follower.hear() == ["NOTICE 1 riverside Go", "DOORS 0"]
+  })
+}
+
+type Bridge = bamboo | steel
+type Doors = Int where 0 <= it <= 3
+type Step = begin | release | hear | toggle(Bridge) | offer(Doors) | visit
+type Steps = List<Step> where it.size <= 30
+
+// Ana begins with an offer of three doors. She offers from the plaza, and visits in this order.
+const riverside = ["cruz", "bautista", "peña"]
+
+test "however late a board is, no list has a closed path or a door too many" (steps: Steps) {
+  with_notice(kapitan => {
+    ana = presence.join(volunteer_named("ana"), 2)
+    ask(ana, "OFFER 3 plaza")
+    var follower = Follower(ana.person), begun = begin_board()
+    var closed = Set<Text>(), room = 3, visits = 0
+    release(begun)
+    for step in steps + [:hear] {
+      match step {
+        :begin => begun = begin_board()
+        :release => release(begun)
+        :hear => {
+          doors = follower.hear().filter(line => line.starts_with("DOOR "))
+          expect doors.size <= room
+          for path in closed { expect not doors.any(door => door.contains(path)) }
+        }
+        :toggle(bridge) => {
+          path = "{bridge.name}-bridge"
+          verb = if closed.swap_remove(path) { "OPEN" } else { "CLOSE" }
+          if verb == "CLOSE" { closed.add(path) }
+          ask(kapitan, "{verb} {path}")
+        }
+        :offer(doors) => {
+          ask(ana, "OFFER {doors} plaza")
+          follower.skip_older_boards()
+          room = doors
+        }
+        :visit => if riverside.get(visits) is some(household) {
+          begun = begin_board()
+          release(begun)  // A report waits for a board that's up to date.
+          ask(ana, "VISITED {household} 1")
+          follower.skip_older_boards()
+          room = max(room - 1, 0)
+          visits += 1
+        }
+      }
+    }
+  })
+}

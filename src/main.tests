@@ -421,6 +421,18 @@ test "a visit uses up one offered door, and the next route starts from there" {
   })
 }
 
+test "a report that adds no receipt uses no door, and doesn't move its volunteer" {
+  with_server(() => {
+    warn_riverside()
+    expect reply_to("kapitan", "PUBLISH riverside Now") == "OK 2"
+    _ = send("ana", "OFFER 3 landing\nVISITED cruz 1,2")
+    expect send("ana", "VISITED peña 1,2").last() == "DOOR bautista 1,2 landing 250 river-walk"
+    expect send("ana", "VISITED cruz 1,2\nVISITED cruz 2,2") == ["OK", "OK"]
+    expect send("ben", "VISITED cruz 2,1").last() == "OK"
+    expect status(2).first_items(2) == ["visited cruz ana", "assigned bautista ana"]
+  })
+}
+
 test "a volunteer who leaves gives up only the doors that they haven't visited" {
   with_server(() => {
     warn_riverside()

@@ -45,12 +45,72 @@ pub Records is saved_state.Stored {
 
   // This runs after every change, and nothing is saved if a rule is broken.
   fn rules(before: Records, after: Records, edit tx: saved_state.Tx) {
-    ids_are_fresh = after.notices.all_changes(
-      before.notices,
-      (id, _, notice) => notice is none or id >= before.next_notice,
-    )
-    tx.guard_rule("a notice's number never stands for other words", ids_are_fresh)
+    ids_are_fresh = after.next_notice >= before.next_notice
+      and after.notices.all_changes(
+        before.notices,
+        (id, _, notice) => notice is none or before.next_notice <= id < after.next_notice,
+      )
+    kept_ids = tx.keeps_rule("a notice's number never stands for other words", ids_are_fresh)
+    proved require kept_ids
+
+    receipts_last = after.receipts.all_changes(before.receipts, (_, earlier, later) => {
+      all_beyond(earlier else [], later else [], receipt => not after.notices.has(receipt.notice))
+    })
+
+    kept_receipts = tx.keeps_rule("a receipt lasts as long as its notice", receipts_last)
+    proved require kept_receipts
+
+    firsts_stand = after.receipts.all_changes(before.receipts, (_, earlier, later) => {
+      all_beyond(later else [], earlier else [], receipt => {
+        after.notices.has(receipt.notice) and count_for(later else [], receipt.notice) == 1
+      })
+    })
+
+    kept_firsts =
+      tx.keeps_rule("a new receipt is a household's only one for a live notice", firsts_stand)
+    proved require kept_firsts
+
+    visits_count = after.receipts.all_changes(before.receipts, (_, earlier, later) => {
+      all_beyond(later else [], earlier else [], receipt => {
+        volunteer = receipt.visitor else return true
+        after.round_of(volunteer).visits > before.round_of(volunteer).visits
+      })
+    })
+
+    kept_visits = tx.keeps_rule("a visit that adds a receipt is counted", visits_count)
+    proved require kept_visits
+
+    counts_are_earned = after.rounds.all_changes(before.rounds, (volunteer, earlier, later) => {
+      round = later else return false
+      round.visits == (earlier?.visits else 0) + 1
+        and after.receipts_of(round.last_door).any(receipt => {
+          receipt.visitor is some(visitor)
+            and visitor == volunteer
+            and not before.receipts_of(round.last_door).has(receipt)
+        })
+    })
+
+    kept_counts =
+      tx.keeps_rule("a visit counts once, and only if it adds a receipt", counts_are_earned)
+    proved require kept_counts
+
+    // `latest.since` relies on this to tell that a board is out of date.
+    is_marked = after.revision_before_path_change == before.revision
+    changes_show = after.revision > before.revision
+      and (is_marked or after.revision_before_path_change == before.revision_before_path_change)
+      and after.closed_paths.all_changes(before.closed_paths, (_, _, _) => is_marked)
+    kept_revisions = tx.keeps_rule("the revisions show that a path has changed", changes_show)
+    proved require kept_revisions
   }
+}
+
+// Returns whether `rule` is true of each of `receipts` that isn't in `others`.
+inline fn all_beyond(receipts: [Receipt], others: [Receipt], rule: fn(Receipt) -> Bool) -> Bool {
+  receipts.all(receipt => others.has(receipt) or rule(receipt))
+}
+
+fn count_for(receipts: [Receipt], id: NoticeId) -> Int {
+  receipts.count(receipt => receipt.notice == id)
 }
 
 // ## Notices
@@ -80,9 +140,31 @@ pub fn Records.publish(edit self, notice: Notice) -> NoticeId {
 
 // Ending a notice twice is no mistake, since the first reply may have been lost.
 pub fn Records.end_notice(edit self, id: NoticeId) {
+  claim if succeeds {
+    @notices.row(id) is none and @notices.differs_only_at(old @notices, id)
+  }
+
+  // Its receipts go with it, and none is added.
+  claim if succeeds {
+    every household: Text {
+      every receipt in @held_by(household) {
+        receipt.notice != id and (old self).held_by(household).has(receipt)
+      }
+    }
+  }
+
   @check_was_published(id)
   @notices.remove(id)
-  for (household, receipts) in @receipts.all().to_list() {
+  rows = @receipts.all().to_list()
+  for at, (household, receipts) in rows {
+    invariant every name: Text {
+      every receipt in @held_by(name) { (old self).held_by(name).has(receipt) }
+    }
+
+    invariant every done in rows[..at] {
+      every receipt in @held_by(done.0) { receipt.notice != id }
+    }
+
     kept = receipts.filter(receipt => receipt.notice != id)
     if kept.is_empty() {
       @receipts.remove(household)
@@ -101,6 +183,8 @@ pub fn Records.check_was_published(self, id: NoticeId) {
 pub fn Records.receipts_of(self, household: Str) -> List<Receipt> {
   @receipts.get(household) else []
 }
+
+spec fn Records.held_by(self, household: Text) -> List<Receipt> { @receipts.row(household) else [] }
 
 // A notice that has ended passes, since it may end while a receipt is on its way.
 pub fn Records.check_addresses(self, household: Household, id: NoticeId) {
@@ -126,8 +210,34 @@ pub fn Records.add_receipt(edit self, household: Household, receipt: Receipt) ->
 // A visit is counted in the same change as its receipts. Otherwise a plan could be made between
 // the two, and give the volunteer a door too many.
 pub fn Records.add_visit(edit self, volunteer: Name, household: Household, notices: [NoticeId]) {
+  // The household then has a receipt for each of those notices that's live.
+  claim if succeeds {
+    every id in notices {
+      @notices.row(id) is none or count_for(@held_by(household.name), id) >= 1
+    }
+  }
+
+  spec earlier = @held_by(household.name)
   var is_new = false
-  for notice in notices {
+  for at, notice in notices {
+    invariant @receipts.differs_only_at(old @receipts, household.name)
+    invariant every receipt in earlier { @held_by(household.name).has(receipt) }
+    invariant every receipt in @held_by(household.name) {
+      earlier.has(receipt)
+        or (is_new
+          and receipt.visitor == volunteer
+          and @notices.row(receipt.notice) is not none
+          and count_for(@held_by(household.name), receipt.notice) == 1)
+    }
+
+    invariant if is_new {
+      any receipt in @held_by(household.name) { not earlier.has(receipt) }
+    }
+
+    invariant every id in notices[..at] {
+      @notices.row(id) is none or count_for(@held_by(household.name), id) >= 1
+    }
+
     if @add_receipt(household, Receipt { notice, visitor: volunteer }) { is_new = true }
   }
 
@@ -144,6 +254,9 @@ pub fn Records.round_of(self, volunteer: Str) -> Round { @rounds.get(volunteer) 
 pub fn Records.closed_path_names(self) -> List<Text> { @closed_paths.all().keys() }
 
 pub fn Records.set_path(edit self, name: Str, is_open: Bool) {
+  claim (@closed_paths.row(name) is none) == is_open
+  claim @closed_paths.differs_only_at(old @closed_paths, name)
+
   @revision_before_path_change = @revision
   if is_open { @closed_paths.remove(name) } else { @closed_paths.put(name, Closure {}) }
 }

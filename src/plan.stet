@@ -1,7 +1,7 @@
 // Decides which volunteer knocks on which door, and how they get there.
 import ./matching { Candidate, load }
 import ./village { HouseholdId, PlaceId }
-import ./walking { end_of_walk, is_open, Route, Terrain, Walks }
+import ./walking { is_open, Route, Terrain, Walks }
 import ./words { Name }
 
 // A volunteer who has a door counts as this many meters nearer to it, so that a small saving
@@ -22,7 +22,9 @@ pub type Plan {
 }
   claim @owners.size == @is_waiting.size and @is_waiting.size == @terrain.village.households.size
   claim @walks.size == @offers.size
-  claim every at in 0..@offers.size { @walks[at].start == @offers[at].place }
+  claim every at in 0..@offers.size {
+    @walks[at].start == @offers[at].place and @terrain.has_no_shortcut(@walks[at])
+  }
 
   // **Capacity.** Nobody has more doors than they offered.
   claim every at in 0..@offers.size { load(@owners, at) <= @offers[at].doors }
@@ -32,10 +34,11 @@ pub type Plan {
     if @owners[home] is some(at) { at < @offers.size and @is_waiting[home] }
   }
 
-  // **Coverage.** A household is left waiting only if everyone who can reach it is full.
+  // **Coverage.** A household is left waiting only if everyone who could walk to it is full.
   claim every home in 0..@owners.size {
     every at in 0..@offers.size {
-      if @is_waiting[home] and can_reach(@terrain, @walks[at], home) {
+      if @is_waiting[home]
+          and @terrain.connects(@offers[at].place, @terrain.village.households[home].place) {
         @owners[home] is not none or load(@owners, at) == @offers[at].doors
       }
     }

@@ -93,6 +93,31 @@ pub fn Board.next(self, take facts: Facts) -> Board {
   Board { notices: facts.notices, contacts: facts.contacts, plan }
 }
 
+// ## Terms for claims, which share nothing with the code that they judge
+
+spec fn Contact.has_receipt(self, id: NoticeId) -> Bool {
+  any receipt in @receipts { receipt.notice == id }
+}
+
+// Its phone has been connected since before the notice went out.
+spec fn Contact.was_listening(self, id: NoticeId) -> Bool {
+  @listening_from is some(first) and id >= first
+}
+
+spec fn Contact.needs_knock(self, id: NoticeId) -> Bool {
+  not @has_receipt(id) and not @was_listening(id)
+}
+
+spec fn Board.is_addressed(self, household: HouseholdId, id: NoticeId) -> Bool {
+  @notices.get(id) is some(notice)
+    and notice.neighborhoods.has(@village().households[household].neighborhood)
+}
+
+// Someone has to take this notice to this household.
+spec fn Board.lacks(self, household: HouseholdId, id: NoticeId) -> Bool {
+  @is_addressed(household, id) and @contacts[household].needs_knock(id)
+}
+
 // ## For the committee
 
 pub data Listing { household: HouseholdId, standing: Standing }
@@ -103,11 +128,12 @@ pub fn Board.listings(self, id: NoticeId) -> List<Listing> {
 
   // **Listings.** Each addressed household is listed once, and no other is.
   claim every at in 0..@village().households.size {
-    times_listed(result, at)
-      == if @notices[id].addresses(@village().households[at]) { 1 } else { 0 }
+    times_listed(result, at) == if @is_addressed(at, id) { 1 } else { 0 }
   }
 
-  claim every listing in result { listing.standing == @standing(id, listing.household) }
+  claim every listing in result {
+    listing.household < @contacts.size and listing.standing == @standing(id, listing.household)
+  }
 
   notice = @notices[id]
   var listings = List<Listing>()
@@ -132,21 +158,27 @@ spec fn times_listed(listings: [Listing], household: Int) -> Int {
 pub fn Board.uncovered(self, id: NoticeId) -> List<HouseholdId> {
   require @notices.has(id)
 
+  // It has exactly the households that lack this notice and have no volunteer.
+  claim every household in result { household < @contacts.size }
+  claim every household in 0..@contacts.size {
+    result.has(household) == (@lacks(household, id) and @plan.owners[household] is none)
+  }
+
   @listings(id).filter(listing => listing.standing is :uncovered).map(listing => listing.household)
 }
 
 fn Board.standing(self, id: NoticeId, household: HouseholdId) -> Standing {
   require household < @contacts.size
 
-  // A household is listed as sent or visited only if there's a receipt, or its phone is connected.
   spec contact = @contacts[household]
 
-  claim if result is :sent(_) | :visited(_) {
-    contact.listening_from is not none or any receipt in contact.receipts { receipt.notice == id }
+  claim match result {
+    :sent(true) => contact.receipts.has(Receipt { notice: id, visitor: none })
+    :visited(name) => contact.receipts.has(Receipt { notice: id, visitor: name })
+    :sent(false) => not contact.has_receipt(id) and contact.was_listening(id)
+    :assigned(at) => contact.needs_knock(id) and @plan.owners[household] == at
+    :uncovered => contact.needs_knock(id) and @plan.owners[household] is none
   }
-
-  claim if result is :assigned(at) { @plan.owners[household] == at }
-  claim if result is :uncovered { @plan.owners[household] is none }
 
   if @contacts[household].reached_by(id) is some(standing) { return standing }
   if @plan.owners[household] is some(at) { :assigned(at) } else { :uncovered }

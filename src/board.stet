@@ -2,7 +2,7 @@
 // the rest. The committee's listings and the volunteers' door lists are both read from it.
 import ./plan { Offer, Plan }
 import ./records { Notice, NoticeId, Receipt }
-import ./village { Household, HouseholdId, Village }
+import ./village { Household, HouseholdId, PlaceId, Village }
 import ./walking { is_open, Route, Terrain }
 import ./words { Name }
 
@@ -113,6 +113,10 @@ spec fn Board.is_addressed(self, household: HouseholdId, id: NoticeId) -> Bool {
     and notice.neighborhoods.has(@village().households[household].neighborhood)
 }
 
+spec fn Board.place_of(self, household: HouseholdId) -> PlaceId {
+  @village().households[household].place
+}
+
 // Someone has to take this notice to this household.
 spec fn Board.lacks(self, household: HouseholdId, id: NoticeId) -> Bool {
   @is_addressed(household, id) and @contacts[household].needs_knock(id)
@@ -199,18 +203,51 @@ pub fn Board.errands(self, volunteer: Str) -> List<Errand> {
     every path in errand.route.paths { is_open(@village(), @plan.terrain.closed, path) }
   }
 
-  // **One volunteer.** Every door on it is this volunteer's alone.
+  // **Routes.** Each is a shortest walk from the volunteer to that door, and the nearest is first.
+  claim every offer in @plan.offers {
+    every errand in result {
+      if offer.volunteer == volunteer {
+        @plan.terrain.is_best_route(offer.place, errand.route, @place_of(errand.household))
+      }
+    }
+  }
+
+  claim every next in 1..result.size { result[next - 1].route.meters <= result[next].route.meters }
+
+  // **One volunteer.** Every door on it is this volunteer's alone, and is on it once.
   claim every errand in result {
     @plan.holder(errand.household) is some(name) and name == volunteer
   }
 
+  claim every household in 0..@contacts.size {
+    result.count(errand => errand.household == household) <= 1
+  }
+
+  // A door has all the notices that its household lacks, and no others. There's at least one.
+  claim every errand in result {
+    not errand.notices.is_empty()
+      and every id: NoticeId { errand.notices.has(id) == @lacks(errand.household, id) }
+  }
+
   // A household that the committee sees as assigned to them is on it, with that notice.
   claim every household in 0..@contacts.size {
-    every id, notice in @notices {
-      if notice.addresses(@village().households[household])
+    every id, _ in @notices {
+      if @is_addressed(household, id)
           and @standing(id, household) is :assigned(at)
-          and @plan.find_offer(volunteer) == at {
+          and @plan.offers[at].volunteer == volunteer {
         any errand in result { errand.household == household and errand.notices.has(id) }
+      }
+    }
+  }
+
+  // **Coverage.** The list is full if they could walk to a household that's uncovered.
+  claim every offer in @plan.offers {
+    every id, _ in @notices {
+      every household in @uncovered(id) {
+        if offer.volunteer == volunteer
+            and @plan.terrain.connects(offer.place, @place_of(household)) {
+          result.size == offer.doors
+        }
       }
     }
   }
@@ -225,9 +262,7 @@ pub fn Board.errands(self, volunteer: Str) -> List<Errand> {
 
 fn Board.awaited_by(self, household: HouseholdId) -> List<NoticeId> {
   require household < @contacts.size
-  claim every id, notice in @notices {
-    result.has(id) == awaits(@village().households[household], @contacts[household], id, notice)
-  }
+  claim every id: NoticeId { result.has(id) == @lacks(household, id) }
 
   home = @village().households[household]
   @notices.keys().filter(id => awaits(home, @contacts[household], id, @notices[id]))

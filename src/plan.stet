@@ -26,6 +26,8 @@ pub type Plan {
     @walks[at].start == @offers[at].place and @terrain.has_no_shortcut(@walks[at])
   }
 
+  claim has_one_offer_each(@offers)
+
   // **Capacity.** Nobody has more doors than they offered.
   claim every at in 0..@offers.size { load(@owners, at) <= @offers[at].doors }
 
@@ -44,6 +46,12 @@ pub type Plan {
     }
   }
 
+fn has_one_offer_each(offers: [Offer]) -> Bool {
+  every later in 0..offers.size {
+    every earlier in 0..later { offers[earlier].volunteer != offers[later].volunteer }
+  }
+}
+
 // `holders` has who each door was assigned to before.
 pub fn Plan.new(
   take terrain: Terrain,
@@ -52,6 +60,7 @@ pub fn Plan.new(
   holders: [Name?],
 ) -> Plan {
   require is_waiting.size == terrain.village.households.size and holders.size == is_waiting.size
+  require has_one_offer_each(offers)
   claim identical(result.terrain, terrain)
   claim result.offers == offers and result.is_waiting == is_waiting
 
@@ -141,9 +150,11 @@ pub data Door { household: HouseholdId, route: Route }
 // Returns the doors of the volunteer who made `offers[at]`, nearest first.
 pub fn Plan.doors(self, at: Size) -> List<Door> {
   require at < @offers.size
-  claim result.size <= @offers[at].doors
+  claim result.size == load(@owners, at)
+  claim every next in 1..result.size { result[next - 1].route.meters <= result[next].route.meters }
 
-  // The list has exactly this volunteer's doors.
+  // The list has exactly this volunteer's doors, once each.
+  claim every home in 0..@owners.size { result.count(door => door.household == home) <= 1 }
   claim every door in result { @owners.get(door.household) == some(some(at)) }
   claim every home in 0..@owners.size {
     if @owners[home] == at {
@@ -155,9 +166,20 @@ pub fn Plan.doors(self, at: Size) -> List<Door> {
     every path in door.route.paths { is_open(@terrain.village, @terrain.closed, path) }
   }
 
+  claim every door in result {
+    @terrain.is_best_route(
+      @offers[at].place,
+      door.route,
+      @terrain.village.households[door.household].place,
+    )
+  }
+
   var doors = List<Door>()
   for household, owner in @owners {
     invariant doors.size == load(@owners[..household], at)
+    invariant every home in 0..@owners.size {
+      doors.count(door => door.household == home) <= Int(home < household)
+    }
 
     if owner == at {
       place = @terrain.village.households[household].place

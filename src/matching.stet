@@ -8,6 +8,15 @@ pub spec fn load(owners: [Size?], volunteer: Int) -> Int {
   owners.count(owner => owner is some(each) and each == volunteer)
 }
 
+// The pair's door has gone to a candidate that costs no more.
+pub spec fn is_taken_for(candidates: [Candidate], owners: [Size?], pair: Candidate) -> Bool {
+  any won in candidates {
+    won.door == pair.door
+      and won.cost <= pair.cost
+      and owners.get(won.door) == some(some(won.volunteer))
+  }
+}
+
 // Returns each door's volunteer, if it has one. `room` has how many doors each volunteer will take.
 // Of two candidates that cost the same, the earlier goes first.
 pub fn assign(take candidates: List<Candidate>, room: [Size], door_count: Size) -> List<Size?> {
@@ -31,6 +40,12 @@ pub fn assign(take candidates: List<Candidate>, room: [Size], door_count: Size) 
       and (result[pair.door] is not none or load(result, pair.volunteer) == room[pair.volunteer])
   }
 
+  // A candidate who has room left didn't lose the door to a dearer one.
+  claim every pair in old candidates {
+    load(result, pair.volunteer) == room[pair.volunteer]
+      or is_taken_for(old candidates, result, pair)
+  }
+
   candidates.sort_by_int(pair => pair.cost)
   var owners: List<Size?> = List.filled(door_count, none), left = copy room
   for at, pair in candidates {
@@ -42,6 +57,15 @@ pub fn assign(take candidates: List<Candidate>, room: [Size], door_count: Size) 
       done.door < door_count
         and done.volunteer < room.size
         and (owners[done.door] is not none or left[done.volunteer] == 0)
+    }
+
+    invariant every done in candidates[..at] {
+      left[done.volunteer] == 0 or is_taken_for(candidates, owners, done)
+    }
+
+    invariant every door in 0..door_count {
+      owners[door] is none
+        or any won in candidates[..at] { won.door == door and owners[door] == won.volunteer }
     }
 
     is_free = owners[pair.door] is none

@@ -46,6 +46,18 @@ pub type Plan {
     }
   }
 
+  // **Nearness.** A door's owner can reach it, and nobody with room is over 100 meters nearer.
+  claim every home in 0..@owners.size {
+    if @owners[home] is some(owner) {
+      distance(@terrain, @walks[owner], home) is some(meters) and every at in 0..@offers.size {
+        if load(@owners, at) < @offers[at].doors
+            and distance(@terrain, @walks[at], home) is some(other) {
+          meters <= other + 100
+        }
+      }
+    }
+  }
+
 fn has_one_offer_each(offers: [Offer]) -> Bool {
   every later in 0..offers.size {
     every earlier in 0..later { offers[earlier].volunteer != offers[later].volunteer }
@@ -80,6 +92,10 @@ fn list_candidates(
 ) -> List<Candidate> {
   require is_waiting.size == terrain.village.households.size
   claim every pair in result { pair.door < is_waiting.size and is_waiting[pair.door] }
+  claim every pair in result {
+    pair.volunteer < walks.size and is_priced(terrain, walks[pair.volunteer], pair)
+  }
+
   claim every at in 0..walks.size {
     every home in 0..is_waiting.size {
       if is_waiting[home] and can_reach(terrain, walks[at], home) { has_pair(result, at, home) }
@@ -106,6 +122,10 @@ fn candidates_of(
 ) -> List<Candidate> {
   require is_waiting.size == terrain.village.households.size
   claim every pair in result { pair.door < is_waiting.size and is_waiting[pair.door] }
+  claim every pair in result {
+    pair.volunteer == volunteer and is_priced(terrain, walks, pair)
+  }
+
   claim every home in 0..is_waiting.size {
     if is_waiting[home] and can_reach(terrain, walks, home) { has_pair(result, volunteer, home) }
   }
@@ -126,7 +146,15 @@ spec fn has_pair(candidates: [Candidate], volunteer: Int, door: Int) -> Bool {
 }
 
 spec fn can_reach(terrain: Terrain, walks: Walks, home: HouseholdId) -> Bool {
-  walks.meters_to(terrain.village.households[home].place) is not none
+  distance(terrain, walks, home) is not none
+}
+
+spec fn distance(terrain: Terrain, walks: Walks, home: HouseholdId) -> Int? {
+  walks.meters_to(terrain.village.households[home].place)
+}
+
+spec fn is_priced(terrain: Terrain, walks: Walks, pair: Candidate) -> Bool {
+  distance(terrain, walks, pair.door) is some(meters) and meters - head_start <= pair.cost <= meters
 }
 
 pub fn Plan.holder(self, household: HouseholdId) -> Name? {

@@ -1,6 +1,7 @@
 // Carries out the requests of people who have signed in.
 import error
 import server/rules
+import server/saved_state
 import ./board { Board, Listing }
 import ./latest
 import ./plan { Offer }
@@ -16,6 +17,28 @@ pub fn run(village: Village, seat: Seat, request: Request) -> Text {
   // Only the committee publishes or ends a notice, closes or opens a path, or sees the listings.
   claim if seat.person.role is not :committee {
     publish never called and end never called and set_path never called and status never called
+  }
+
+  // Nor can anyone else get there by another command.
+  claim if seat.person.role is not :committee {
+    Records.publish never called
+      and Records.end_notice never called
+      and Records.set_path never called
+      and Board.listings never called
+  }
+
+  // Nobody confirms a notice or reports a visit in another's name.
+  claim before Records.add_receipt(_, household, receipt) {
+    if receipt.visitor is some(name) {
+      seat.person.role is :volunteer and name == seat.person.name
+    } else {
+      seat.person.role is :household and household == seat.person.home(village)
+    }
+  }
+
+  // These are answered OK only once the store has said that they're on disk.
+  claim if succeeds and request is :publish(_, _) | :end(_) | :set_path(_, _) | :visited(_, _) {
+    saved_state.Database.change returned _
   }
 
   if not request.is_allowed_for(seat.person.role) { fail Refusal.forbidden }

@@ -1,35 +1,15 @@
-// Plays random days in the demo village against the real main. After each step it compares all that
-// the clients have been told with a model, which is written from the spec and uses none of the
-// code.
+// Plays random days against the real main. After each step it compares all that the clients have
+// been told with a model, which is written from the spec and uses none of the code.
 import random
 import server/scenarios { close, write_bytes }
-import ./scenes { token_of, with_server }
-
-data Way { name: Text, from: Text, to: Text, meters: Int }
-data Home { name: Text, neighborhood: Text, place: Text }
-
-const ways: List<Way> = [
-  Way { name: "school-road", from: "plaza", to: "school", meters: 200 },
-  Way { name: "chapel-road", from: "plaza", to: "chapel", meters: 300 },
-  Way { name: "bamboo-bridge", from: "plaza", to: "landing", meters: 120 },
-  Way { name: "steel-bridge", from: "chapel", to: "fishpond", meters: 150 },
-  Way { name: "river-walk", from: "landing", to: "fishpond", meters: 250 },
-]
-
-const homes: List<Home> = [
-  Home { name: "santos", neighborhood: "poblacion", place: "plaza" },
-  Home { name: "reyes", neighborhood: "poblacion", place: "school" },
-  Home { name: "garcia", neighborhood: "poblacion", place: "chapel" },
-  Home { name: "cruz", neighborhood: "riverside", place: "landing" },
-  Home { name: "bautista", neighborhood: "riverside", place: "landing" },
-  Home { name: "peña", neighborhood: "riverside", place: "fishpond" },
-  Home { name: "ramos", neighborhood: "riverside", place: "islet" },
-]
+import ./scenes { demo_map, token_of, with_server_on }
+import ./towns { Home, Town }
 
 // `doors` has the words of each DOOR line in the latest list.
 data Walker { place: Text = "", room: Int = 0, doors: List<List<Text>> = [] }
 
 data Model {
+  town: Town,
   published: Int = 0,
   live: Map<Int, Text> = Map(),  // each notice's neighborhoods
   closed: Set<Text> = Set(),
@@ -59,16 +39,16 @@ fn Model.talk(edit self, name: Str, text: Str) -> ignorable List<List<Text>> {
 }
 
 fn Model.step(edit self, edit rng: random.Rng) {
-  volunteer = ["ana", "ben"][rng.below(2)]
+  volunteer = ["ana", "ben", "garcia"][rng.below(3)]
   phone = ["santos", "reyes", "cruz", "peña"][rng.below(4)]
   match rng.below(12) {
     0 => @publish(["poblacion", "riverside", "poblacion,riverside"][rng.below(3)])
     1 => if @live.size > 1 { @end(@live.keys()[rng.below(@live.size)]) }
-    2 | 3 => @toggle_path(ways[rng.below(ways.size)].name)
+    2 | 3 => @toggle_path(@town.ways[rng.below(@town.ways.size)].name)
     4 => @toggle_phone(phone)
     5 => if @phones.has(phone) { @confirm_all(phone) }
     6 => if @walkers.swap_remove(volunteer) is not none { close(volunteer) }
-    7..=9 => @offer(volunteer, rng.below(5), homes[rng.below(homes.size)].place)
+    7..=9 => @offer(volunteer, rng.below(5), @town.places[rng.below(@town.places.size)])
     else => if @walkers.get(volunteer)?.doors.last() is some(door) { @visit(volunteer, copy door) }
   }
 }
@@ -101,7 +81,7 @@ fn Model.toggle_phone(edit self, name: Str) {
 
 fn Model.confirm_all(edit self, name: Str) {
   for id, neighborhoods in copy @live {
-    if neighborhoods.contains(home_of(name).neighborhood) {
+    if neighborhoods.contains(@town.home(name).neighborhood) {
       @talk(name, "GOT {id}\n")
       if not @reached.has((id, name)) { @reached[(id, name)] = "sent {name} confirmed" }
     }
@@ -118,14 +98,10 @@ fn Model.offer(edit self, name: Str, room: Int, place: Str) {
 }
 
 fn Model.visit(edit self, name: Str, door: [Text]) {
-  @walkers[name].place = home_of(door[1]).place
+  @walkers[name].place = @town.home(door[1]).place
   @walkers[name].room -= 1
   for id in door[2].split(',') { @reached[(number(id), door[1])] = "visited {door[1]} {name}" }
   @talk(name, "VISITED {door[1]} {door[2]}\n")
-}
-
-fn home_of(name: Str) -> Home {
-  homes.first_where(home => home.name == name) else panic("no home")
 }
 
 fn number(word: Str) -> Int { word.to_int() else panic("not a number") }
@@ -137,11 +113,13 @@ fn Model.check(edit self) {
   for name in @walkers.keys() { @talk(name, "") }
   for _, walker in @walkers {
     expect walker.doors.size <= walker.room
+    expect Set.of(walker.doors.map(door => door[1])).size == walker.doors.size
+    expect walker.doors.map(door => number(door[4])).is_sorted()
     for door in walker.doors { @check_door(walker, door) }
   }
 
   for id, neighborhoods in copy @live {
-    addressed = homes.filter(home => neighborhoods.contains(home.neighborhood))
+    addressed = @town.homes.filter(home => neighborhoods.contains(home.neighborhood))
     expected = addressed.map(home => @listing(id, home))
     expect @talk("kapitan", "STATUS {id}\n").map(words => words.join(" "))
       == ["OK {addressed.size}"] + expected
@@ -157,6 +135,13 @@ fn Model.listing(self, id: Int, home: Home) -> Text {
   expect holders.size <= 1
   if holders.first() is some(name) { return "assigned {home.name} {name}" }
   expect @nearest_with_room(home) is none
+
+  // The shortest walks are handed out first, so nobody passed this door over for a far longer one.
+  for _, walker in @walkers {
+    meters = @town.distance(walker.place, home.place, @closed) else continue
+    expect walker.doors.all(door => number(door[4]) <= meters + 100)
+  }
+
   "uncovered {home.name}"
 }
 
@@ -166,48 +151,36 @@ fn Model.lacks(self, id: Int, home: Home) -> Bool {
 }
 
 fn Model.check_door(self, walker: Walker, door: [Text]) {
-  home = home_of(door[1])
+  home = @town.home(door[1])
   expect door[2].split(',').map(id => number(id))
     == @live.keys().sorted().filter(id => @lacks(id, home))
 
   var at = walker.place, meters = 0
   for name in door[5..] {
-    way = ways.first_where(each => each.name == name) else panic("no such path")
+    way = @town.ways.first_where(each => each.name == name) else panic("no such path")
     expect not @closed.has(name) and (at == way.from or at == way.to)
     at = if at == way.from { way.to } else { way.from }
     meters += way.meters
   }
 
   expect at == home.place and door[3] == home.place and number(door[4]) == meters
-  expect @distance(walker.place, home.place) == meters
+  expect @town.distance(walker.place, home.place, @closed) == meters
   if @nearest_with_room(home) is some(nearest) { expect meters <= nearest + 100 }
 }
 
 fn Model.nearest_with_room(self, home: Home) -> Int? {
   @walkers.values()
     .filter(walker => walker.doors.size < walker.room)
-    .filter_map(walker => @distance(walker.place, home.place))
+    .filter_map(walker => @town.distance(walker.place, home.place, @closed))
     .min()
 }
 
-// Tries every walk of up to `steps` open paths.
-fn Model.distance(self, from: Str, to: Str, steps: Int = 4) -> Int? {
-  if from == to { return 0 }
-  if steps == 0 { return none }
-  ways
-    .filter(way => not @closed.has(way.name) and (from == way.from or from == way.to))
-    .filter_map(way => {
-      way.meters + try @distance(if from == way.from { way.to } else { way.from }, to, steps - 1)
-    })
-    .min()
-}
+// ## Days
 
 // A day is short enough that nobody is dropped for being silent.
-test "whatever people do, what they're told agrees with the model" with scenarios {
-  set_time_limit(120s)
-  var rng = random.new(each(0..25))
-  with_server(() => {
-    var model = Model {}
+fn play_day(town: Town, map: [u8], edit rng: random.Rng) {
+  with_server_on(map, () => {
+    var model = Model { town }
     model.talk("kapitan", "HELLO {token_of("kapitan")}\n")
     model.publish("poblacion,riverside")
     for _ in 0..40 {
@@ -215,4 +188,17 @@ test "whatever people do, what they're told agrees with the model" with scenario
       model.check()
     }
   })
+}
+
+test "whatever people do, what they're told agrees with the model" with scenarios {
+  set_time_limit(120s)
+  var rng = random.new(each(0..25))
+  play_day(towns.demo, demo_map, edit rng)
+}
+
+test "it agrees with the model on any map" with scenarios {
+  set_time_limit(120s)
+  var rng = random.new(each(100..140))
+  town = towns.random_town(edit rng)
+  play_day(town, town.map_text(), edit rng)
 }

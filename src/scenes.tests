@@ -11,15 +11,17 @@ pub fn token_lines(names: [Str], role_code: Int) -> Text {
   names.map(name => "{name} {role_code} {token_of(name)}\n").join("")
 }
 
+pub fn with_server(scene: fn()) { with_server_on(demo_map, scene) }
+
 // Two households with no phone, garcia and bautista, have namesakes in other roles.
-pub fn with_server(scene: fn()) {
+pub fn with_server_on(map: [u8], scene: fn()) {
   tokens = token_lines(["santos", "reyes", "cruz", "peña"], 0)
     + token_lines(["ana", "ben", "garcia"], 1)
     + token_lines(["kapitan", "kagawad", "bautista"], 2)
   scenarios.run(
     main.main,
     settings: flags.words().list(),
-    files: [("village.txt", demo_map), ("tokens.txt", tokens.bytes)],
+    files: [("village.txt", map), ("tokens.txt", tokens.bytes)],
     scene,
   )
 }

@@ -17,6 +17,7 @@
 
 ## Other rules that a user would notice
 - A phone that was connected when a notice went out is listed as `sent … unconfirmed` until it confirms or drops. One that connects later keeps its volunteer until it confirms.
+- A phone needn't confirm a notice that it has confirmed before, or that a volunteer has reported bringing.
 - A door is a household, however many notices it lacks. Two households at one place are two doors.
 - The shortest walks are handed out first, each measured from where the volunteer is. Ties go by the volunteer's name, and then by the order of the map.
 - A volunteer counts as 100 meters nearer to a door that they already have. Beyond that, a door can move to someone nearer, or give way to a nearer door.

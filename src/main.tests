@@ -465,6 +465,20 @@ test "a visit doesn't count for a notice that the volunteer didn't carry" {
   })
 }
 
+test "a phone needn't confirm a notice that a volunteer has brought, but has to confirm the next" {
+  with_server(() => {
+    warn_riverside()
+    sign_in(["cruz"])
+    wait(30s)
+    expect reply_to("kapitan", "PUBLISH riverside Now") == "OK 2"
+    expect reply_to("ana", "VISITED cruz 1") == "OK"
+    wait(55s)
+    expect receive("cruz") == ["NOTICE 2 riverside Now"]
+    wait(5s)
+    expect receive("cruz") == ["BYE silent"] and status(2)[0] == "uncovered cruz"
+  })
+}
+
 test "a report with a mistake in it records nothing" {
   with_server(() => {
     warn_riverside()

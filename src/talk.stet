@@ -44,7 +44,7 @@ fn serve(edit connection: listener.Connection, village: Village, seat: Seat) {
 
     line = next_line(
       edit connection,
-      deadline(follower, last_heard),
+      () => deadline(follower, last_heard),
       presence.news_for(seat.person),
       () => seat.is_replaced() or follower.has_news(),
     ) else continue
@@ -74,16 +74,19 @@ fn deadline(follower: Follower, last_heard: MonotonicTime) -> MonotonicTime? {
 // Returns none if there's news before a whole line has arrived.
 fn next_line(
   edit connection: listener.Connection,
-  by: MonotonicTime?,
+  current_deadline: fn() -> MonotonicTime?,
   key: tasks.Notify,
   has_news: concurrent nonblocking fn() -> Bool,
 ) -> List<u8>? {
   connection.mark_idle()
   loop {
+    by = current_deadline()
     timeout = if by is some(time) { max(time - Clock.monotonic(), 0s) } else { forever }
     match connection.wait_for_more_input_or(key, timeout, has_news) {
       :condition_met => return none
-      :timed_out => fail listener.EndReason.idle
+
+      // A volunteer may have taken the notice to this household meanwhile, which doesn't wake us.
+      :timed_out => if current_deadline() == by { fail listener.EndReason.idle }
       :input => {
         // One byte more than the limit may be a CR. Past that, read_line fails without waiting.
         is_too_long = connection.buffered_size() > max_line_size + 1

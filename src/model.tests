@@ -1,107 +1,222 @@
 // Plays random days against the real main. After each step it compares all that the clients have
 // been told with a model, which is written from the spec and uses none of the code.
 import random
-import server/scenarios { close, write_bytes }
+import server/scenarios { close, power_loss, start, wait, write_bytes }
 import ./scenes { demo_map, token_of, with_server_on }
 import ./towns { Home, Town }
 
-// `doors` has the words of each DOOR line in the latest list.
-data Walker { place: Text = "", room: Int = 0, doors: List<List<Text>> = [] }
+// This is long enough for a save, and so short that a whole day of waits drops nobody as silent.
+const reply_time = 20ms
+
+// What one connection has been told.
+data View {
+  connection: Text,
+  notices: Map<Int, Text> = Map(),  // each one's neighborhoods and words
+  closed: Set<Text> = Set(),
+}
+
+// `place` is empty without an offer. `doors` has the words of each DOOR line in the latest list.
+data Walker { place: Text = "", room: Int = 0, is_lost: Bool = false, doors: List<List<Text>> = [] }
+
+data Report { household: Text, notices: List<Int> }
 
 data Model {
   town: Town,
   published: Int = 0,
   live: Map<Int, Text> = Map(),  // each notice's neighborhoods
   closed: Set<Text> = Set(),
-  phones: Map<Text, Int> = Map(),           // how many notices came before each connected
   reached: Map<(Int, Text), Text> = Map(),  // the listing of a household that has a notice for good
+  sign_ins: Int = 0,
+  views: Map<Text, View> = Map(),
+  phones: Map<Text, Int> = Map(),  // how many notices came before each connected
   walkers: Map<Text, Walker> = Map(),
   uncovered: Map<Text, List<Text>> = Map(),  // what the committee was last told of each notice
+  old_reports: List<Report> = [],            // of every door that has been on a list
+}
+
+// ## Talking
+
+// Sends the text, notes any news, and returns the other lines that arrived.
+fn Model.talk(edit self, name: Str, text: Str) -> List<Text> {
+  edit view = @views[name]
+  received = write_bytes(view.connection, text, reply_time).bytes().utf8_lossy()
+  var replies = List<Text>()
+  for line in received.lines() {
+    words = line.words().map(word => copy word)
+    match words[0] {
+      "NOTICE" => {
+        expect not view.notices.has(number(words[1]))
+        view.notices[number(words[1])] = words[2..].join(" ")
+      }
+      "ENDED" => expect view.notices.swap_remove(number(words[1])) is not none
+      "CLOSED" => expect view.closed.add(words[1])
+      "OPENED" => expect view.closed.swap_remove(words[1])
+      "DOORS" => @walkers[name].doors = []
+      "DOOR" => {
+        @old_reports.push_unique(report_of(words))
+        @walkers[name].doors.push(words)
+      }
+      "UNCOVERED" => {
+        expect number(words[2]) == words.size - 3
+        @uncovered[words[1]] = copy words[3..]
+      }
+      else => replies.push(line)
+    }
+  }
+
+  replies
+}
+
+fn Model.ask(edit self, name: Str, request: Str, reply: Str = "OK") {
+  expect @talk(name, "{request}\n") == [reply]
+}
+
+// If they're connected already, this replaces that connection.
+fn Model.sign_in(edit self, name: Str, role: Str) {
+  older = @views.get(name)?.connection
+  @sign_ins += 1
+  @views[name] = View { connection: "{name} {@sign_ins}" }
+  match role {
+    "household" => @phones[name] = @published
+    "volunteer" => @walkers[name] = Walker {}
+    else => @uncovered.clear()
+  }
+
+  @ask(name, "HELLO {token_of(name)}", "OK {role} {name}")
+  if older is some(connection) {
+    expect write_bytes(connection, "", reply_time).bytes() == "BYE replaced\n"
+    close(connection)
+  }
+}
+
+fn Model.hang_up(edit self, name: Str) {
+  if @views.swap_remove(name) is some(view) { close(view.connection) }
+  @phones.swap_remove(name)
+  @walkers.swap_remove(name)
 }
 
 // ## Playing
 
-// Sends the text, notes any news, and returns the words of each line that arrived.
-fn Model.talk(edit self, name: Str, text: Str) -> ignorable List<List<Text>> {
-  received = write_bytes(name, text, 5ms).bytes().utf8_lossy()
-  lines = received.lines().map(line => line.words().map(word => copy word))
-  for words in lines {
-    expect words[0] != "ERR" and words[0] != "BYE"
-    match words[0] {
-      "DOORS" => @walkers[name].doors = []
-      "DOOR" => @walkers[name].doors.push(words)
-      "UNCOVERED" => @uncovered[words[1]] = copy words[3..]
-      else => {}
-    }
-  }
-
-  lines
-}
-
 fn Model.step(edit self, edit rng: random.Rng) {
   volunteer = ["ana", "ben", "garcia"][rng.below(3)]
   phone = ["santos", "reyes", "cruz", "peña"][rng.below(4)]
-  match rng.below(12) {
-    0 => @publish(["poblacion", "riverside", "poblacion,riverside"][rng.below(3)])
-    1 => if @live.size > 1 { @end(@live.keys()[rng.below(@live.size)]) }
-    2 | 3 => @toggle_path(@town.ways[rng.below(@town.ways.size)].name)
-    4 => @toggle_phone(phone)
-    5 => if @phones.has(phone) { @confirm_all(phone) }
-    6 => if @walkers.swap_remove(volunteer) is not none { close(volunteer) }
-    7..=9 => @offer(volunteer, rng.below(5), @town.places[rng.below(@town.places.size)])
-    else => if @walkers.get(volunteer)?.doors.last() is some(door) { @visit(volunteer, copy door) }
+  match rng.below(32) {
+    0 | 1 => @publish(["poblacion", "riverside", "poblacion,riverside"][rng.below(3)])
+    2 | 3 => if @live.size > 1 { @end(@live.keys()[rng.below(@live.size)]) }
+    4..=7 => @toggle_path(@town.ways[rng.below(@town.ways.size)].name)
+    8 | 9 => @sign_in(phone, "household")
+    10 | 11 => if @phones.has(phone) { @confirm_some(phone, edit rng) }
+    12 => @hang_up(phone)
+    13 | 14 => @hang_up(volunteer)
+    15..=20 => @offer(volunteer, rng.below(5), @town.places[rng.below(@town.places.size)])
+    21..=24 => if @walkers.get(volunteer)?.doors.last() is some(door) {
+      @report(volunteer, report_of(door))
+    }
+
+    // This one may be late, repeated or someone else's.
+    25 | 26 => if rng.choice(@old_reports) is some(report) { @report(volunteer, copy report) }
+
+    // This one may be off every list, or name a notice twice, or one that has ended or is wrong.
+    27 => @report(volunteer, Report {
+      household: @town.homes[rng.below(@town.homes.size)].name,
+      notices: List.filled_by(1 + rng.below(2), _ => 1 + rng.below(@published)),
+    })
+    28 => @sign_in(volunteer, "volunteer")
+    29 => @sign_in("kapitan", "committee")
+    30 => @pass_time(silent: volunteer)
+    else => @cut_power()
   }
 }
 
 fn Model.publish(edit self, neighborhoods: Str) {
   @published += 1
   @live[@published] = neighborhoods
-  @talk("kapitan", "PUBLISH {neighborhoods} Bulletin {@published}\n")
+  @ask("kapitan", "PUBLISH {neighborhoods} Bulletin {@published}", "OK {@published}")
 }
 
 fn Model.end(edit self, id: Int) {
   @live.swap_remove(id)
-  @talk("kapitan", "END {id}\n")
+  @ask("kapitan", "END {id}")
 }
 
 fn Model.toggle_path(edit self, name: Str) {
   if @closed.add(name) {
-    @talk("kapitan", "CLOSE {name}\n")
+    @ask("kapitan", "CLOSE {name}")
   } else {
     @closed.swap_remove(name)
-    @talk("kapitan", "OPEN {name}\n")
+    @ask("kapitan", "OPEN {name}")
   }
 }
 
-fn Model.toggle_phone(edit self, name: Str) {
-  if @phones.swap_remove(name) is not none { return close(name) }
-  @phones[name] = @published
-  @talk(name, "HELLO {token_of(name)}\n")
-}
-
-fn Model.confirm_all(edit self, name: Str) {
-  for id, neighborhoods in copy @live {
-    if neighborhoods.contains(@town.home(name).neighborhood) {
-      @talk(name, "GOT {id}\n")
-      if not @reached.has((id, name)) { @reached[(id, name)] = "sent {name} confirmed" }
-    }
+fn Model.confirm_some(edit self, name: Str, edit rng: random.Rng) {
+  for id in @notices_for(@town.home(name)) {
+    if rng.below(4) == 0 { continue }
+    @ask(name, "GOT {id}")
+    if not @reached.has((id, name)) { @reached[(id, name)] = "sent {name} confirmed" }
   }
 }
 
 fn Model.offer(edit self, name: Str, room: Int, place: Str) {
-  is_new = not @walkers.has(name)
-  edit walker = @walkers.get_or_insert(name, Walker {})
-  walker.place = place
-  walker.room = room
-  if is_new { @talk(name, "HELLO {token_of(name)}\n") }
-  @talk(name, "OFFER {room} {place}\n")
+  if not @walkers.has(name) { @sign_in(name, "volunteer") }
+  @walkers[name] = Walker { ..@walkers[name], place, room, is_lost: false }
+  @ask(name, "OFFER {room} {place}")
 }
 
-fn Model.visit(edit self, name: Str, door: [Text]) {
-  @walkers[name].place = @town.home(door[1]).place
-  @walkers[name].room -= 1
-  for id in door[2].split(',') { @reached[(number(id), door[1])] = "visited {door[1]} {name}" }
-  @talk(name, "VISITED {door[1]} {door[2]}\n")
+fn Model.report(edit self, name: Str, report: Report) {
+  if not @walkers.has(name) { @sign_in(name, "volunteer") }
+  home = @town.home(report.household)
+  request = "VISITED {home.name} {report.notices.map(id => "{id}").join(",")}"
+  live = report.notices.filter(id => @live.has(id))
+  if not live.all(id => @notices_for(home).has(id)) {
+    return @ask(name, request, "ERR not_addressed")
+  }
+
+  news = live.filter(id => not @reached.has((id, home.name)))
+  for id in news { @reached[(id, home.name)] = "visited {home.name} {name}" }
+  walker = @walkers[name]
+  if walker.place != "" {
+    if @town.distance(walker.place, home.place, @closed) is none {
+      @walkers[name] = Walker { ..walker, place: "", room: 0, is_lost: true }
+    } else if not news.is_empty() {
+      @walkers[name] = Walker { ..walker, place: home.place, room: max(walker.room - 1, 0) }
+    }
+  }
+
+  @ask(name, request, if @walkers[name].is_lost { "OK offer_again" } else { "OK" })
+}
+
+// This is the only step that takes long enough for anyone to be dropped.
+fn Model.pass_time(edit self, silent: Str) {
+  for _ in 0..2 {
+    for name in @walkers.keys().filter(each => each != silent) { @ask(name, "PING") }
+    wait(46s)
+  }
+
+  is_behind = Set.of(@phones.keys().filter(name => {
+    @notices_for(@town.home(name)).any(id => not @reached.has((id, name)))
+  }))
+
+  for name in @views.keys().filter(each => each == silent or is_behind.has(each)) {
+    expect @talk(name, "") == ["BYE silent"]
+    @hang_up(name)
+  }
+
+  for name in @walkers.keys() { @ask(name, "PING") }
+}
+
+fn Model.cut_power(edit self) {
+  power_loss()
+  for name in @views.keys() { @hang_up(name) }
+  start([])
+  @sign_in("kapitan", "committee")
+}
+
+fn Model.notices_for(self, home: Home) -> List<Int> {
+  @live.keys().sorted().filter(id => @live[id].contains(home.neighborhood))
+}
+
+fn report_of(door: [Text]) -> Report {
+  Report { household: door[1], notices: door[2].split(',').map(id => number(id)) }
 }
 
 fn number(word: Str) -> Int { word.to_int() else panic("not a number") }
@@ -109,8 +224,11 @@ fn number(word: Str) -> Int { word.to_int() else panic("not a number") }
 // ## Checking
 
 fn Model.check(edit self) {
-  @talk("kapitan", "")
-  for name in @walkers.keys() { @talk(name, "") }
+  for name in @views.keys() {
+    expect @talk(name, "") == []
+    @check_view(name)
+  }
+
   for _, walker in @walkers {
     expect walker.doors.size <= walker.room
     expect Set.of(walker.doors.map(door => door[1])).size == walker.doors.size
@@ -121,11 +239,18 @@ fn Model.check(edit self) {
   for id, neighborhoods in copy @live {
     addressed = @town.homes.filter(home => neighborhoods.contains(home.neighborhood))
     expected = addressed.map(home => @listing(id, home))
-    expect @talk("kapitan", "STATUS {id}\n").map(words => words.join(" "))
-      == ["OK {addressed.size}"] + expected
+    expect @talk("kapitan", "STATUS {id}\n") == ["OK {addressed.size}"] + expected
     expect @uncovered["{id}"].map(name => "uncovered {name}")
       == expected.filter(line => line.starts_with("uncovered"))
   }
+}
+
+// A household is told only of its own notices. The others are told of all, and of the paths.
+fn Model.check_view(self, name: Str) {
+  is_phone = @phones.has(name)
+  ids = if is_phone { @notices_for(@town.home(name)) } else { @live.keys() }
+  expect @views[name].notices == Map.of(ids, id => (id, "{@live[id]} Bulletin {id}"))
+  expect @views[name].closed == if is_phone { Set() } else { @closed }
 }
 
 fn Model.listing(self, id: Int, home: Home) -> Text {
@@ -152,8 +277,7 @@ fn Model.lacks(self, id: Int, home: Home) -> Bool {
 
 fn Model.check_door(self, walker: Walker, door: [Text]) {
   home = @town.home(door[1])
-  expect door[2].split(',').map(id => number(id))
-    == @live.keys().sorted().filter(id => @lacks(id, home))
+  expect report_of(door).notices == @live.keys().sorted().filter(id => @lacks(id, home))
 
   var at = walker.place, meters = 0
   for name in door[5..] {
@@ -177,13 +301,12 @@ fn Model.nearest_with_room(self, home: Home) -> Int? {
 
 // ## Days
 
-// A day is short enough that nobody is dropped for being silent.
 fn play_day(town: Town, map: [u8], edit rng: random.Rng) {
   with_server_on(map, () => {
     var model = Model { town }
-    model.talk("kapitan", "HELLO {token_of("kapitan")}\n")
+    model.sign_in("kapitan", "committee")
     model.publish("poblacion,riverside")
-    for _ in 0..40 {
+    for _ in 0..60 {
       model.step(edit rng)
       model.check()
     }
@@ -198,7 +321,7 @@ test "whatever people do, what they're told agrees with the model" with scenario
 
 test "it agrees with the model on any map" with scenarios {
   set_time_limit(120s)
-  var rng = random.new(each(100..140))
+  var rng = random.new(each(100..200))
   town = towns.random_town(edit rng)
   play_day(town, town.map_text(), edit rng)
 }

@@ -1,8 +1,9 @@
 // These tests run the real main on a simulated network, disk and clock.
+import fake_net
 import tasks
 import server/scenarios {
-  checkpoint, close, power_loss, run_command, send_sigterm, set_disk_fault, start, wait,
-  write_bytes, write_file,
+  checkpoint, close, count_writes_containing, power_loss, run_command, send_sigterm, set_disk_fault,
+  start, wait, write_bytes, write_file,
 }
 import ./scenes {
   demo_map, exchange, flags, hello, receive, reply_to, restart, send, sign_in, status, token_lines,
@@ -73,6 +74,50 @@ test "a wrong token or a line that isn't a command closes the connection, and no
     expect reply.bytes().ends_with(last_reply) and reply.is_closed()
     sign_in(["kapitan"])
     expect reply_to("kapitan", "PUBLISH poblacion Go") == "OK 1"
+  })
+}
+
+// Only a public address has its guesses limited, and a scene's named connections are all local.
+fn hello_from_the_internet(token: Str) -> Text {
+  fake_net.at(fake_net.nth_address(1))
+  :ok(socket) = Net.connect("127.0.0.1", scenarios.port) else panic("the server is listening")
+  _ = Net.write(socket, "HELLO {token}\n")
+  var reply = List<u8>()
+  _ = Net.read(socket, edit reply, 100)
+  reply.utf8_lossy()
+}
+
+test "an address that keeps guessing is told to wait, which doesn't lock out a long token" {
+  with_server(() => {
+    for _ in 0..30 { expect hello_from_the_internet("guess") == "ERR denied\n" }
+    expect hello_from_the_internet("guess") == "ERR try_later\n"
+    expect hello_from_the_internet(token_of("cruz")) == "OK household cruz\n"
+    wait(3s)
+    expect hello_from_the_internet("guess") == "ERR denied\n"
+  })
+}
+
+test "no token, right or wrong, is sent back, logged or saved" {
+  with_server(() => {
+    since = checkpoint()
+    near_miss = token_of("kapitan") + "0"
+    replies = send("stranger", "HELLO {near_miss}")
+      + send("kapitan", "HELLO {token_of("kapitan")}\nPUBLISH riverside Lumikas\nSTATUS 1")
+      + send("ana", "HELLO {token_of("ana")}\nOFFER 1 plaza\nVISITED cruz 1")
+      + send("cruz", "HELLO {token_of("cruz")}\nHELLO {token_of("cruz")}")
+
+    shared_ending = token_of("")
+    expect not replies.any(line => line.contains(shared_ending))
+    expect since.places_reached(shared_ending) == [] and not since.output().contains(shared_ending)
+    expect count_writes_containing(shared_ending) == 0 and count_writes_containing("Lumikas") > 0
+  })
+}
+
+test "a line that isn't UTF-8 closes the connection" {
+  before = each("HELLO ", "HELLO {token_of("kapitan")}\nPUBLISH poblacion Pe")
+  with_server(() => {
+    reply = write_bytes("stranger", concat([before, [0xf1], "a\n"]), 1s)
+    expect reply.bytes().ends_with("ERR unknown\n") and reply.is_closed()
   })
 }
 

@@ -53,6 +53,28 @@ test "a map that has lost a closed path or an addressed neighborhood is refused"
   })
 }
 
+test "on an edited map, receipts and closed paths go by name, and a new household is addressed" {
+  with_server(() => {
+    warn_riverside()
+    _ = send("ana", "VISITED cruz 1\nVISITED bautista 1")
+    expect reply_to("kapitan", "CLOSE bamboo-bridge") == "OK"
+    send_sigterm()
+    for name in ["kapitan", "ana"] { close(name) }
+    additions = "place plaza\nplace hill\npath trail hill plaza 10\nhousehold luna riverside hill\n"
+    edited = demo_map.utf8_lossy().replace("place plaza\n", additions).replace("bautista", "dizon")
+    write_file("village.txt", edited)
+    start([])
+
+    sign_in(["kapitan", "ana"])
+    expect send("ana", "OFFER 2 hill").last()
+      == "DOOR peña 1 fishpond 460 trail chapel-road steel-bridge"
+    expect status(1) == [
+      "assigned luna ana", "visited cruz ana", "uncovered dizon", "assigned peña ana",
+      "uncovered ramos",
+    ]
+  })
+}
+
 // ## Signing in
 
 test "a token says who someone is" {
@@ -655,6 +677,43 @@ test "a change that can't be saved is refused, and shows nowhere" {
   })
 }
 
+test "while a change is on its way to the disk, it shows nowhere, and its repeat isn't answered" {
+  (first, second, request) = each(
+    ("kapitan", "kagawad", "PUBLISH poblacion Now"),
+    ("kapitan", "kagawad", "CLOSE river-walk"),
+    ("ana", "ben", "VISITED peña 1"),
+    ("cruz", "cruz again", "GOT 1"),
+  )
+  with_server(() => {
+    warn_riverside()
+    sign_in(["kagawad", "cruz"])
+    set_disk_fault(:slow(5s))
+    expect send(first, request) == []
+    if second == "cruz again" { _ = send(second, "HELLO {token_of("cruz")}") }
+    expect send(second, request) == []
+    expect hello("bautista") == ["NOTICE 1 riverside Go", "UNCOVERED 1 4 cruz bautista peña ramos"]
+
+    wait(20s)
+    for name in [first, second] { expect receive(name).any(line => line.starts_with("OK")) }
+  })
+}
+
+test "a phone that has stopped reading delays nobody, and doesn't stay listed as sent" {
+  with_server(() => {
+    sign_in(["kapitan", "santos", "reyes"])
+    long_text = "!".repeat(1_990)
+    for id in 1..=40 {
+      expect reply_to("kapitan", "PUBLISH poblacion {long_text}{id}") == "OK {id}"
+      expect receive("reyes").last() == "NOTICE {id} poblacion {long_text}{id}"
+      if id < 40 { expect reply_to("kapitan", "END {id}") == "OK" }
+    }
+
+    expect status(40)[0] == "sent santos unconfirmed"
+    wait(30s)
+    expect status(40).first_items(2) == ["uncovered santos", "sent reyes unconfirmed"]
+  })
+}
+
 // This runs many times, with a crash, a power loss or a bad disk at each write in turn.
 test "whatever fails, what the broker has confirmed is kept" {
   (name, request, evidence) = each(
@@ -672,5 +731,23 @@ test "whatever fails, what the broker has confirmed is kept" {
     seen = hello("kagawad") + send("kagawad", "STATUS 1")
     expect seen.has("NOTICE 1 riverside Go")
     expect seen.has(evidence) or not reply.starts_with("OK")
+  })
+}
+
+test "whatever fails, a notice that was confirmed as ended, or a path as open, stays so" {
+  (request, stale) =
+    each(("END 1", "NOTICE 1 riverside Go"), ("OPEN river-walk", "CLOSED river-walk"))
+  with_server(() => {
+    warn_riverside()
+    expect reply_to("kapitan", "CLOSE river-walk") == "OK"
+    expect reply_to("ana", "VISITED cruz 1") == "OK"
+    reply = simulate(() => reply_to("kapitan", request))
+
+    restart([])
+    seen = hello("kagawad")
+    expect not seen.has(stale) or reply != "OK"
+
+    // A notice that's still live still has its receipts.
+    expect send("kagawad", "STATUS 1").has("visited cruz ana") == seen.has("NOTICE 1 riverside Go")
   })
 }

@@ -67,6 +67,33 @@ test "a new connection isn't sent the list of the one that it replaced" {
   })
 }
 
+// Runs a request, and releases a new board only a second later.
+fn reply_before_board(seat: Seat, line: Str) -> Text {
+  (reply, _) = tasks.all(
+    () => commands.run(demo_village(), seat, protocol.parse(line)),
+    () => {
+      _ = tasks.sleep(1s)
+      release(begin_board())
+    },
+  )
+  reply
+}
+
+test "a listing or a report waits for a board that has every change so far" {
+  with_notice(kapitan => {
+    ana = presence.join(volunteer_named("ana"), 2)
+    release(begin_board())
+    ask(ana, "OFFER 1 plaza")
+    expect reply_before_board(ana, "VISITED ramos 1") == "OK offer_again"
+    expect reply_before_board(kapitan, "STATUS 1").contains("visited ramos ana")
+
+    ask(ana, "OFFER 1 plaza")
+    expect reply_before_board(kapitan, "STATUS 1").contains("assigned cruz ana")
+    _ = take ana
+    expect reply_before_board(kapitan, "STATUS 1").contains("uncovered cruz")
+  })
+}
+
 type Bridge = bamboo | steel
 type Doors = Int where 0 <= it <= 3
 type Step = begin | release | hear | toggle(Bridge) | offer(Doors) | visit

@@ -7,7 +7,7 @@ import server/scenarios {
 }
 import ./scenes {
   demo_map, exchange, flags, hello, receive, reply_to, restart, send, sign_in, status, token_lines,
-  token_of, with_server,
+  token_of, with_server, with_server_on,
 }
 
 with scenarios
@@ -325,6 +325,17 @@ test "a phone that doesn't confirm within a minute is dropped, whatever else it 
   })
 }
 
+test "later notices don't buy a dead phone more time" {
+  with_server(() => {
+    sign_in(["kapitan", "santos"])
+    expect reply_to("kapitan", "PUBLISH poblacion Go") == "OK 1"
+    wait(55s)
+    expect reply_to("kapitan", "PUBLISH poblacion Now") == "OK 2"
+    wait(5s)
+    expect status(1)[0] == "uncovered santos" and status(2)[0] == "uncovered santos"
+  })
+}
+
 test "a line may arrive in pieces, with news in between, but it has to end" {
   with_server(() => {
     sign_in(["kapitan", "cruz", "peña", "santos"])
@@ -399,6 +410,19 @@ test "a tie goes by the volunteer's name, and then by the order of the map" {
     for name in names { expect send(name, "OFFER 1 plaza") == ["OK"] }
     expect reply_to("kapitan", "PUBLISH riverside Go") == "OK 1"
     expect status(1).first_items(2) == ["assigned cruz ana", "assigned bautista ben"]
+  })
+}
+
+test "a door stays with its volunteer unless another is over 100 meters nearer" {
+  (meters, holder) = each((100, "ana"), (101, "ben"))
+  map = "place here\nplace there\npath road here there {meters}\n"
+    + ["santos", "reyes", "cruz", "peña"].map(name => "household {name} {name} here\n").join("")
+  with_server_on(map, () => {
+    sign_in(["kapitan", "ana", "ben"])
+    expect reply_to("kapitan", "PUBLISH cruz Go") == "OK 1"
+    expect send("ana", "OFFER 1 there").last() == "DOOR cruz 1 here {meters} road"
+    expect reply_to("ben", "OFFER 1 here") == "OK"
+    expect status(1) == ["assigned cruz {holder}"]
   })
 }
 
@@ -647,6 +671,14 @@ test "a list that was planned for a larger offer isn't sent after a smaller one"
     })
 
     expect lines.last_items(3) == ["OK", "DOORS 1", "DOOR cruz 1 landing 0"]
+  })
+}
+
+test "a reply doesn't wait for a later request to be saved" {
+  with_server(() => {
+    warn_riverside()
+    set_disk_fault(:slow(2s))
+    expect send("ana", "PING\nVISITED cruz 1") == ["OK"]
   })
 }
 

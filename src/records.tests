@@ -1,4 +1,4 @@
-// These tests break each of the rules on purpose, which the commands never do.
+// Most of these tests break a rule on purpose, which the commands never do.
 
 const cruz = Household { name: "cruz", neighborhood: "riverside", place: 0 }
 
@@ -73,4 +73,12 @@ test "a path can't change unannounced" {
   expect broken_by(records => records.closed_paths.put("road", Closure {})) == rule
   expect broken_by(records => { records.closed_paths.remove("bridge") }) == rule
   expect broken_by(records => { records.revision_before_path_change = 3 }) == rule
+}
+
+test "a notice's receipts end with it, and the others stay" {
+  var records = Records {}
+  for message in [Message("Go"), "Now"] { _ = records.publish(notice_saying(message)) }
+  records.add_visit("ana", cruz, [1, 2])
+  records.end_notice(1)
+  expect records.receipts_of("cruz") == [Receipt { notice: 2, visitor: "ana" }]
 }

@@ -263,6 +263,7 @@ pub fn Board.errands(self, volunteer: Str) -> List<Errand> {
 fn Board.awaited_by(self, household: HouseholdId) -> List<NoticeId> {
   require household < @contacts.size
   claim every id: NoticeId { result.has(id) == @lacks(household, id) }
+  claim result.is_empty() == not @plan.is_waiting[household]
 
   home = @village().households[household]
   @notices.keys().filter(id => awaits(home, @contacts[household], id, @notices[id]))

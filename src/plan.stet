@@ -204,7 +204,6 @@ pub fn Plan.doors(self, at: Size) -> List<Door> {
 
   var doors = List<Door>()
   for household, owner in @owners {
-    invariant doors.size == load(@owners[..household], at)
     invariant every home in 0..@owners.size {
       doors.count(door => door.household == home) <= Int(home < household)
     }

@@ -220,7 +220,6 @@ pub fn Records.add_visit(edit self, volunteer: Name, household: Household, notic
   spec earlier = @held_by(household.name)
   var is_new = false
   for at, notice in notices {
-    invariant @receipts.differs_only_at(old @receipts, household.name)
     invariant every receipt in earlier { @held_by(household.name).has(receipt) }
     invariant every receipt in @held_by(household.name) {
       earlier.has(receipt)

@@ -82,16 +82,7 @@ pub fn Terrain.walks_from(self, start: PlaceId) -> Walks {
 
   // allow(slow-guard): The list of starts has one item.
   walks = Walks { start, found: @network.shortest_paths([start], @meters) }
-  prove every edge, id in @open {
-    path = @village.paths[id]
-    walks.is_within(path.from, path.meters, path.to)
-      and walks.is_within(path.to, path.meters, path.from)
-  } by {
-    edge_is_relaxed(@network, @meters, walks, @village.paths[id].from, @village.paths[id].to, edge)
-    edge_is_relaxed(@network, @meters, walks, @village.paths[id].to, @village.paths[id].from, edge)
-  }
 
-  prove @has_no_shortcut(walks)
   prove every goal: PlaceId {
     every paths: List<PathId> {
       if @can_walk(start, paths, goal) { walks.meters_to(goal) is not none }
@@ -101,19 +92,6 @@ pub fn Terrain.walks_from(self, start: PlaceId) -> Walks {
   }
 
   walks
-}
-
-proof fn edge_is_relaxed(
-  network: graph.Network,
-  meters: [u32],
-  walks: Walks,
-  from: PlaceId,
-  to: PlaceId,
-  edge: Size,
-) {
-  require network.has_numbered_edge(from, to, edge), edge < meters.size
-  require not walks.found.has_path(from) or network.out_edges_are_relaxed(walks.found, from, meters)
-  claim walks.is_within(from, meters[edge], to)
 }
 
 // No open path would reach a new place, or shorten a walk.
@@ -173,6 +151,9 @@ pub fn Terrain.route(self, walks: Walks, goal: PlaceId) -> Route {
   // That it joins up, and is as long as the search says, is checked on every call.
   claim @is_best_route(walks.start, result, goal)
 
+  // Plans compare volunteers by this distance.
+  claim walks.meters_to(goal) == result.meters
+
   shortest = walks.found.path(goal) else panic("a route is asked for only to a place in reach")
   paths = shortest.edges.map(edge => @open[edge])
   if end_of_walk(@village, walks.start, paths) != goal { panic("a route doesn't join up") }
@@ -194,9 +175,7 @@ fn end_of_walk(village: Village, start: PlaceId, paths: [PathId]) -> PlaceId? {
   claim if result is some(end) { leads(village, start, paths, end) }
 
   var at = start
-  for done, id in paths {
-    invariant leads(village, start, paths[..done], at)
-
+  for id in paths {
     path = village.paths[id]
     if at != path.from and at != path.to { return none }
     at = if at == path.from { path.to } else { path.from }

@@ -695,6 +695,21 @@ test "a replaced connection's waiting requests don't run" {
   })
 }
 
+test "a replaced connection's report is saved, and leaves the newer one's offer as it is" {
+  with_server(() => {
+    warn_riverside()
+    _ = send("kapitan", "PUBLISH poblacion Go\nCLOSE steel-bridge\nCLOSE bamboo-bridge")
+    set_disk_fault(:slow(2s))
+    _ = send("ana", "VISITED cruz 1")
+    _ = send("new", "HELLO {token_of("ana")}")
+    expect send("new", "OFFER 2 plaza").last() == "DOOR reyes 2 school 200 school-road"
+
+    wait(10s)
+    expect receive("new") == []
+    expect status(1).first_items(2) == ["visited cruz ana", "uncovered bautista"]
+  })
+}
+
 test "a change that can't be saved is refused, and shows nowhere" {
   with_server(() => {
     warn_riverside()

@@ -1,7 +1,7 @@
 // Plays random days against the real main. After each step it compares all that the clients have
 // been told with a model, which is written from the spec and uses none of the code.
 import random
-import server/scenarios { close, power_loss, start, wait, write_bytes }
+import server/scenarios { close, power_loss, set_disk_fault, start, wait, write_bytes }
 import ./scenes { demo_map, token_of, with_server_on }
 import ./towns { Home, Town }
 
@@ -100,7 +100,7 @@ fn Model.hang_up(edit self, name: Str) {
 fn Model.step(edit self, edit rng: random.Rng) {
   volunteer = ["ana", "ben", "garcia"][rng.below(3)]
   phone = ["santos", "reyes", "cruz", "peña"][rng.below(4)]
-  match rng.below(32) {
+  match rng.below(35) {
     0 | 1 => @publish(["poblacion", "riverside", "poblacion,riverside"][rng.below(3)])
     2 | 3 => if @live.size > 1 { @end(@live.keys()[rng.below(@live.size)]) }
     4..=7 => @toggle_path(@town.ways[rng.below(@town.ways.size)].name)
@@ -108,7 +108,7 @@ fn Model.step(edit self, edit rng: random.Rng) {
     10 | 11 => if @phones.has(phone) { @confirm_some(phone, edit rng) }
     12 => @hang_up(phone)
     13 | 14 => @hang_up(volunteer)
-    15..=20 => @offer(volunteer, rng.below(5), @town.places[rng.below(@town.places.size)])
+    15..=20 => @offer(volunteer, edit rng)
     21..=24 => if @walkers.get(volunteer)?.doors.last() is some(door) {
       @report(volunteer, report_of(door))
     }
@@ -124,6 +124,9 @@ fn Model.step(edit self, edit rng: random.Rng) {
     28 => @sign_in(volunteer, "volunteer")
     29 => @sign_in("kapitan", "committee")
     30 => @pass_time(silent: volunteer)
+    31..=33 => if @walkers.get(volunteer)?.doors.last() is some(door) {
+      @report_and_drop_out(volunteer, report_of(door), edit rng)
+    }
     else => @cut_power()
   }
 }
@@ -156,7 +159,9 @@ fn Model.confirm_some(edit self, name: Str, edit rng: random.Rng) {
   }
 }
 
-fn Model.offer(edit self, name: Str, room: Int, place: Str) {
+fn Model.offer(edit self, name: Str, edit rng: random.Rng) {
+  room = rng.below(5)
+  place = @town.places[rng.below(@town.places.size)]
   if not @walkers.has(name) { @sign_in(name, "volunteer") }
   @walkers[name] = Walker { ..@walkers[name], place, room, is_lost: false }
   @ask(name, "OFFER {room} {place}")
@@ -165,24 +170,49 @@ fn Model.offer(edit self, name: Str, room: Int, place: Str) {
 fn Model.report(edit self, name: Str, report: Report) {
   if not @walkers.has(name) { @sign_in(name, "volunteer") }
   home = @town.home(report.household)
-  request = "VISITED {home.name} {report.notices.map(id => "{id}").join(",")}"
+  request = report.request()
   live = report.notices.filter(id => @live.has(id))
   if not live.all(id => @notices_for(home).has(id)) {
     return @ask(name, request, "ERR not_addressed")
   }
 
-  news = live.filter(id => not @reached.has((id, home.name)))
-  for id in news { @reached[(id, home.name)] = "visited {home.name} {name}" }
+  is_news = @save_report(name, report)
   walker = @walkers[name]
   if walker.place != "" {
     if @town.distance(walker.place, home.place, @closed) is none {
       @walkers[name] = Walker { ..walker, place: "", room: 0, is_lost: true }
-    } else if not news.is_empty() {
+    } else if is_news {
       @walkers[name] = Walker { ..walker, place: home.place, room: max(walker.room - 1, 0) }
     }
   }
 
   @ask(name, request, if @walkers[name].is_lost { "OK offer_again" } else { "OK" })
+}
+
+// Returns whether it adds a receipt.
+fn Model.save_report(edit self, name: Str, report: Report) -> Bool {
+  news = report.notices.filter(id => @live.has(id) and not @reached.has((id, report.household)))
+  for id in news {
+    @reached[(id, report.household)] = "visited {report.household} {name}"
+  }
+
+  not news.is_empty()
+}
+
+// The volunteer doesn't wait for a slow save. The report counts for the household once it's saved,
+// and for no offer that was made after it.
+fn Model.report_and_drop_out(edit self, name: Str, report: Report, edit rng: random.Rng) {
+  set_disk_fault(:slow(2s))
+  expect @talk(name, "{report.request()}\n") == []
+  set_disk_fault(:ok)
+
+  @hang_up(name)
+  @sign_in(name, "volunteer")
+  for _ in 0..rng.below(3) { @offer(name, edit rng) }
+  @check()
+
+  wait(2s)
+  _ = @save_report(name, report)
 }
 
 // This is the only step that takes long enough for anyone to be dropped.
@@ -217,6 +247,10 @@ fn Model.notices_for(self, home: Home) -> List<Int> {
 
 fn report_of(door: [Text]) -> Report {
   Report { household: door[1], notices: door[2].split(',').map(id => number(id)) }
+}
+
+fn Report.request(self) -> Text {
+  "VISITED {@household} {@notices.map(id => "{id}").join(",")}"
 }
 
 fn number(word: Str) -> Int { word.to_int() else panic("not a number") }

@@ -26,7 +26,7 @@
 - The broker knows where a volunteer is only from `OFFER` and `VISITED`. If they report a door that no open path joins to that place, their offer is withdrawn, since they could be on either side. That holds even if the report can't be saved, and each report that's accepted gets `OK offer_again` until they do.
 - Publishing the words and neighborhoods of a live notice again returns its number, and sends nothing.
 - A volunteer or a member of the committee may have the name of a household that has no token. Their connection doesn't count as its phone.
-- A newer connection under the same name replaces the older one. A report that the older one had already begun is still saved, and counts against whichever offer stands by then.
+- A newer connection under the same name replaces the older one. A report that the older one had already begun is still saved, and leaves the newer one's offer as it is.
 - While the disk is full, nothing can be published, closed, confirmed or reported. Offers and departures still take effect.
 - The server won't start if the map lacks a closed path, a live notice's neighborhood or a household that has a token. Open the path or end the notice before you rename it.
 - A household that's added to the map is addressed by its neighborhood's live notices. One that's renamed needs them again.

@@ -8,7 +8,7 @@ import ./plan { Offer }
 import ./pledge { Pledge }
 import ./presence { Seat }
 import ./protocol { Request }
-import ./records { database, Notice, NoticeId, Receipt, Records }
+import ./records { database, Notice, NoticeId, Receipt, Records, Report }
 import ./refusal { Refusal }
 import ./village { Household, PlaceId, Village }
 
@@ -109,9 +109,7 @@ fn confirm(household: Household, id: NoticeId) -> Text {
 }
 
 fn offer(seat: Seat, place: PlaceId, doors: Size) -> Text {
-  volunteer = seat.person.name
-  visits_before = database.state().round_of(volunteer).visits
-  seat.set_pledge(Pledge { offer: Offer { volunteer, place, doors }, visits_before })
+  seat.set_pledge(Pledge { offer: Offer { volunteer: seat.person.name, place, doors } })
   "OK"
 }
 
@@ -124,8 +122,11 @@ fn report_visit(seat: Seat, household: Household, notices: [NoticeId]) -> Text {
   // would send them over that path, so they have to say where they are.
   if fresh_board().plan.is_cut_off(volunteer, household.place) { seat.set_pledge(none) }
 
+  report = Report { volunteer, household, notices }
+  seat.note_report(report, database.state())
+
   // If this fails, the offer stays withdrawn, so the reply to their next try has to say so.
-  save(records => records.add_visit(volunteer, household, notices))
+  save(records => records.add_report(report))
   if seat.must_offer_again() { "OK offer_again" } else { "OK" }
 }
 

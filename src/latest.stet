@@ -96,8 +96,7 @@ fn gather_facts(village: Village) -> Facts {
       receipts: saved.receipts_of(household.name),
       listening_from: online.listening_from(household.name),
     }),
-    offers: online.pledges()
-      .map(pledge => pledge.remainder(saved.round_of(pledge.offer.volunteer), village)),
+    offers: online.pledges().map(pledge => pledge.remainder(saved)),
     closed: Set.of(saved.closed_path_names()),
   })
 }

@@ -1,30 +1,34 @@
 // What's left of a volunteer's offer as they make their visits.
 import ./plan { Offer }
-import ./records { Round }
-import ./village { Village }
+import ./records { Records, Report }
 
-// An offer as it was made, and how many visits the volunteer had made by then.
-pub data Pledge { offer: Offer, visits_before: Size }
+// An offer, and the latest report that was made under it, which `offer` doesn't allow for yet.
+pub data Pledge { offer: Offer, report: Report? = none }
 
-// Each visit uses up one door, and the next walk starts from that door.
-pub fn Pledge.remainder(self, round: Round, village: Village) -> Offer {
-  require round.visits >= @visits_before
+// A report counts from the moment that it's saved. Any sooner or later, and a board could have the
+// household's receipt without the volunteer's visit, or the other way around.
+pub fn Pledge.remainder(self, saved: Records) -> Offer {
   claim result.volunteer == @offer.volunteer
 
-  // Nobody is asked for a door that would take their visits past what they offered.
-  spec visits_since = round.visits - @visits_before
+  // A visit uses up one door, and the next walk starts from there. Nothing else changes an offer.
+  claim if @report is some(visit) and saved.has_report(visit) {
+    result.place == visit.household.place and result.doors == max(@offer.doors - 1, 0)
+  } else {
+    result == @offer
+  }
 
-  claim result.doors == 0 or visits_since + result.doors == @offer.doors
-  claim (result.doors == 0) == (visits_since >= @offer.doors)
-
-  visits = round.visits - @visits_before
-  if visits == 0 { return @offer }
-  last_door = village.household(round.last_door) else panic("that visit was made on this map")
+  report = @report else return @offer
+  if not saved.has_report(report) { return @offer }
 
   // A volunteer may choose to knock on more doors than they offered.
-  Offer {
-    volunteer: @offer.volunteer,
-    place: last_door.place,
-    doors: max(@offer.doors - visits, 0),
-  }
+  Offer { ..@offer, place: report.household.place, doors: max(@offer.doors - 1, 0) }
+}
+
+// Call this before the report is saved. It takes the place of an earlier one whose save failed.
+pub fn Pledge.with_report(self, report: Report, saved: Records) -> Pledge {
+  // It neither gives back a door that was used, nor uses one before the save or for a repeat.
+  claim result.remainder(saved) == @remainder(saved)
+  claim saved.has_report(report) or result.report == report
+
+  if saved.has_report(report) { self } else { Pledge { offer: @remainder(saved), report } }
 }

@@ -3,7 +3,7 @@ import shared_state { SharedState, Table, Visitor }
 import tasks
 import ./people { Person, Role }
 import ./pledge { Pledge }
-import ./records { NoticeId }
+import ./records { NoticeId, Records, Report }
 
 pub shared port Online = SharedState<Presence>
 
@@ -121,6 +121,16 @@ pub fn Seat.set_pledge(self, pledge: Pledge?) {
 
   shared_state.change(Online, (presence, tx) => {
     if presence.set_pledge(@person, @session, pledge) { tx.wake_all(facts_changed) }
+  })
+}
+
+// Has a report count against this session's offer once it's saved, and against no later offer.
+pub fn Seat.note_report(self, report: Report, saved: Records) {
+  shared_state.change(Online, (presence, tx) => {
+    pledge = presence.sessions.get(@person.name)?.pledge else return
+    if presence.set_pledge(@person, @session, pledge.with_report(report, saved)) {
+      tx.wake_all(facts_changed)
+    }
   })
 }
 

@@ -4,10 +4,7 @@ import ./plan { Offer }
 with Online = new()
 
 fn Seat.offer(self, doors: Size) {
-  @set_pledge(Pledge {
-    offer: Offer { volunteer: @person.name, place: 0, doors },
-    visits_before: 0,
-  })
+  @set_pledge(Pledge { offer: Offer { volunteer: @person.name, place: 0, doors } })
 }
 
 fn offers() -> List<Text> {

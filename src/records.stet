@@ -19,8 +19,8 @@ pub fn Notice.addresses(self, household: Household) -> Bool {
 // Word that a notice has reached a household, from a volunteer or else from its own phone.
 pub data Receipt { notice: NoticeId, visitor: Name? }
 
-// How many visits a volunteer has ever made, and the household of the last one.
-pub data Round { visits: Size = 0, last_door: Text = "" }
+// A volunteer's word that they took these notices to this household.
+pub data Report { volunteer: Name, household: Household, notices: List<NoticeId> }
 
 data Closure {}
 
@@ -30,11 +30,10 @@ pub type Records {
   pub readonly next_notice: NoticeId = 1,
   notices: store.Table<NoticeId, Frozen<Notice>> = store.Table(),
   receipts: store.Table<Text, List<Receipt>> = store.Table(),  // by household, for live notices
-  rounds: store.Table<Text, Round> = store.Table(),            // by volunteer
   closed_paths: store.Table<Text, Closure> = store.Table(),
 }
 
-pub Records is store.Tables
+pub Records is store.Tables { removed = ["rounds"] }
 
 pub const database = saved_state.Database<Records>.new()
 
@@ -69,30 +68,6 @@ pub Records is saved_state.Stored {
     kept_firsts =
       tx.keeps_rule("a new receipt is a household's only one for a live notice", firsts_stand)
     proved require kept_firsts
-
-    visits_count = after.receipts.all_changes(before.receipts, (_, earlier, later) => {
-      all_beyond(later else [], earlier else [], receipt => {
-        volunteer = receipt.visitor else return true
-        after.round_of(volunteer).visits > before.round_of(volunteer).visits
-      })
-    })
-
-    kept_visits = tx.keeps_rule("a visit that adds a receipt is counted", visits_count)
-    proved require kept_visits
-
-    counts_are_earned = after.rounds.all_changes(before.rounds, (volunteer, earlier, later) => {
-      round = later else return false
-      round.visits == (earlier?.visits else 0) + 1
-        and after.receipts_of(round.last_door).any(receipt => {
-          receipt.visitor is some(visitor)
-            and visitor == volunteer
-            and not before.receipts_of(round.last_door).has(receipt)
-        })
-    })
-
-    kept_counts =
-      tx.keeps_rule("a visit counts once, and only if it adds a receipt", counts_are_earned)
-    proved require kept_counts
 
     // `latest.since` relies on this to tell that a board is out of date.
     is_marked = after.revision_before_path_change == before.revision
@@ -207,46 +182,39 @@ pub fn Records.add_receipt(edit self, household: Household, receipt: Receipt) ->
   true
 }
 
-// A visit is counted in the same change as its receipts. Otherwise a plan could be made between
-// the two, and give the volunteer a door too many.
-pub fn Records.add_visit(edit self, volunteer: Name, household: Household, notices: [NoticeId]) {
-  // The household then has a receipt for each of those notices that's live.
-  claim if succeeds {
-    every id in notices {
-      @notices.row(id) is none or count_for(@held_by(household.name), id) >= 1
-    }
-  }
-
-  spec earlier = @held_by(household.name)
-  var is_new = false
-  for at, notice in notices {
-    invariant every receipt in earlier { @held_by(household.name).has(receipt) }
-    invariant every receipt in @held_by(household.name) {
-      earlier.has(receipt)
-        or (is_new
-          and receipt.visitor == volunteer
-          and @notices.row(receipt.notice) is not none
-          and count_for(@held_by(household.name), receipt.notice) == 1)
-    }
-
-    invariant if is_new {
-      any receipt in @held_by(household.name) { not earlier.has(receipt) }
-    }
-
-    invariant every id in notices[..at] {
-      @notices.row(id) is none or count_for(@held_by(household.name), id) >= 1
-    }
-
-    if @add_receipt(household, Receipt { notice, visitor: volunteer }) { is_new = true }
-  }
-
-  if is_new {
-    visits = @round_of(volunteer).visits + 1
-    @rounds.put(volunteer, Round { visits, last_door: household.name })
-  }
+// Returns true if saving the report would add nothing.
+pub fn Records.has_report(self, report: Report) -> Bool {
+  receipts = @receipts_of(report.household.name)
+  report.notices.all(id => not @notices.has(id) or receipts.any(receipt => receipt.notice == id))
 }
 
-pub fn Records.round_of(self, volunteer: Str) -> Round { @rounds.get(volunteer) else Round {} }
+pub fn Records.add_report(edit self, report: Report) {
+  // The household then has a receipt for each of those notices that's live.
+  claim if succeeds {
+    every id in report.notices {
+      @notices.row(id) is none or count_for(@held_by(report.household.name), id) >= 1
+    }
+  }
+
+  claim if succeeds { @has_report(report) }
+
+  spec household = report.household.name
+  spec earlier = @held_by(household)
+  for at, notice in report.notices {
+    invariant every receipt in earlier { @held_by(household).has(receipt) }
+    invariant every receipt in @held_by(household) {
+      earlier.has(receipt)
+        or (@notices.row(receipt.notice) is not none
+          and count_for(@held_by(household), receipt.notice) == 1)
+    }
+
+    invariant every id in report.notices[..at] {
+      @notices.row(id) is none or count_for(@held_by(household), id) >= 1
+    }
+
+    _ = @add_receipt(report.household, Receipt { notice, visitor: report.volunteer })
+  }
+}
 
 // ## Paths
 

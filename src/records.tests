@@ -6,13 +6,17 @@ fn notice_saying(message: Message) -> Notice {
   Notice { neighborhoods: Set.of([Name("riverside")]), message }
 }
 
+fn visit_to_cruz(volunteer: Name, notices: List<NoticeId>) -> Report {
+  Report { volunteer, household: cruz, notices }
+}
+
 // Returns the rule that an edit breaks. Before it, notices 1 and 2 are live, notice 3 has ended,
 // Ana has taken notice 1 to Cruz, and the bridge is closed.
 fn broken_by(make_edit: fn(edit Records) fails Refusal) -> Text {
   var before = Records { revision: 7 }
   for message in [Message("Go"), "Now", "Stay"] { _ = before.publish(notice_saying(message)) }
   before.end_notice(3)
-  before.add_visit("ana", cruz, [1])
+  before.add_report(visit_to_cruz("ana", [1]))
   before.closed_paths.put("bridge", Closure {})
 
   var after = copy before, tx = saved_state.fake_tx("", Moment.epoch())
@@ -28,8 +32,8 @@ fn Records.force_receipt(edit self, notice: NoticeId, visitor: Name?) {
 test "the commands' own edits break no rule" {
   expect broken_by(records => { _ = records.publish(notice_saying("Run")) }) == "none"
   expect broken_by(records => records.end_notice(1)) == "none"
-  expect broken_by(records => records.add_visit("ben", cruz, [1, 2, 2, 3])) == "none"
-  expect broken_by(records => records.add_visit("ben", cruz, [1, 3])) == "none"
+  expect broken_by(records => records.add_report(visit_to_cruz("ben", [1, 2, 2, 3]))) == "none"
+  expect broken_by(records => records.add_report(visit_to_cruz("ben", [1, 3]))) == "none"
   expect broken_by(records => records.set_path("bridge", true)) == "none"
 }
 
@@ -54,20 +58,6 @@ test "a second receipt can't be added, and nor can one for a notice that isn't l
     == "a new receipt is a household's only one for a live notice"
 }
 
-test "a visit and its receipts are saved together" {
-  expect broken_by(records => records.force_receipt(2, "ana"))
-    == "a visit that adds a receipt is counted"
-
-  rule = "a visit counts once, and only if it adds a receipt"
-  expect broken_by(records => records.rounds.put("ana", Round { visits: 2, last_door: "cruz" }))
-    == rule
-  expect broken_by(records => { records.rounds.remove("ana") }) == rule
-  expect broken_by(records => {
-    records.force_receipt(2, "ana")
-    records.rounds.put("ana", Round { visits: 3, last_door: "cruz" })
-  }) == rule
-}
-
 test "a path can't change unannounced" {
   rule = "the revisions show that a path has changed"
   expect broken_by(records => records.closed_paths.put("road", Closure {})) == rule
@@ -78,7 +68,7 @@ test "a path can't change unannounced" {
 test "a notice's receipts end with it, and the others stay" {
   var records = Records {}
   for message in [Message("Go"), "Now"] { _ = records.publish(notice_saying(message)) }
-  records.add_visit("ana", cruz, [1, 2])
+  records.add_report(visit_to_cruz("ana", [1, 2]))
   records.end_notice(1)
   expect records.receipts_of("cruz") == [Receipt { notice: 2, visitor: "ana" }]
 }

@@ -524,6 +524,24 @@ test "a report that adds no receipt uses no door, and doesn't move its volunteer
   })
 }
 
+test "a knock uses a door and moves its volunteer, even if the household no longer needed it" {
+  meanwhile = each("the phone confirms", "another volunteer reports", "the notice is replaced")
+  with_server(() => {
+    warn_riverside()
+    expect send("ana", "OFFER 2 school")[2] == "DOOR cruz 1 landing 320 school-road bamboo-bridge"
+    match meanwhile {
+      "the phone confirms" => _ = hello("cruz") + send("cruz", "GOT 1")
+      "another volunteer reports" => _ = send("ben", "VISITED cruz 1")
+      else => _ = send("kapitan", "END 1")
+    }
+
+    expect reply_to("ana", "VISITED cruz 1") == "OK"
+    _ = send("kapitan", "CLOSE steel-bridge\nCLOSE bamboo-bridge\nPUBLISH poblacion,riverside Now")
+    list = receive("ana").last_items(2)
+    expect list[0] == "DOORS 1" and list[1].ends_with(" landing 0")
+  })
+}
+
 test "a volunteer who leaves gives up only the doors that they haven't visited" {
   with_server(() => {
     warn_riverside()

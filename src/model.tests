@@ -26,6 +26,7 @@ data Model {
   live: Map<Int, Text> = Map(),  // each notice's neighborhoods
   closed: Set<Text> = Set(),
   reached: Map<(Int, Text), Text> = Map(),  // the listing of a household that has a notice for good
+  knocks: List<(Text, Report)> = [],        // every report that's been saved, and who made it
   sign_ins: Int = 0,
   views: Map<Text, View> = Map(),
   phones: Map<Text, Int> = Map(),  // how many notices came before each connected
@@ -176,12 +177,12 @@ fn Model.report(edit self, name: Str, report: Report) {
     return @ask(name, request, "ERR not_addressed")
   }
 
-  is_news = @save_report(name, report)
+  is_new_knock = @save_report(name, report)
   walker = @walkers[name]
   if walker.place != "" {
     if @town.distance(walker.place, home.place, @closed) is none {
       @walkers[name] = Walker { ..walker, place: "", room: 0, is_lost: true }
-    } else if is_news {
+    } else if is_new_knock {
       @walkers[name] = Walker { ..walker, place: home.place, room: max(walker.room - 1, 0) }
     }
   }
@@ -189,14 +190,20 @@ fn Model.report(edit self, name: Str, report: Report) {
   @ask(name, request, if @walkers[name].is_lost { "OK offer_again" } else { "OK" })
 }
 
-// Returns whether it adds a receipt.
+// Returns false for a repeat, which changes no listing, and names no later notice than this
+// volunteer has taken to that door before. What anyone else has done there makes no difference.
 fn Model.save_report(edit self, name: Str, report: Report) -> Bool {
+  taken_before = @knocks
+    .filter(((who, earlier)) => who == name and earlier.household == report.household)
+    .flat_map(((_, earlier)) => copy earlier.notices)
+  @knocks.push((name, report))
+
   news = report.notices.filter(id => @live.has(id) and not @reached.has((id, report.household)))
   for id in news {
     @reached[(id, report.household)] = "visited {report.household} {name}"
   }
 
-  not news.is_empty()
+  not news.is_empty() or report.notices.any(id => taken_before.all(earlier => earlier < id))
 }
 
 // The volunteer doesn't wait for a slow save. The report counts for the household once it's saved,

@@ -22,7 +22,8 @@
 - The shortest walks are handed out first, each measured from where the volunteer is. Ties go by the volunteer's name, and then by the order of the map.
 - A volunteer counts as 100 meters nearer to a door that they already have. Beyond that, a door can move to someone nearer, or give way to a nearer door.
 - Any volunteer may report a visit to any addressed household, on their list or not, since they may have lost their signal on the way. The listing names them.
-- A household's first receipt for a notice stands. A report that adds no receipt uses none of the offer and doesn't move the volunteer. A receipt for an ended notice is accepted and ignored.
+- A household's first receipt for a notice stands. A receipt for an ended notice is accepted and ignored.
+- A report uses one door of the offer and moves the volunteer there, even if the household had the notice by then, or the notice has ended. A repeat does neither. That's a report which adds no receipt, and names no later notice than the same volunteer has reported for that household.
 - The broker knows where a volunteer is only from `OFFER` and `VISITED`. If they report a door that no open path joins to that place, their offer is withdrawn, since they could be on either side. That holds even if the report can't be saved, and each report that's accepted gets `OK offer_again` until they do.
 - Publishing the words and neighborhoods of a live notice again returns its number, and sends nothing.
 - A volunteer or a member of the committee may have the name of a household that has no token. Their connection doesn't count as its phone.

@@ -512,7 +512,7 @@ test "a visit uses up one offered door, and the next route starts from there" {
   })
 }
 
-test "a report that adds no receipt uses no door, and doesn't move its volunteer" {
+test "a repeated report uses no door, and doesn't move its volunteer" {
   with_server(() => {
     warn_riverside()
     expect reply_to("kapitan", "PUBLISH riverside Now") == "OK 2"
@@ -521,6 +521,18 @@ test "a report that adds no receipt uses no door, and doesn't move its volunteer
     expect send("ana", "VISITED cruz 1,2\nVISITED cruz 2,2") == ["OK", "OK"]
     expect send("ben", "VISITED cruz 2,1").last() == "OK"
     expect status(2).first_items(2) == ["visited cruz ana", "assigned bautista ana"]
+  })
+}
+
+test "a report is still known for a repeat after a restart, and after its notice has ended" {
+  with_server(() => {
+    warn_riverside()
+    _ = send("ben", "VISITED cruz 1") + send("ana", "VISITED cruz 1\nVISITED peña 1")
+    _ = send("kapitan", "END 1\nPUBLISH poblacion Now")
+    restart(["ana"])
+    sign_in(["ana"])
+    expect send("ana", "OFFER 1 school").last() == "DOOR reyes 2 school 0"
+    expect send("ana", "VISITED cruz 1\nVISITED peña 1") == ["OK", "OK"]
   })
 }
 

@@ -31,6 +31,9 @@ pub type Records {
   notices: store.Table<NoticeId, Frozen<Notice>> = store.Table(),
   receipts: store.Table<Text, List<Receipt>> = store.Table(),  // by household, for live notices
   closed_paths: store.Table<Text, Closure> = store.Table(),
+
+  // The latest notice that a volunteer has reported taking to a household, by their two names.
+  reported: store.Table<(Text, Text), NoticeId> = store.Table(),
 }
 
 pub Records is store.Tables { removed = ["rounds"] }
@@ -68,6 +71,14 @@ pub Records is saved_state.Stored {
     kept_firsts =
       tx.keeps_rule("a new receipt is a household's only one for a live notice", firsts_stand)
     proved require kept_firsts
+
+    // A pledge relies on this, or a door that was used up could be handed out again.
+    reports_last = after.reported.all_changes(before.reported, (_, earlier, later) => {
+      later is some(id) and id >= (earlier else id)
+    })
+
+    kept_reports = tx.keeps_rule("a volunteer's report is never forgotten", reports_last)
+    proved require kept_reports
 
     // `latest.since` relies on this to tell that a board is out of date.
     is_marked = after.revision_before_path_change == before.revision
@@ -182,11 +193,17 @@ pub fn Records.add_receipt(edit self, household: Household, receipt: Receipt) ->
   true
 }
 
-// Returns true if saving the report would add nothing.
+// Returns true if saving the report would add nothing, which makes it a repeat. Receipts alone
+// can't show that, since a household's phone may confirm while a volunteer is at its door.
 pub fn Records.has_report(self, report: Report) -> Bool {
   receipts = @receipts_of(report.household.name)
-  report.notices.all(id => not @notices.has(id) or receipts.any(receipt => receipt.notice == id))
+  latest = @reported.get(report.key()) else return false
+  report.notices.all(id => {
+    id <= latest and (not @notices.has(id) or receipts.any(receipt => receipt.notice == id))
+  })
 }
+
+fn Report.key(self) -> (Text, Text) { (@volunteer, @household.name) }
 
 pub fn Records.add_report(edit self, report: Report) {
   // The household then has a receipt for each of those notices that's live.
@@ -196,7 +213,9 @@ pub fn Records.add_report(edit self, report: Report) {
     }
   }
 
+  // It's on record, and nothing is recorded for another volunteer or household.
   claim if succeeds { @has_report(report) }
+  claim @reported.differs_only_at(old @reported, report.key())
 
   spec household = report.household.name
   spec earlier = @held_by(household)
@@ -214,6 +233,9 @@ pub fn Records.add_report(edit self, report: Report) {
 
     _ = @add_receipt(report.household, Receipt { notice, visitor: report.volunteer })
   }
+
+  latest = max(report.notices.max() else 0, @reported.get(report.key()) else 0)
+  @reported.put(report.key(), latest)
 }
 
 // ## Paths

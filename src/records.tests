@@ -58,6 +58,12 @@ test "a second receipt can't be added, and nor can one for a notice that isn't l
     == "a new receipt is a household's only one for a live notice"
 }
 
+test "a report can't be forgotten" {
+  rule = "a volunteer's report is never forgotten"
+  expect broken_by(records => { records.reported.remove(("ana", "cruz")) }) == rule
+  expect broken_by(records => records.reported.put(("ana", "cruz"), 0)) == rule
+}
+
 test "a path can't change unannounced" {
   rule = "the revisions show that a path has changed"
   expect broken_by(records => records.closed_paths.put("road", Closure {})) == rule

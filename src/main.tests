@@ -712,6 +712,43 @@ test "a reply doesn't wait for a later request to be saved" {
   })
 }
 
+test "someone who hangs up during a slow save has left at once, and the save goes on" {
+  with_server(() => {
+    sign_in(["peña"])
+    warn_riverside()
+    _ = send("ana", "OFFER 3 landing") + send("ben", "OFFER 3 school") + receive("peña")
+    set_disk_fault(:slow(10s))
+    expect send("ana", "VISITED cruz 1") == [] and send("peña", "GOT 1") == []
+    for name in ["ana", "peña"] { close(name) }
+    expect status(1)
+      == ["assigned cruz ben", "assigned bautista ben", "assigned peña ben", "uncovered ramos"]
+
+    wait(30s)
+    expect status(1)
+      == ["visited cruz ana", "assigned bautista ben", "sent peña confirmed", "uncovered ramos"]
+  })
+}
+
+test "a volunteer who sends some lines and closes their side gets every reply, and keeps no door" {
+  with_server(() => {
+    warn_riverside()
+    set_disk_fault(:slow(10s))
+    :ok(socket) = Net.connect("127.0.0.1", scenarios.port) else panic("the server is listening")
+    _ = Net.write(
+      socket,
+      "HELLO {token_of("ana")}\nVISITED cruz 1\nOFFER 3 landing\nVISITED peña 1\n",
+    )
+    Net.shutdown(socket)
+    wait(15s)
+    expect status(1).first_items(3) == ["visited cruz ana", "uncovered bautista", "uncovered peña"]
+
+    var received = List<u8>()
+    while Net.read(socket, edit received, 1_000) is :ok(_) {}
+    expect received.utf8_lossy().lines().count(line => line == "OK") == 3
+    expect status(1)[2] == "visited peña ana"
+  })
+}
+
 test "a replaced connection's waiting requests don't run" {
   with_server(() => {
     warn_riverside()

@@ -8,6 +8,9 @@ import ./towns { Home, Town }
 // This is long enough for a save, and so short that a whole day of waits drops nobody as silent.
 const reply_time = 20ms
 
+// This outlasts the two checks that are made during a slow save.
+const slow_save_time = 4s
+
 // What one connection has been told.
 data View {
   connection: Text,
@@ -101,7 +104,7 @@ fn Model.hang_up(edit self, name: Str) {
 fn Model.step(edit self, edit rng: random.Rng) {
   volunteer = ["ana", "ben", "garcia"][rng.below(3)]
   phone = ["santos", "reyes", "cruz", "peña"][rng.below(4)]
-  match rng.below(35) {
+  match rng.below(36) {
     0 | 1 => @publish(["poblacion", "riverside", "poblacion,riverside"][rng.below(3)])
     2 | 3 => if @live.size > 1 { @end(@live.keys()[rng.below(@live.size)]) }
     4..=7 => @toggle_path(@town.ways[rng.below(@town.ways.size)].name)
@@ -128,6 +131,7 @@ fn Model.step(edit self, edit rng: random.Rng) {
     31..=33 => if @walkers.get(volunteer)?.doors.last() is some(door) {
       @report_and_drop_out(volunteer, report_of(door), edit rng)
     }
+    34 => if @phones.has(phone) { @confirm_and_drop_out(phone) }
     else => @cut_power()
   }
 }
@@ -206,19 +210,30 @@ fn Model.save_report(edit self, name: Str, report: Report) -> Bool {
   not news.is_empty() or report.notices.any(id => taken_before.all(earlier => earlier < id))
 }
 
-// The volunteer doesn't wait for a slow save. The report counts for the household once it's saved,
-// and for no offer that was made after it.
-fn Model.report_and_drop_out(edit self, name: Str, report: Report, edit rng: random.Rng) {
-  set_disk_fault(:slow(2s))
-  expect @talk(name, "{report.request()}\n") == []
+// Begins a request that's slow to save. Whoever hangs up meanwhile has left at once.
+fn Model.ask_and_drop_out(edit self, name: Str, request: Str) {
+  set_disk_fault(:slow(slow_save_time))
+  expect @talk(name, "{request}\n") == []
   set_disk_fault(:ok)
-
   @hang_up(name)
+  @check()
+}
+
+fn Model.confirm_and_drop_out(edit self, name: Str) {
+  id = @notices_for(@town.home(name)).last_where(each => not @reached.has((each, name))) else return
+  @ask_and_drop_out(name, "GOT {id}")
+  wait(slow_save_time)
+  @reached[(id, name)] = "sent {name} confirmed"
+}
+
+// The report counts for the household once it's saved, and for no offer that was made after it.
+fn Model.report_and_drop_out(edit self, name: Str, report: Report, edit rng: random.Rng) {
+  @ask_and_drop_out(name, report.request())
   @sign_in(name, "volunteer")
   for _ in 0..rng.below(3) { @offer(name, edit rng) }
   @check()
 
-  wait(2s)
+  wait(slow_save_time)
   _ = @save_report(name, report)
 }
 

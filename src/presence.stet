@@ -14,6 +14,7 @@ data Session {
   first_notice: NoticeId,
   pledge: Pledge? = none,
   is_withdrawn: Bool = false,  // There was a pledge, and no other has taken its place.
+  has_hung_up: Bool = false,   // The person has gone, but a request of theirs is still running.
 }
 
 // A person has one session at most, which is kept under their name.
@@ -29,10 +30,13 @@ pub fn new() -> SharedState<Presence> { shared_state.new(Presence {}, Presence.v
 // Returns none unless the household's own phone is connected. If it has no token, a volunteer or a
 // member of the committee may have the same name.
 pub fn Presence.listening_from(self, household: Str) -> NoticeId? {
-  claim (result is not none) == (@sessions.get(household)?.role == :household)
+  claim (result is not none)
+    == (@sessions.get(household) is some(found)
+      and found.role is :household
+      and not found.has_hung_up)
 
   session = try @sessions.get(household)
-  if session.role is :household { session.first_notice } else { none }
+  if session.role is :household and not session.has_hung_up { session.first_notice } else { none }
 }
 
 // Returns the pledges in the order of the volunteers' names.
@@ -41,7 +45,7 @@ pub fn Presence.pledges(self) -> List<Pledge> {
 
   var pledges = List<Pledge>()
   @sessions.each((_, session) => {
-    if session.pledge is some(pledge) { pledges.push(pledge) }
+    if session.pledge is some(pledge) and not session.has_hung_up { pledges.push(pledge) }
   })
 
   pledges.sorted_by(pledge => pledge.offer.volunteer)
@@ -93,6 +97,32 @@ fn Presence.end_session(edit self, person: Person, id: Int) -> Bool {
   if not @has_session(person, id) { return false }
   @revision += 1
   @sessions.remove(person.name)
+  true
+}
+
+// From now on, boards are made as if the person had left. They keep the session, so that the
+// requests which they've sent already can finish.
+pub fn Seat.hang_up(self) {
+  shared_state.change(Online, (presence, tx) => {
+    if presence.hang_up(@person, @session) { tx.wake_all(facts_changed) }
+  })
+}
+
+// Returns false if the session has been replaced.
+fn Presence.hang_up(edit self, person: Person, id: Int) -> Bool {
+  claim result == ((old self).sessions.get(person.name)?.id == id)
+  claim if result {
+    @sessions.get(person.name) is some(session)
+      and session.id == id
+      and session.has_hung_up
+      and @differs_only_for(old self, person.name)
+  } else {
+    identical(self, old self)
+  }
+
+  if not @has_session(person, id) { return false }
+  @revision += 1
+  @sessions.put(person.name, Session { ..@sessions.at(person.name), has_hung_up: true })
   true
 }
 

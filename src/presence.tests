@@ -26,6 +26,7 @@ test "a replaced connection can't change or end the offer of the newer one" {
   newer.offer(1)
   older.offer(5)
   older.set_pledge(none)
+  older.hang_up()
   _ = take older
   expect offers() == ["ana 1"] and not newer.must_offer_again()
 

@@ -6,7 +6,7 @@ import ./commands
 import ./follower { Follower }
 import ./people { People }
 import ./presence { Seat }
-import ./protocol
+import ./protocol { Request }
 import ./records { database }
 import ./village { Village }
 
@@ -50,7 +50,7 @@ fn serve(edit connection: listener.Connection, village: Village, seat: Seat) {
     ) else continue
 
     connection.flush()  // Earlier replies shouldn't wait while this request is saved.
-    reply = commands.run(village, seat, protocol.parse(line)) catch refusal {
+    reply = run_request(connection.socket, village, seat, protocol.parse(line)) catch refusal {
       // The client may be speaking another protocol, so its later lines mustn't run as commands.
       if refusal is :unknown { return connection.send("ERR unknown\n") }
       "ERR {refusal.name}"
@@ -60,6 +60,17 @@ fn serve(edit connection: listener.Connection, village: Village, seat: Seat) {
     connection.send("{reply}\n")
     last_heard = Clock.monotonic()
   }
+}
+
+// A request may wait a long time for the disk, and a departure mustn't wait with it.
+fn run_request(socket: net.Conn, village: Village, seat: Seat, request: Request) -> Text {
+  tasks.cancel_when(
+    () => commands.run(village, seat, request),
+    () => {
+      if Net.wait_for_close(socket) is :closed { seat.hang_up() }
+      _ = tasks.sleep(forever)  // To return would cancel the request.
+    },
+  )
 }
 
 // Returns the time by which a client has to be heard from.

@@ -1,7 +1,10 @@
 // Keeps one client up to date. A household follows its own notices, and everyone else the board.
+import ./commands
 import ./feed { Feed }
 import ./latest { Edition, Version }
 import ./people { Person }
+import ./presence { Seat }
+import ./protocol { Request }
 import ./records { database }
 import ./village { Village }
 
@@ -17,8 +20,14 @@ pub fn Follower.new(person: Person) -> Follower {
   Follower { person, oldest_board: latest.version() }
 }
 
-// Call this after each request. A board from before it might have more doors than a new offer.
-pub fn Follower.skip_older_boards(edit self) { @oldest_board = latest.version() }
+// Runs a request of this client's, and returns the reply.
+pub fn Follower.run(edit self, village: Village, seat: Seat, request: Request) -> Text {
+  reply = commands.run(village, seat, request) catch refusal { refusal.reply() }
+
+  // A board from before the request might have more doors than a new offer.
+  @oldest_board = latest.version()
+  reply
+}
 
 pub fn Follower.has_news(self) -> Bool {
   if @person.role is :household {

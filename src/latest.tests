@@ -30,6 +30,10 @@ fn ask(seat: Seat, line: Str) {
   expect commands.run(demo_village(), seat, protocol.parse(line)).starts_with("OK")
 }
 
+fn Follower.ask(edit self, seat: Seat, line: Str) {
+  expect @run(demo_village(), seat, protocol.parse(line)).starts_with("OK")
+}
+
 fn begin_board() -> Edition { make_edition() else panic("nothing cancels a test") }
 
 fn Follower.hear(edit self) -> List<Text> {
@@ -125,15 +129,13 @@ test "however late a board is, no list has a closed path or a door too many" (st
           ask(kapitan, "{verb} {path}")
         }
         :offer(doors) => {
-          ask(ana, "OFFER {doors} plaza")
-          follower.skip_older_boards()
+          follower.ask(ana, "OFFER {doors} plaza")
           room = doors
         }
         :visit => if riverside.get(visits) is some(household) {
           begun = begin_board()
           release(begun)  // A report waits for a board that's up to date.
-          ask(ana, "VISITED {household} 1")
-          follower.skip_older_boards()
+          follower.ask(ana, "VISITED {household} 1")
           room = max(room - 1, 0)
           visits += 1
         }

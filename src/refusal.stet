@@ -14,3 +14,5 @@ pub type Refusal =
   | not_addressed    // That notice isn't for that household.
   | full             // Too many notices are live. End one first.
   | down             // The disk failed, or the server is stopping. It's safe to try again.
+
+pub fn Refusal.reply(self) -> Text { "ERR {@name}" }

@@ -2,12 +2,12 @@
 import net
 import tasks
 import server/listener
-import ./commands
 import ./follower { Follower }
 import ./people { People }
 import ./presence { Seat }
-import ./protocol { Request }
+import ./protocol
 import ./records { database }
+import ./refusal { Refusal }
 import ./village { Village }
 
 const max_line_size = 8_192
@@ -28,7 +28,7 @@ pub fn handle_connection(edit connection: listener.Connection, village: Village,
   connection.mark_idle()  // A shutdown doesn't wait for a connection that is between requests.
   line = connection.read_line(max_line_size)
   person = people.sign_in(connection.socket, protocol.parse_hello(line)) catch refusal {
-    return connection.send("ERR {refusal.name}\n")
+    return connection.send("{refusal.reply()}\n")
   }
 
   connection.send("OK {person.role.name} {person.name}\n")
@@ -50,27 +50,25 @@ fn serve(edit connection: listener.Connection, village: Village, seat: Seat) {
     ) else continue
 
     connection.flush()  // Earlier replies shouldn't wait while this request is saved.
-    reply = run_request(connection.socket, village, seat, protocol.parse(line)) catch refusal {
+    reply = watch_for_hang_up(connection.socket, seat, () => {
+      follower.run(village, seat, protocol.parse(line))
+    }) catch refusal {
       // The client may be speaking another protocol, so its later lines mustn't run as commands.
-      if refusal is :unknown { return connection.send("ERR unknown\n") }
-      "ERR {refusal.name}"
+      if refusal is :unknown { return connection.send("{refusal.reply()}\n") }
+      refusal.reply()
     }
 
-    follower.skip_older_boards()
     connection.send("{reply}\n")
     last_heard = Clock.monotonic()
   }
 }
 
 // A request may wait a long time for the disk, and a departure mustn't wait with it.
-fn run_request(socket: net.Conn, village: Village, seat: Seat, request: Request) -> Text {
-  tasks.cancel_when(
-    () => commands.run(village, seat, request),
-    () => {
-      if Net.wait_for_close(socket) is :closed { seat.hang_up() }
-      _ = tasks.sleep(forever)  // To return would cancel the request.
-    },
-  )
+fn watch_for_hang_up(socket: net.Conn, seat: Seat, request: fn() -> Text fails Refusal) -> Text {
+  tasks.cancel_when(request, () => {
+    if Net.wait_for_close(socket) is :closed { seat.hang_up() }
+    _ = tasks.sleep(forever)  // To return would cancel the request.
+  })
 }
 
 // Returns the time by which a client has to be heard from.

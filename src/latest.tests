@@ -98,6 +98,30 @@ test "a listing or a report waits for a board that has every change so far" {
   })
 }
 
+test "a PING or a STATUS doesn't hold back the news in a busy hour" {
+  with_notice(kapitan => {
+    ana = presence.join(volunteer_named("ana"), 2)
+    var volunteer = Follower(ana.person), committee = Follower(kapitan.person)
+    volunteer.ask(ana, "OFFER 1 plaza")
+    committee.ask(kapitan, "CLOSE bamboo-bridge")
+
+    // Someone else arrives while the next board is being made.
+    next = begin_board()
+    _ = tasks.all(
+      () => committee.ask(kapitan, "STATUS 1"),
+      () => {
+        _ = tasks.sleep(1s)
+        _ben = presence.join(volunteer_named("ben"), 2)
+        release(next)
+      },
+    )
+
+    volunteer.ask(ana, "PING")
+    expect volunteer.hear().last() == "DOOR peña 1 fishpond 450 chapel-road steel-bridge"
+    expect committee.hear().last() == "UNCOVERED 1 3 cruz bautista ramos"
+  })
+}
+
 type Bridge = bamboo | steel
 type Doors = Int where 0 <= it <= 3
 type Step = begin | release | hear | toggle(Bridge) | offer(Doors) | visit

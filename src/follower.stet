@@ -12,7 +12,7 @@ pub type Follower {
   pub readonly person: Person,
   feed: Feed = Feed(),
   notice_changes_told: Int = 0,
-  board_told: Version? = none,
+  pub readonly board_told: Version? = none,
   oldest_board: Version,
 }
 

@@ -124,27 +124,45 @@ test "a PING or a STATUS doesn't hold back the news in a busy hour" {
 
 type Bridge = bamboo | steel
 type Doors = Int where 0 <= it <= 3
-type Step = begin | release | hear | toggle(Bridge) | offer(Doors) | visit
+type Step = begin | release | hear | toggle(Bridge) | offer(Doors) | visit | ping | come_and_go
 type Steps = List<Step> where it.size <= 30
 
 // Ana begins with an offer of three doors. She offers from the plaza, and visits in this order.
 const riverside = ["cruz", "bautista", "peña"]
 
-test "however late a board is, no list has a closed path or a door too many" (steps: Steps) {
+// A board is good if it was begun after her last offer or visit, and the last change to a path.
+test "no late list has a closed path or a door too many, and no good board is held back" (
+  steps: Steps,
+) {
   with_notice(kapitan => {
     ana = presence.join(volunteer_named("ana"), 2)
     ask(ana, "OFFER 3 plaza")
     var follower = Follower(ana.person), begun = begin_board()
     var closed = Set<Text>(), room = 3, visits = 0
+    var is_begun_good = true, is_released_good = true
     release(begun)
     for step in steps + [:hear] {
+      if step is :toggle(_) | :offer(_) | :visit {
+        is_begun_good = false
+        is_released_good = false
+      }
+
       match step {
-        :begin => begun = begin_board()
-        :release => release(begun)
+        :begin => {
+          begun = begin_board()
+          is_begun_good = true
+        }
+        :release => {
+          release(begun)
+          is_released_good = is_begun_good
+        }
+        :ping => follower.ask(ana, "PING")
+        :come_and_go => _ = presence.join(volunteer_named("ben"), 2)
         :hear => {
           doors = follower.hear().filter(line => line.starts_with("DOOR "))
           expect doors.size <= room
           for path in closed { expect not doors.any(door => door.contains(path)) }
+          if is_released_good { expect follower.board_told == last_made().version }
         }
         :toggle(bridge) => {
           path = "{bridge.name}-bridge"

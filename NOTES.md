@@ -29,6 +29,7 @@
 - A volunteer or a member of the committee may have the name of a household that has no token. Their connection doesn't count as its phone.
 - A newer connection under the same name replaces the older one. A report that the older one had already begun is still saved, and leaves the newer one's offer as it is.
 - Someone who hangs up has left at once, even if a request of theirs is still being saved. Silence is noticed only between requests.
+- After a request other than `PING` or `STATUS`, a volunteer's or the committee's news waits for lists that allow for it. So sending such requests without a pause delays one's own news.
 - While the disk is full, nothing can be published, closed, confirmed or reported. Offers and departures still take effect.
 - The server won't start if the map lacks a closed path, a live notice's neighborhood or a household that has a token. Open the path or end the notice before you rename it.
 - A household that's added to the map is addressed by its neighborhood's live notices. One that's renamed needs them again.

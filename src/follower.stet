@@ -24,8 +24,9 @@ pub fn Follower.new(person: Person) -> Follower {
 pub fn Follower.run(edit self, village: Village, seat: Seat, request: Request) -> Text {
   reply = commands.run(village, seat, request) catch refusal { refusal.reply() }
 
-  // A board from before the request might have more doors than a new offer.
-  @oldest_board = latest.version()
+  // A board from before a change might have more doors than a new offer. To skip boards after
+  // every request would leave a client that asks often with no news for as long as others are busy.
+  if request.is_change() { @oldest_board = latest.version() }
   reply
 }
 

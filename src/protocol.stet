@@ -26,6 +26,13 @@ pub fn Request.is_allowed_for(self, role: Role) -> Bool {
   }
 }
 
+pub fn Request.is_change(self) -> Bool {
+  match self {
+    :ping | :status(_) => false
+    :publish(_, _) | :end(_) | :set_path(_, _) | :got(_) | :offer(_, _) | :visited(_, _) => true
+  }
+}
+
 // Returns the token in a connection's first line.
 pub fn parse_hello(line: [u8]) -> Text {
   ["HELLO", token] =

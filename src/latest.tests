@@ -71,6 +71,15 @@ test "a new connection isn't sent the list of the one that it replaced" {
   })
 }
 
+test "whoever ends a notice isn't then told that it's live" {
+  with_notice(kapitan => {
+    var follower = Follower(kapitan.person)
+    release(begin_board())
+    follower.ask(kapitan, "END 1")
+    expect follower.hear() == []
+  })
+}
+
 // Runs a request, and releases a new board only a second later.
 fn reply_before_board(seat: Seat, line: Str) -> Text {
   (reply, _) = tasks.all(

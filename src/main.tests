@@ -712,6 +712,18 @@ test "a reply doesn't wait for a later request to be saved" {
   })
 }
 
+test "a report that's being saved holds up no listing, and uses no door until it's saved" {
+  with_server(() => {
+    warn_riverside()
+    _ = send("ana", "OFFER 1 plaza")
+    set_disk_fault(:slow(5s))
+    expect send("ana", "VISITED cruz 1") == []
+    expect status(1).first_items(2) == ["assigned cruz ana", "uncovered bautista"]
+    wait(10s)
+    expect receive("ana") == ["OK", "DOORS 0"]
+  })
+}
+
 test "someone who hangs up during a slow save has left at once, and the save goes on" {
   with_server(() => {
     sign_in(["peña"])

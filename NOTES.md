@@ -5,6 +5,9 @@
 - **Does a visit free a place on a volunteer's list?** We say no. Someone who offers three doors is asked to knock on three in all, until they offer again.
 - **How far is "nearby"?** The spec gives no distance, so there's no limit. Shorter walks are handed out first, and a long walk is preferred to an uncovered household.
 - **What if nobody answers the door?** The spec has no listing for that, so the door stays assigned until its volunteer reports a visit or leaves.
+- **Does a late report move its volunteer?** A report carries no time, so one that follows an `OFFER` is taken for a knock that followed it. Someone who walks back over a bridge, offers and then reports is routed from the far side. README.md tells clients to report first. The alternative is a way to mark a report as late.
+- **Should a path close when the disk can't save it?** We refuse with `ERR down`, and volunteers are still routed over it. The alternative is to close it in memory, and to say that a restart would open it again.
+- **Are `Riverside` and `riverside` one neighborhood?** Names are compared exactly, so a household that the map spells another way isn't addressed, and is in no listing. The alternative is to refuse a map with names that differ only by case or by how an accent is encoded.
 
 ## Rules that must always hold
 1. Every household that a notice addresses is listed once: as sent directly, visited, assigned to one volunteer or uncovered.

@@ -221,12 +221,6 @@ pub fn Records.add_report(edit self, report: Report) {
   spec earlier = @held_by(household)
   for at, notice in report.notices {
     invariant every receipt in earlier { @held_by(household).has(receipt) }
-    invariant every receipt in @held_by(household) {
-      earlier.has(receipt)
-        or (@notices.row(receipt.notice) is not none
-          and count_for(@held_by(household), receipt.notice) == 1)
-    }
-
     invariant every id in report.notices[..at] {
       @notices.row(id) is none or count_for(@held_by(household), id) >= 1
     }

@@ -2,8 +2,8 @@
 import fake_net
 import tasks
 import server/scenarios {
-  checkpoint, close, count_writes_containing, power_loss, run_command, send_sigterm, set_disk_fault,
-  start, wait, write_bytes, write_file,
+  checkpoint, close, DiskFault, count_writes_containing, power_loss, run_command, send_sigterm,
+  set_disk_fault, start, wait, write_bytes, write_file,
 }
 import ./scenes {
   demo_map, exchange, flags, hello, receive, reply_to, restart, send, sign_in, status, token_lines,
@@ -493,6 +493,110 @@ test "a closed path stays closed through a power failure" {
     expect hello("ana") == ["NOTICE 1 riverside Go", "CLOSED bamboo-bridge", "DOORS 0"]
     expect send("ana", "OFFER 1 plaza").last()
       == "DOOR peña 1 fishpond 450 chapel-road steel-bridge"
+  })
+}
+
+// ## Paths on a bad disk
+
+// Ana then has cruz and bautista, over bamboo-bridge.
+fn send_ana_over_the_bridge() {
+  warn_riverside()
+  expect send("ana", "OFFER 2 school").last()
+    == "DOOR bautista 1 landing 320 school-road bamboo-bridge"
+  _ = receive("kapitan")
+}
+
+const detour: List<Text> = [
+  "DOORS 2",
+  "DOOR peña 1 fishpond 650 school-road chapel-road steel-bridge",
+  "DOOR cruz 1 landing 900 school-road chapel-road steel-bridge river-walk",
+]
+
+fn paths_closed_at_sign_in(name: Str) -> List<Text> {
+  hello(name).filter_map(line => line.strip_prefix("CLOSED ").map(path => copy path))
+}
+
+test "a path closes when the disk fails, and opens only once that's saved" {
+  fault = each(DiskFault.full, DiskFault.error)
+  with_server(() => {
+    send_ana_over_the_bridge()
+    set_disk_fault(fault)
+    expect send("kapitan", "CLOSE bamboo-bridge")
+      == ["ERR down", "CLOSED bamboo-bridge", "UNCOVERED 1 2 bautista ramos"]
+    expect receive("ana") == ["CLOSED bamboo-bridge"] + detour
+    expect send("kapitan", "STATUS 1")
+      == ["OK 4", "assigned cruz ana", "uncovered bautista", "assigned peña ana", "uncovered ramos"]
+
+    expect send("kapitan", "OPEN bamboo-bridge") == ["ERR down"] and receive("ana") == []
+    expect send("kapitan", "CLOSE steel-bridge")
+      == ["ERR down", "CLOSED steel-bridge", "UNCOVERED 1 4 cruz bautista peña ramos"]
+    expect receive("ana") == ["CLOSED steel-bridge", "DOORS 0"]
+    close("kapitan")
+    expect paths_closed_at_sign_in("kapitan") == ["bamboo-bridge", "steel-bridge"]
+
+    set_disk_fault(:ok)
+    expect reply_to("kapitan", "OPEN steel-bridge") == "OK"
+    expect receive("ana") == ["OPENED steel-bridge"] + detour
+    expect send("kapitan", "CLOSE bamboo-bridge") == ["OK"]
+    restart(["kapitan"])
+    expect paths_closed_at_sign_in("kapitan") == ["bamboo-bridge"]
+  })
+}
+
+test "a path closes before a slow save ends, and the reply waits for the save" {
+  with_server(() => {
+    send_ana_over_the_bridge()
+    set_disk_fault(:slow(4s))
+    expect send("kapitan", "CLOSE bamboo-bridge") == []
+    expect receive("ana") == ["CLOSED bamboo-bridge"] + detour
+    wait(3s)
+    expect receive("kapitan") == []
+    wait(1s)
+    expect receive("kapitan") == ["OK", "CLOSED bamboo-bridge", "UNCOVERED 1 2 bautista ramos"]
+    expect receive("ana") == []
+  })
+}
+
+test "an OPEN that began before a CLOSE doesn't undo it, even for a moment" {
+  with_server(() => {
+    send_ana_over_the_bridge()
+    expect reply_to("kapitan", "CLOSE bamboo-bridge") == "OK"
+    _ = receive("ana") + hello("kagawad")
+    set_disk_fault(:slow(4s))
+    expect send("kapitan", "OPEN bamboo-bridge") == []
+    wait(800ms)
+    expect send("kagawad", "CLOSE bamboo-bridge") == []
+
+    wait(10s)
+    expect receive("kapitan") == ["OK"] and receive("kagawad") == ["OK"]
+    expect receive("ana") == []
+    set_disk_fault(:ok)
+    restart(["ana"])
+    expect paths_closed_at_sign_in("ana") == ["bamboo-bridge"]
+  })
+}
+
+test "an unsaved closure stays when its sender hangs up or is replaced" {
+  fault = each(DiskFault.full, DiskFault.slow(4s))
+  is_replaced = each(false, true)
+  with_server(() => {
+    send_ana_over_the_bridge()
+    set_disk_fault(fault)
+    _ = send("kapitan", "CLOSE bamboo-bridge")
+    if is_replaced { _ = send("new", "HELLO {token_of("kapitan")}") } else { close("kapitan") }
+    expect receive("ana") == ["CLOSED bamboo-bridge"] + detour
+    wait(10s)
+    expect receive("ana") == [] and paths_closed_at_sign_in("kagawad") == ["bamboo-bridge"]
+  })
+}
+
+test "a volunteer who reports from beyond an unsaved closure has to say where they are" {
+  with_server(() => {
+    send_ana_over_the_bridge()
+    set_disk_fault(:full)
+    _ = send("kapitan", "CLOSE steel-bridge\nCLOSE bamboo-bridge") + receive("ana")
+    set_disk_fault(:ok)
+    expect send("ana", "VISITED cruz 1") == ["OK offer_again"]
   })
 }
 

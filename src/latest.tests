@@ -34,6 +34,12 @@ fn Follower.ask(edit self, seat: Seat, line: Str) {
   expect @run(demo_village(), seat, protocol.parse(line)).starts_with("OK")
 }
 
+fn ask_on_bad_disk(seat: Seat, line: Str) {
+  Disk.failing_syncs = 1
+  expect commands.run(demo_village(), seat, protocol.parse(line)) fails :down
+  _ = tasks.sleep(2s)  // The store takes a moment to recover.
+}
+
 fn begin_board() -> Edition { make_edition() else panic("nothing cancels a test") }
 
 fn Follower.hear(edit self) -> List<Text> {
@@ -133,13 +139,29 @@ test "a PING or a STATUS doesn't hold back the news in a busy hour" {
 
 type Bridge = bamboo | steel
 type Doors = Int where 0 <= it <= 3
-type Step = begin | release | hear | toggle(Bridge) | offer(Doors) | visit | ping | come_and_go
+
+type Step =
+  | begin
+  | release
+  | hear
+  | toggle(Bridge)
+  | close_unsaved(Bridge)
+  | open_unsaved(Bridge)
+  | offer(Doors)
+  | visit
+  | ping
+  | come_and_go
+
 type Steps = List<Step> where it.size <= 30
+
+fn Bridge.path(self) -> Text { "{@name}-bridge" }
 
 // Ana begins with an offer of three doors. She offers from the plaza, and visits in this order.
 const riverside = ["cruz", "bautista", "peña"]
 
 // A board is good if it was begun after her last offer or visit, and the last change to a path.
+// A request that can't be saved is a change only if it closes an open path, or else someone who
+// kept trying it would leave everyone with no news.
 test "no late list has a closed path or a door too many, and no good board is held back" (
   steps: Steps,
 ) {
@@ -151,7 +173,8 @@ test "no late list has a closed path or a door too many, and no good board is he
     var is_begun_good = true, is_released_good = true
     release(begun)
     for step in steps + [:hear] {
-      if step is :toggle(_) | :offer(_) | :visit {
+      is_closing = step is :close_unsaved(named) and not closed.has(named.path())
+      if is_closing or step is :toggle(_) | :offer(_) | :visit {
         is_begun_good = false
         is_released_good = false
       }
@@ -174,11 +197,16 @@ test "no late list has a closed path or a door too many, and no good board is he
           if is_released_good { expect follower.board_told == last_made().version }
         }
         :toggle(bridge) => {
-          path = "{bridge.name}-bridge"
+          path = bridge.path()
           verb = if closed.swap_remove(path) { "OPEN" } else { "CLOSE" }
           if verb == "CLOSE" { closed.add(path) }
           ask(kapitan, "{verb} {path}")
         }
+        :close_unsaved(bridge) => {
+          closed.add(bridge.path())
+          ask_on_bad_disk(kapitan, "CLOSE {bridge.path()}")
+        }
+        :open_unsaved(bridge) => ask_on_bad_disk(kapitan, "OPEN {bridge.path()}")
         :offer(doors) => {
           follower.ask(ana, "OFFER {doors} plaza")
           room = doors

@@ -1,7 +1,7 @@
 // Plays random days against the real main. After each step it compares all that the clients have
 // been told with a model, which is written from the spec and uses none of the code.
 import random
-import server/scenarios { close, power_loss, set_disk_fault, start, wait, write_bytes }
+import server/scenarios { close, DiskFault, power_loss, set_disk_fault, start, wait, write_bytes }
 import ./scenes { demo_map, token_of, with_server_on }
 import ./towns { Home, Town }
 
@@ -10,6 +10,9 @@ const reply_time = 20ms
 
 // This outlasts the two checks that are made during a slow save.
 const slow_save_time = 4s
+
+// The store takes a moment to give up on a bad disk, and to notice that it works again.
+const recovery_time = 200ms
 
 // What one connection has been told.
 data View {
@@ -28,6 +31,7 @@ data Model {
   published: Int = 0,
   live: Map<Int, Text> = Map(),  // each notice's neighborhoods
   closed: Set<Text> = Set(),
+  saved_closed: Set<Text> = Set(),          // the paths that would be closed after a restart
   reached: Map<(Int, Text), Text> = Map(),  // the listing of a household that has a notice for good
   knocks: List<(Text, Report)> = [],        // every report that's been saved, and who made it
   sign_ins: Int = 0,
@@ -54,9 +58,10 @@ fn Model.talk(edit self, name: Str, text: Str) -> List<Text> {
       }
       "ENDED" => expect view.notices.swap_remove(number(words[1])) is not none
       "CLOSED" => expect view.closed.add(words[1])
-      "OPENED" => expect view.closed.swap_remove(words[1])
+      "OPENED" => expect view.closed.swap_remove(words[1]) and not @closed.has(words[1])
       "DOORS" => @walkers[name].doors = []
       "DOOR" => {
+        expect not words[5..].any(path => @closed.has(path))
         @old_reports.push_unique(report_of(words))
         @walkers[name].doors.push(words)
       }
@@ -104,10 +109,11 @@ fn Model.hang_up(edit self, name: Str) {
 fn Model.step(edit self, edit rng: random.Rng) {
   volunteer = ["ana", "ben", "garcia"][rng.below(3)]
   phone = ["santos", "reyes", "cruz", "peña"][rng.below(4)]
-  match rng.below(36) {
+  path = @town.ways[rng.below(@town.ways.size)].name
+  match rng.below(40) {
     0 | 1 => @publish(["poblacion", "riverside", "poblacion,riverside"][rng.below(3)])
     2 | 3 => if @live.size > 1 { @end(@live.keys()[rng.below(@live.size)]) }
-    4..=7 => @toggle_path(@town.ways[rng.below(@town.ways.size)].name)
+    4..=7 => @toggle_path(path)
     8 | 9 => @sign_in(phone, "household")
     10 | 11 => if @phones.has(phone) { @confirm_some(phone, edit rng) }
     12 => @hang_up(phone)
@@ -132,6 +138,8 @@ fn Model.step(edit self, edit rng: random.Rng) {
       @report_and_drop_out(volunteer, report_of(door), edit rng)
     }
     34 => if @phones.has(phone) { @confirm_and_drop_out(phone) }
+    35..=37 => @set_path_in_vain(path, edit rng)
+    38 => @set_path_at_once(path, edit rng)
     else => @cut_power()
   }
 }
@@ -148,11 +156,62 @@ fn Model.end(edit self, id: Int) {
 }
 
 fn Model.toggle_path(edit self, name: Str) {
-  if @closed.add(name) {
-    @ask("kapitan", "CLOSE {name}")
+  verb = if @closed.has(name) { "OPEN" } else { "CLOSE" }
+  @save_path(verb, name)
+  @ask("kapitan", "{verb} {name}")
+}
+
+fn Model.save_path(edit self, verb: Str, name: Str) {
+  if verb == "CLOSE" {
+    @closed.add(name)
+    @saved_closed.add(name)
   } else {
     @closed.swap_remove(name)
-    @ask("kapitan", "OPEN {name}")
+    @saved_closed.swap_remove(name)
+  }
+}
+
+fn random_verb(edit rng: random.Rng) -> Text {
+  if rng.below(3) == 0 { "OPEN" } else { "CLOSE" }
+}
+
+// The disk fails, which stops an OPEN but not a CLOSE. The sender may then try again.
+fn Model.set_path_in_vain(edit self, name: Str, edit rng: random.Rng) {
+  verb = random_verb(edit rng)
+  if verb == "CLOSE" { @closed.add(name) }
+  set_disk_fault([DiskFault.full, DiskFault.error][rng.below(2)])
+  early = @talk("kapitan", "{verb} {name}\n")
+  wait(recovery_time)
+  expect early + @talk("kapitan", "") == ["ERR down"]
+  @check()
+
+  set_disk_fault(:ok)
+  wait(recovery_time)
+  if rng.below(4) == 0 {
+    @save_path(verb, name)
+    @ask("kapitan", "{verb} {name}")
+  }
+}
+
+// Several requests about one path begin while the first is being saved, each on a connection that
+// replaces the one before. Any CLOSE counts at once, and in the end the last request stands.
+fn Model.set_path_at_once(edit self, name: Str, edit rng: random.Rng) {
+  verbs = List.filled_by(1 + rng.below(4), _ => random_verb(edit rng))
+  set_disk_fault(:slow(slow_save_time))
+  for at, verb in verbs {
+    _ = write_bytes("kagawad {at}", "HELLO {token_of("kagawad")}\n{verb} {name}\n", reply_time)
+    if verb == "CLOSE" { @closed.add(name) }
+  }
+
+  set_disk_fault(:slow(reply_time), optional: true)
+  @check()
+
+  wait(slow_save_time)
+  set_disk_fault(:ok)
+  for at, verb in verbs {
+    expect write_bytes("kagawad {at}", "", reply_time).bytes().starts_with("OK\n")
+    close("kagawad {at}")
+    @save_path(verb, name)
   }
 }
 
@@ -259,6 +318,7 @@ fn Model.pass_time(edit self, silent: Str) {
 fn Model.cut_power(edit self) {
   power_loss()
   for name in @views.keys() { @hang_up(name) }
+  @closed = @saved_closed
   start([])
   @sign_in("kapitan", "committee")
 }

@@ -6,12 +6,12 @@
 - **How far is "nearby"?** The spec gives no distance, so there's no limit. Shorter walks are handed out first, and a long walk is preferred to an uncovered household.
 - **What if nobody answers the door?** The spec has no listing for that, so the door stays assigned until its volunteer reports a visit or leaves.
 - **Does a late report move its volunteer?** A report carries no time, so one that follows an `OFFER` is taken for a knock that followed it. Someone who walks back over a bridge, offers and then reports is routed from the far side. README.md tells clients to report first. The alternative is a way to mark a report as late.
-- **Should a path close when the disk can't save it?** We refuse with `ERR down`, and volunteers are still routed over it. The alternative is to close it in memory, and to say that a restart would open it again.
+- **Should a closure get past a connection's own slow request?** A connection does one thing at a time. So a `CLOSE` that's sent behind a request that is still being saved isn't taken up until that one is answered, and a volunteer whose report is being saved hears of a closure only after its reply. README.md tells the committee to sign in again rather than wait. The alternative is to read ahead, and to send news during a request.
 - **Are `Riverside` and `riverside` one neighborhood?** Names are compared exactly, so a household that the map spells another way isn't addressed, and is in no listing. The alternative is to refuse a map with names that differ only by case or by how an accent is encoded.
 
 ## Rules that must always hold
 1. Every household that a notice addresses is listed once: as sent directly, visited, assigned to one volunteer or uncovered.
-2. Nobody is assigned a route over a closed path.
+2. Nobody is assigned a route over a closed path. A path is closed from when the broker takes up a `CLOSE`, whatever the disk does, until a later `OPEN` is saved. Only a restart can lose a closure, and never one that got `OK`.
 3. Nobody is assigned more doors than they offered.
 4. A departed volunteer's unvisited doors are reconsidered immediately, and no household is uncovered while a volunteer who can reach it has room.
 5. A connected household gets its copy immediately, and a household whose phone is dead doesn't stay listed as sent.
@@ -33,6 +33,8 @@
 - A newer connection under the same name replaces the older one. A report that the older one had already begun is still saved, and leaves the newer one's offer as it is.
 - Someone who hangs up has left at once, even if a request of theirs is still being saved. Silence is noticed only between requests.
 - After a request other than `PING` or `STATUS`, a volunteer's or the committee's news waits for lists that allow for it. So sending such requests without a pause delays one's own news.
-- While the disk is full, nothing can be published, closed, confirmed or reported. Offers and departures still take effect.
+- While the disk is full, nothing can be published, confirmed or reported. Offers, departures and closures still take effect.
+- A closure stays if its sender hangs up or is replaced, saved or not.
+- Overlapping requests to close or open one path are saved in the order that the broker took them up. An `OPEN` that a `CLOSE` has overtaken still gets `OK`, and opens nothing.
 - The server won't start if the map lacks a closed path, a live notice's neighborhood or a household that has a token. Open the path or end the notice before you rename it.
 - A household that's added to the map is addressed by its neighborhood's live notices. One that's renamed needs them again.

@@ -3,6 +3,7 @@ import error
 import server/rules
 import server/saved_state
 import ./board { Board, Listing }
+import ./closures { Turn }
 import ./latest
 import ./plan { Offer }
 import ./pledge { Pledge }
@@ -24,6 +25,7 @@ pub fn run(village: Village, seat: Seat, request: Request) -> Text {
     Records.publish never called
       and Records.end_notice never called
       and Records.set_path never called
+      and closures.begin_turn never called
       and Board.listings never called
   }
 
@@ -39,6 +41,16 @@ pub fn run(village: Village, seat: Seat, request: Request) -> Text {
   // These are answered OK only once the store has said that they're on disk.
   claim if succeeds and request is :publish(_, _) | :end(_) | :set_path(_, _) | :visited(_, _) {
     saved_state.Database.change returned _
+  }
+
+  // The committee's CLOSE takes effect, whatever becomes of its save.
+  claim if seat.person.role is :committee and request is :set_path(name, false) {
+    closures.begin_turn(name, false) returned _ or not village.has_path(name)
+  }
+
+  // Only an OPEN undoes it, and only once the store has said that it's on disk.
+  claim before Turn.open_path(_) {
+    request is :set_path(_, true) and saved_state.Database.change returned _
   }
 
   if not request.is_allowed_for(seat.person.role) { fail Refusal.forbidden }
@@ -70,8 +82,15 @@ fn end(id: NoticeId) -> Text {
 }
 
 fn set_path(village: Village, name: Str, is_open: Bool) -> Text {
+  // It goes to the disk only after its turn has begun, and the earlier ones for its path have
+  // ended.
+  claim before saved_state.Database.change(_, _, _) { Turn.wait returned true }
+
   if not village.has_path(name) { fail Refusal.no_path }
+  turn = closures.begin_turn(name, is_open)
+  if not turn.wait() { fail Refusal.down }
   save(records => records.set_path(name, is_open))
+  if is_open { turn.open_path() }
   "OK"
 }
 

@@ -5,6 +5,7 @@ import shared_state { SharedState }
 import tasks
 import server/saved_state
 import ./board { Board, Contact, Facts }
+import ./closures
 import ./presence { Online }
 import ./records { database, Records }
 import ./village { Village }
@@ -14,11 +15,11 @@ pub shared port Latest = SharedState<Edition>
 // A board, and the version of the facts that it was made from.
 pub data Edition { version: Version, board: Frozen<Board> }
 
-// This differs after any change to what's saved or to who is connected.
-pub data Version { records: Int, presence: Int }
+// This differs after any change to what's saved, to who is connected or to what's closed.
+pub data Version { records: Int, presence: Int, closures: Int }
 
 pub fn new(village: Frozen<Village>) -> SharedState<Edition> {
-  before_any = Version { records: -1, presence: -1 }
+  before_any = Version { records: -1, presence: -1, closures: -1 }
   shared_state.new(Edition { version: before_any, board: Frozen.of(Board(village)) })
 }
 
@@ -26,6 +27,7 @@ pub fn version() -> Version {
   Version {
     records: database.state().revision,
     presence: shared_state.read(Online, online => online.revision),
+    closures: closures.revision(),
   }
 }
 
@@ -39,12 +41,15 @@ pub fn since(oldest: Version) -> Edition? {
       and edition.version.records >= oldest.records
       and last saved_state.Database<Records>.state returned saved
       and edition.version.records > saved.revision_before_path_change
+      and last closures.revision returned current
+      and edition.version.closures == current
   }
 
   edition = last_made()
   is_recent = edition.version.presence >= oldest.presence
     and edition.version.records >= oldest.records
     and edition.version.records > database.state().revision_before_path_change
+    and edition.version.closures == closures.revision()
   if is_recent { edition } else { none }
 }
 
@@ -90,6 +95,7 @@ fn release(edition: Edition) {
 
 fn gather_facts(village: Village) -> Facts {
   saved = database.state()
+  closed = saved.closed_path_names() + closures.path_names()
   shared_state.read(Online, online => Facts {
     notices: saved.live_notices(),
     contacts: village.households.map(household => Contact {
@@ -97,6 +103,6 @@ fn gather_facts(village: Village) -> Facts {
       listening_from: online.listening_from(household.name),
     }),
     offers: online.pledges().map(pledge => pledge.remainder(saved)),
-    closed: Set.of(saved.closed_path_names()),
+    closed: Set.of(closed.sorted()),
   })
 }

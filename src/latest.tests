@@ -2,6 +2,7 @@
 // stand in for the background task, and choose when each board is begun and when it's released.
 import system { FakeDisk, FakeEnv }
 import server/saved_state
+import ./closures { Closed }
 import ./commands
 import ./follower { Follower }
 import ./people { committee_member, volunteer_named }
@@ -15,7 +16,7 @@ fn demo_village() -> Frozen<Village> { Frozen.of(maps.parse(demo_map.utf8_lossy(
 
 with Fs, Disk, FileInfo, FileControl = FakeDisk.new(), Env = FakeEnv.new()
 with saved_state.Store = database.open_in("data", saved_state.Options {})
-with Online = presence.new(), Latest = new(demo_village())
+with Online = presence.new(), Closed = closures.new(), Latest = new(demo_village())
 
 // Runs `scene` once notice 1 has gone to the riverside, and passes it the committee's seat.
 fn with_notice(scene: fn(Seat)) {

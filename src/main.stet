@@ -10,6 +10,7 @@ import tasks
 import server/config
 import server/listener
 import server/saved_state
+import ./closures { Closed }
 import ./latest { Latest }
 import ./people { People }
 import ./presence { Online }
@@ -51,6 +52,7 @@ fn main() {
   data: Path = options.data?.path() else "data"
   with saved_state.Store = database.open_in(data, saved_state.Options {}),
       Online = presence.new(),
+      Closed = closures.new(),
       Latest = latest.new(map) {
     if database.state().name_missing_from(map) is some(name) {
       fail config.exit_error(2, "{name} is closed or has a live notice, but isn't on the map")

@@ -893,12 +893,12 @@ test "a replaced connection's report is saved, and leaves the newer one's offer 
   })
 }
 
-test "a change that can't be saved is refused, and shows nowhere" {
+test "a notice or a report that can't be saved is refused, and shows nowhere" {
   with_server(() => {
     warn_riverside()
     _ = send("ana", "OFFER 1 plaza")
     set_disk_fault(:full)
-    expect reply_to("kapitan", "CLOSE bamboo-bridge") == "ERR down"
+    expect reply_to("kapitan", "PUBLISH riverside Now") == "ERR down"
     expect send("ana", "VISITED cruz 1") == ["ERR down"]
     expect status(1)[0] == "assigned cruz ana"
 
@@ -907,21 +907,28 @@ test "a change that can't be saved is refused, and shows nowhere" {
   })
 }
 
-test "while a change is on its way to the disk, it shows nowhere, and its repeat isn't answered" {
+test "while a change is being saved, only a closure shows, and a repeat isn't answered" {
   (first, second, request) = each(
     ("kapitan", "kagawad", "PUBLISH poblacion Now"),
     ("kapitan", "kagawad", "CLOSE river-walk"),
+    ("kapitan", "kagawad", "OPEN school-road"),
     ("ana", "ben", "VISITED peña 1"),
     ("cruz", "cruz again", "GOT 1"),
   )
   with_server(() => {
     warn_riverside()
+    expect reply_to("kapitan", "CLOSE school-road") == "OK"
     sign_in(["kagawad", "cruz"])
+    for name in ["ana", "ben"] { expect receive(name) == ["CLOSED school-road"] }
+    news: List<Text> = if request.starts_with("CLOSE") { ["CLOSED river-walk"] } else { [] }
     set_disk_fault(:slow(5s))
     expect send(first, request) == []
     if second == "cruz again" { _ = send(second, "HELLO {token_of("cruz")}") }
-    expect send(second, request) == []
-    expect hello("bautista") == ["NOTICE 1 riverside Go", "UNCOVERED 1 4 cruz bautista peña ramos"]
+    expect send(second, request) == news
+    expect hello("bautista")
+      == ["NOTICE 1 riverside Go"]
+        + news
+        + ["CLOSED school-road", "UNCOVERED 1 4 cruz bautista peña ramos"]
 
     wait(20s)
     for name in [first, second] { expect receive(name).any(line => line.starts_with("OK")) }
@@ -979,5 +986,41 @@ test "whatever fails, a notice that was confirmed as ended, or a path as open, s
 
     // A notice that's still live still has its receipts.
     expect send("kagawad", "STATUS 1").has("visited cruz ana") == seen.has("NOTICE 1 riverside Go")
+  })
+}
+
+test "whatever fails, a CLOSE that got OK outlasts an OPEN that was still being saved" {
+  with_server(() => {
+    sign_in(["kapitan", "kagawad"])
+    expect reply_to("kapitan", "CLOSE river-walk") == "OK"
+    set_disk_fault(:slow(1s), optional: true)
+    lines = simulate(() => {
+      _ = send("kapitan", "OPEN river-walk")
+      wait(500ms)
+      early = send("kagawad", "CLOSE river-walk")
+      wait(3s)
+      early + receive("kagawad")
+    })
+
+    set_disk_fault(:ok)
+    restart([])
+    expect paths_closed_at_sign_in("bautista") == ["river-walk"] or not lines.has("OK")
+  })
+}
+
+test "when a path is closed and opened at once, a restart finds it as everyone was told" {
+  with_server(() => {
+    sign_in(["kapitan", "kagawad"])
+    simulate(only: [], () => {
+      _ = tasks.all(
+        () => send("kapitan", "OPEN river-walk"),
+        () => send("kagawad", "CLOSE river-walk"),
+      )
+      wait(1s)
+    })
+
+    before = paths_closed_at_sign_in("ana")
+    restart([])
+    expect paths_closed_at_sign_in("ben") == before
   })
 }

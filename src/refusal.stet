@@ -14,5 +14,6 @@ pub type Refusal =
   | not_addressed    // That notice isn't for that household.
   | full             // Too many notices are live. End one first.
   | down             // The disk failed, or the server is stopping. It's safe to try again.
+                     // After a CLOSE, the path is closed all the same, but a restart may open it.
 
 pub fn Refusal.reply(self) -> Text { "ERR {@name}" }

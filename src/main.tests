@@ -29,6 +29,36 @@ test "a mistake in the map stops the server from starting" {
   })
 }
 
+// The demo map, with cruz and bautista in these neighborhoods. They're on lines 27 and 28.
+fn map_with_neighborhoods(of_cruz: Str, of_bautista: Str) -> Text {
+  demo_map.utf8_lossy()
+    .replace("cruz     riverside", "cruz {of_cruz}")
+    .replace("bautista riverside", "bautista {of_bautista}")
+}
+
+test "a neighborhood that's spelled two ways stops the server from starting" {
+  (first, second) = each(("riverside", "Riverside"), ("santo-ni\u{f1}o", "SANTO-NIN\u{303}O"))
+  with_server(() => {
+    complaint = complaint_about("village.txt", map_with_neighborhoods(first, second))
+    expect complaint.contains("line 28 of the map")
+    expect complaint.contains(first) and complaint.contains(second)
+  })
+}
+
+test "names are otherwise compared exactly" {
+  map = map_with_neighborhoods("santo-niño", "santo-nino") + "household Cruz riverside plaza\n"
+  with_server_on(map, () => {
+    sign_in(["kapitan"])
+    for name in ["Riverside", "santo-nin\u{303}o"] {
+      expect reply_to("kapitan", "PUBLISH {name} Go") == "ERR no_neighborhood"
+    }
+
+    _ = send("kapitan", "PUBLISH santo-niño Go\nPUBLISH riverside Go")
+    expect status(1) == ["uncovered cruz"]
+    expect status(2) == ["uncovered peña", "uncovered ramos", "uncovered Cruz"]
+  })
+}
+
 test "a mistake in the tokens stops the server from starting" {
   crowd = List.filled_by(201, i => "v{i}")
   (tokens, complaint) = each(

@@ -1,5 +1,6 @@
 // The village's map: its places, the paths between them, and where each household lives. It's read
 // once, at startup, from a file like demo/village.txt.
+import unicode
 import ./words { Name }
 
 // These are several times the size of a large barangay, and keep a new plan quick to make.
@@ -29,6 +30,17 @@ pub type Village {
   path_names: Set<Text> = Set(),
   neighborhoods: Set<Text> = Set(),
 }
+  // A neighborhood has one spelling, or a notice to it would pass some of its households by.
+  claim every one in @households {
+    every other in @households {
+      one.neighborhood == other.neighborhood
+        or spelling_key(one.neighborhood) != spelling_key(other.neighborhood)
+    }
+  }
+
+// Two names have the same key if they differ only by case or by how an accent is encoded.
+// `unicode.name_key` would go further, and ignore a no-break space at either end.
+fn spelling_key(name: Str) -> Text { unicode.nfd(unicode.fold_full(unicode.nfd(name))) }
 
 pub fn Village.place_id(self, name: Str) -> PlaceId? { @place_ids.get(name) }
 pub fn Village.household_id(self, name: Str) -> HouseholdId? { @household_ids.get(name) }

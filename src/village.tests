@@ -1,3 +1,5 @@
+import sim
+
 fn numbered_lines(count: Size, line: fn(Int) -> Text) -> Text {
   List.filled_by(count, line).join("\n")
 }
@@ -39,4 +41,43 @@ test "a map is refused at the first line that's over a limit" {
 
   households = numbered_lines(5_001, i => "household h{i} east a")
   expect parse("place a\n{households}") fails BadMap { line_number: 5_002, problem: :too_large }
+}
+
+// Each row has the ways to write one letter. The last is a no-break space, which a name may hold.
+const letters: List<List<Text>> = [
+  ["n", "N"],
+  ["\u{f1}", "\u{d1}", "n\u{303}", "N\u{303}"],
+  ["\u{1ec7}", "\u{1ec6}", "e\u{323}\u{302}", "E\u{302}\u{323}"],
+  ["ß", "SS", "ss"],
+  ["σ", "Σ", "ς"],
+  ["\u{a0}"],
+]
+
+type Letter = Int where 0 <= it < 6
+type Word = List<Letter> where 1 <= it.size <= 2
+type Words = List<Word> where it.size <= 8
+
+fn spell_at_random(word: Word) -> Text {
+  word.map(letter => letters[letter][Sim.below(letters[letter].size)]).join("")
+}
+
+test "a map is refused exactly when it spells a neighborhood a second way" (words: Words) {
+  var text = "place a", firsts = Map<Word, Text>()
+  for at, word in words + words {
+    name = spell_at_random(word)
+    first = copy firsts.get_or_insert(word, name)
+    text.add("\nhousehold h{at} {name} a")
+    if name != first {
+      _ = parse(text) catch mistake {
+        message = "{mistake}"
+        expect mistake.line_number == at + 2 and message.contains(first) and message.contains(name)
+        return
+      }
+
+      panic("{first} and {name} were both accepted")
+    }
+
+    village = parse(text)
+    expect village.has_neighborhood(name) and village.households[at].neighborhood == name
+  }
 }

@@ -7,7 +7,6 @@
 - **What if nobody answers the door?** The spec has no listing for that, so the door stays assigned until its volunteer reports a visit or leaves.
 - **Does a late report move its volunteer?** A report carries no time, so one that follows an `OFFER` is taken for a knock that followed it. Someone who walks back over a bridge, offers and then reports is routed from the far side. README.md tells clients to report first. The alternative is a way to mark a report as late.
 - **Should a closure get past a connection's own slow request?** A connection does one thing at a time. So a `CLOSE` that's sent behind a request that is still being saved isn't taken up until that one is answered, and a volunteer whose report is being saved hears of a closure only after its reply. README.md tells the committee to sign in again rather than wait. The alternative is to read ahead, and to send news during a request.
-- **Are `Riverside` and `riverside` one neighborhood?** Names are compared exactly, so a household that the map spells another way isn't addressed, and is in no listing. The alternative is to refuse a map with names that differ only by case or by how an accent is encoded.
 
 ## Rules that must always hold
 1. Every household that a notice addresses is listed once: as sent directly, visited, assigned to one volunteer or uncovered.
@@ -17,6 +16,7 @@
 5. A connected household gets its copy immediately, and a household whose phone is dead doesn't stay listed as sent.
 6. Only the committee publishes or closes paths, and nobody can answer in another's name.
 7. A notice, a visit or a closed path that the broker has confirmed isn't lost when the power fails.
+8. No map that the server accepts has one neighborhood under two spellings that differ only by case or by an accent's encoding.
 
 ## Other rules that a user would notice
 - A phone that was connected when a notice went out is listed as `sent … unconfirmed` until it confirms or drops. One that connects later keeps its volunteer until it confirms.
@@ -36,5 +36,6 @@
 - While the disk is full, nothing can be published, confirmed or reported. Offers, departures and closures still take effect.
 - A closure stays if its sender hangs up or is replaced, saved or not.
 - Overlapping requests to close or open one path are saved in the order that the broker took them up. An `OPEN` that a `CLOSE` has overtaken still gets `OK`, and opens nothing.
+- Case goes by Unicode's default rules when neighborhoods are checked. So `ß` matches `SS`, and Turkish `ı` doesn't match `I`.
 - The server won't start if the map lacks a closed path, a live notice's neighborhood or a household that has a token. Open the path or end the notice before you rename it.
 - A household that's added to the map is addressed by its neighborhood's live notices. One that's renamed needs them again.

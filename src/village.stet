@@ -28,7 +28,7 @@ pub type Village {
   place_ids: Map<Text, PlaceId> = Map(),
   household_ids: Map<Text, HouseholdId> = Map(),
   path_names: Set<Text> = Set(),
-  neighborhoods: Set<Text> = Set(),
+  neighborhoods: Map<Text, Name> = Map(),  // by their spelling keys
 }
   // A neighborhood has one spelling, or a notice to it would pass some of its households by.
   claim every one in @households {
@@ -36,6 +36,10 @@ pub type Village {
       one.neighborhood == other.neighborhood
         or spelling_key(one.neighborhood) != spelling_key(other.neighborhood)
     }
+  }
+
+  claim every home in @households {
+    @neighborhoods.get(spelling_key(home.neighborhood)) == home.neighborhood
   }
 
 // Two names have the same key if they differ only by case or by how an accent is encoded.
@@ -50,23 +54,39 @@ pub fn Village.household(self, name: Str) -> read Household? {
 }
 
 pub fn Village.has_path(self, name: Str) -> Bool { @path_names.has(name) }
-pub fn Village.has_neighborhood(self, name: Str) -> Bool { @neighborhoods.has(name) }
+
+pub fn Village.has_neighborhood(self, name: Str) -> Bool {
+  @neighborhoods.get(spelling_key(name)) == name
+}
 
 // ## Reading the map
 
-table Problem   | message: Literal {
-  unknown_line  | "it isn't a whole place, path or household line"
-  bad_name      | "a name has to be 1 to 40 bytes, with no comma or control character"
-  repeated_name | "that name is in use already"
-  unknown_place | "it names a place that no earlier line does"
-  bad_length    | "a path has to be 1 to 100000 whole meters long"
-  too_large     | "a map has at most 2000 places, 5000 paths and 5000 households"
+type Problem =
+  | unknown_line
+  | bad_name
+  | repeated_name
+  | unknown_place
+  | bad_length
+  | too_large
+  | second_spelling(first: Name, second: Name)
+
+fn Problem.message(self) -> LogLine {
+  match self {
+    :unknown_line => "it isn't a whole place, path or household line"
+    :bad_name => "a name has to be 1 to 40 bytes, with no comma or control character"
+    :repeated_name => "that name is in use already"
+    :unknown_place => "it names a place that no earlier line does"
+    :bad_length => "a path has to be 1 to 100000 whole meters long"
+    :too_large => "a map has at most 2000 places, 5000 paths and 5000 households"
+    :second_spelling(first, second) =>
+      "neighborhoods {first} and {second} differ only by case or an accent's encoding"
+  }
 }
 
 pub type BadMap { line_number: Int, problem: Problem }
 
 pub BadMap is Shown {
-  fn text(self) -> LogLine { "line {@line_number} of the map: {@problem.message}" }
+  fn text(self) -> LogLine { "line {@line_number} of the map: {@problem.message()}" }
 }
 
 pub fn parse(text: Str) -> Village {
@@ -114,8 +134,11 @@ fn Village.add_path(edit self, path: Footpath) {
 fn Village.add_household(edit self, household: Household) {
   if @household_ids.has(household.name) { fail Problem.repeated_name }
   if @households.size >= max_households { fail Problem.too_large }
+  spelling = household.neighborhood
+  first = @neighborhoods.get_or_insert(spelling_key(spelling), spelling)
+  if first != spelling { fail Problem.second_spelling(first, spelling) }
+
   @household_ids[household.name] = @households.size
-  @neighborhoods.add(household.neighborhood)
   @households.push(household)
 }
 

@@ -658,6 +658,18 @@ test "a repeated report uses no door, and doesn't move its volunteer" {
   })
 }
 
+test "a report that names a new notice beside an old one uses a door" {
+  with_server(() => {
+    warn_riverside()
+    _ = send("ana", "OFFER 3 school\nVISITED cruz 1\nVISITED peña 1")
+    expect reply_to("kapitan", "PUBLISH riverside Go now") == "OK 2"
+    expect receive("ana") == ["NOTICE 2 riverside Go now", "DOORS 1", "DOOR peña 2 fishpond 0"]
+    expect send("ana", "VISITED cruz 1,2") == ["OK", "DOORS 0"]
+    expect send("kapitan", "STATUS 2").last_items(5)
+      == ["OK 4", "visited cruz ana", "uncovered bautista", "uncovered peña", "uncovered ramos"]
+  })
+}
+
 test "a report is still known for a repeat after a restart, and after its notice has ended" {
   with_server(() => {
     warn_riverside()

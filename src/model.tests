@@ -110,7 +110,7 @@ fn Model.step(edit self, edit rng: random.Rng) {
   volunteer = ["ana", "ben", "garcia"][rng.below(3)]
   phone = ["santos", "reyes", "cruz", "peña"][rng.below(4)]
   path = @town.ways[rng.below(@town.ways.size)].name
-  match rng.below(40) {
+  match rng.below(43) {
     0 | 1 => @publish(["poblacion", "riverside", "poblacion,riverside"][rng.below(3)])
     2 | 3 => if @live.size > 1 { @end(@live.keys()[rng.below(@live.size)]) }
     4..=7 => @toggle_path(path)
@@ -140,6 +140,7 @@ fn Model.step(edit self, edit rng: random.Rng) {
     34 => if @phones.has(phone) { @confirm_and_drop_out(phone) }
     35..=37 => @set_path_in_vain(path, edit rng)
     38 => @set_path_at_once(path, edit rng)
+    39..=41 => @report_again(volunteer, edit rng)
     else => @cut_power()
   }
 }
@@ -251,6 +252,14 @@ fn Model.report(edit self, name: Str, report: Report) {
   }
 
   @ask(name, request, if @walkers[name].is_lost { "OK offer_again" } else { "OK" })
+}
+
+// Names one more notice, anywhere in a report that this volunteer has made before.
+fn Model.report_again(edit self, name: Str, edit rng: random.Rng) {
+  earlier = @knocks.filter(((who, _)) => who == name)
+  var report = copy (rng.choice(earlier) else return).1
+  report.notices.insert(rng.below(report.notices.size + 1), 1 + rng.below(@published))
+  @report(name, report)
 }
 
 // Returns false for a repeat, which changes no listing, and names no later notice than this

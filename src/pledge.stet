@@ -30,5 +30,8 @@ pub fn Pledge.with_report(self, report: Report, saved: Records) -> Pledge {
   claim result.remainder(saved) == @remainder(saved)
   claim saved.has_report(report) or result.report == report
 
+  // One that brings any new notice is no repeat, so it uses one of the remaining doors once saved.
+  claim if saved.learns_from(report) { result == Pledge { offer: @remainder(saved), report } }
+
   if saved.has_report(report) { self } else { Pledge { offer: @remainder(saved), report } }
 }

@@ -203,6 +203,13 @@ pub fn Records.has_report(self, report: Report) -> Bool {
   })
 }
 
+// The report names a live notice that its household has no receipt for.
+pub spec fn Records.learns_from(self, report: Report) -> Bool {
+  any id in report.notices {
+    @notices.row(id) is not none and count_for(@held_by(report.household.name), id) == 0
+  }
+}
+
 fn Report.key(self) -> (Text, Text) { (@volunteer, @household.name) }
 
 pub fn Records.add_report(edit self, report: Report) {
@@ -217,9 +224,17 @@ pub fn Records.add_report(edit self, report: Report) {
   claim if succeeds { @has_report(report) }
   claim @reported.differs_only_at(old @reported, report.key())
 
+  // It was a repeat exactly if saving it has changed nothing.
+  claim if succeeds and not report.notices.is_empty() {
+    (old self).has_report(report)
+      == (@held_by(report.household.name) == (old self).held_by(report.household.name)
+        and @reported.row(report.key()) == (old self).reported.row(report.key()))
+  }
+
   spec household = report.household.name
   spec earlier = @held_by(household)
   for at, notice in report.notices {
+    invariant if (old self).has_report(report) { @held_by(household) == earlier }
     invariant every receipt in earlier { @held_by(household).has(receipt) }
     invariant every id in report.notices[..at] {
       @notices.row(id) is none or count_for(@held_by(household), id) >= 1

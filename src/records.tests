@@ -2,6 +2,8 @@
 
 const cruz = Household { name: "cruz", neighborhood: "riverside", place: 0 }
 
+pub fn empty_records() -> Records { Records {} }
+
 fn notice_saying(message: Message) -> Notice {
   Notice { neighborhoods: Set.of([Name("riverside")]), message }
 }

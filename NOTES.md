@@ -1,17 +1,12 @@
 # Notes
 
 ## Open questions about the spec
-- **When is a notice "sent directly"?** A phone that has gone flat can look connected for minutes. So a phone has to confirm each notice, and its household goes to a volunteer if it doesn't.
-- **Does a visit free a place on a volunteer's list?** We say no. Someone who offers three doors is asked to knock on three in all, until they offer again.
-- **How far is "nearby"?** The spec gives no distance, so there's no limit. Shorter walks are handed out first, and a long walk is preferred to an uncovered household.
-- **What if nobody answers the door?** The spec has no listing for that, so the door stays assigned until its volunteer reports a visit or leaves.
-- **Does a late report move its volunteer?** A report carries no time, so one that follows an `OFFER` is taken for a knock that followed it. Someone who walks back over a bridge, offers and then reports is routed from the far side. README.md tells clients to report first. The alternative is a way to mark a report as late.
 - **Should a closure get past a connection's own slow request?** A connection does one thing at a time. So a `CLOSE` that's sent behind a request that is still being saved isn't taken up until that one is answered, and a volunteer whose report is being saved hears of a closure only after its reply. README.md tells the committee to sign in again rather than wait. The alternative is to read ahead, and to send news during a request.
 
 ## Rules that must always hold
 1. Every household that a notice addresses is listed once: as sent directly, visited, assigned to one volunteer or uncovered.
 2. Nobody is assigned a route over a closed path. A path is closed from when the broker takes up a `CLOSE`, whatever the disk does, until a later `OPEN` is saved. Only a restart can lose a closure, and never one that got `OK`.
-3. Nobody is assigned more doors than they offered.
+3. Nobody is assigned more doors than they offered, so a report that brings any new notice uses a door.
 4. A departed volunteer's unvisited doors are reconsidered immediately, and no household is uncovered while a volunteer who can reach it has room.
 5. A connected household gets its copy immediately, and a household whose phone is dead doesn't stay listed as sent.
 6. Only the committee publishes or closes paths, and nobody can answer in another's name.
@@ -19,14 +14,19 @@
 8. No map that the server accepts has one neighborhood under two spellings that differ only by case or by an accent's encoding.
 
 ## Other rules that a user would notice
+- A phone has 60 seconds to confirm each notice, since one that has gone flat can look connected for minutes. Its household goes to a volunteer if it doesn't.
 - A phone that was connected when a notice went out is listed as `sent … unconfirmed` until it confirms or drops. One that connects later keeps its volunteer until it confirms.
 - A phone needn't confirm a notice that it has confirmed before, or that a volunteer has reported bringing.
 - A door is a household, however many notices it lacks. Two households at one place are two doors.
+- There's no limit on distance. A long walk is preferred to an uncovered household.
 - The shortest walks are handed out first, each measured from where the volunteer is. Ties go by the volunteer's name, and then by the order of the map.
 - A volunteer counts as 100 meters nearer to a door that they already have. Beyond that, a door can move to someone nearer, or give way to a nearer door.
+- A door that nobody answers stays assigned, for now, until its volunteer reports a visit or leaves.
+- A visit uses up a door. Someone who offers three is asked to knock on three in all, until they offer again.
 - Any volunteer may report a visit to any addressed household, on their list or not, since they may have lost their signal on the way. The listing names them.
 - A household's first receipt for a notice stands. A receipt for an ended notice is accepted and ignored.
 - A report uses one door of the offer and moves the volunteer there, even if the household had the notice by then, or the notice has ended. A repeat does neither. That's a report which adds no receipt, and names no later notice than the same volunteer has reported for that household.
+- A late report moves its volunteer, since a report carries no time. So clients have to report before they offer.
 - The broker knows where a volunteer is only from `OFFER` and `VISITED`. If they report a door that no open path joins to that place, their offer is withdrawn, since they could be on either side. That holds even if the report can't be saved, and each report that's accepted gets `OK offer_again` until they do.
 - Publishing the words and neighborhoods of a live notice again returns its number, and sends nothing.
 - A volunteer or a member of the committee may have the name of a household that has no token. Their connection doesn't count as its phone.

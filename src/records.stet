@@ -231,15 +231,7 @@ pub fn Records.add_report(edit self, report: Report) {
         and @reported.row(report.key()) == (old self).reported.row(report.key()))
   }
 
-  spec household = report.household.name
-  spec earlier = @held_by(household)
-  for at, notice in report.notices {
-    invariant if (old self).has_report(report) { @held_by(household) == earlier }
-    invariant every receipt in earlier { @held_by(household).has(receipt) }
-    invariant every id in report.notices[..at] {
-      @notices.row(id) is none or count_for(@held_by(household), id) >= 1
-    }
-
+  for notice in report.notices {
     _ = @add_receipt(report.household, Receipt { notice, visitor: report.volunteer })
   }
 

@@ -2,6 +2,7 @@
 
 ## Open questions about the spec
 - **Should a closure get past a connection's own slow request?** A connection does one thing at a time. So a `CLOSE` that's sent behind a request that is still being saved isn't taken up until that one is answered, and a volunteer whose report is being saved hears of a closure only after its reply. README.md tells the committee to sign in again rather than wait. The alternative is to read ahead, and to send news during a request.
+- **May the store's own upkeep hold up a closure?** The store rewrites its files a minute after the start, and then at least every eight hours if anything was saved. The whole server waits for those syncs, which came to 16 seconds on a disk where each took two. It would also wait on a disk that hangs outright. No request is taken up and no route is sent meanwhile. The alternative is to keep the store in another process.
 
 ## Rules that must always hold
 1. Every household that a notice addresses is listed once: as sent directly, visited, assigned to one volunteer or uncovered.

@@ -38,6 +38,7 @@ pub type Village {
     }
   }
 
+  // Each household's spelling is the one on file, so a notice can name it.
   claim every home in @households {
     @neighborhoods.get(spelling_key(home.neighborhood)) == home.neighborhood
   }

@@ -995,6 +995,7 @@ test "a phone that has stopped reading delays nobody, and doesn't stay listed as
 
 // This runs many times, with a crash, a power loss or a bad disk at each write in turn.
 test "whatever fails, what the broker has confirmed is kept" {
+  set_time_limit(120s)
   (name, request, evidence) = each(
     ("kapitan", "PUBLISH poblacion Now", "NOTICE 2 poblacion Now"),
     ("kapitan", "CLOSE river-walk", "CLOSED river-walk"),

@@ -1,6 +1,6 @@
 // How things stand at one moment: the live notices, who has each of them, and who will take them to
 // the rest. The committee's listings and the volunteers' door lists are both read from it.
-import ./plan { Offer, Plan }
+import ./plan { Need, Offer, Plan }
 import ./records { Notice, NoticeId, Receipt }
 import ./village { Household, HouseholdId, PlaceId, Village }
 import ./walking { is_open, Route, Terrain }
@@ -36,8 +36,8 @@ fn awaits(home: Household, contact: Contact, id: NoticeId, notice: Notice) -> Bo
   notice.addresses(home) and contact.reached_by(id) is none
 }
 
-fn awaits_any(home: Household, contact: Contact, notices: Map<NoticeId, Frozen<Notice>>) -> Bool {
-  notices.any((id, notice) => awaits(home, contact, id, notice))
+fn need_of(home: Household, contact: Contact, notices: Map<NoticeId, Frozen<Notice>>) -> Need {
+  if notices.any((id, notice) => awaits(home, contact, id, notice)) { :untried } else { :no_knock }
 }
 
 pub type Board {
@@ -45,12 +45,11 @@ pub type Board {
   contacts: List<Contact>,
   pub readonly plan: Frozen<Plan>,
 }
-  claim @contacts.size == @plan.is_waiting.size
+  claim @contacts.size == @plan.needs.size
 
   // The plan is for exactly the households that lack a notice.
   claim every at in 0..@contacts.size {
-    @plan.is_waiting[at]
-      == awaits_any(@plan.terrain.village.households[at], @contacts[at], @notices)
+    @plan.needs[at] == need_of(@plan.terrain.village.households[at], @contacts[at], @notices)
   }
 
 pub fn Board.village(self) -> read Village { @plan.terrain.village }
@@ -58,7 +57,8 @@ pub fn Board.village(self) -> read Village { @plan.terrain.village }
 // A board with no notices, and nobody connected.
 pub fn Board.new(village: Frozen<Village>) -> Board {
   count = village.households.size
-  plan = Plan(Terrain(village, Set()), [], List.filled(count, false), List.filled(count, none))
+  plan =
+    Plan(Terrain(village, Set()), [], List.filled(count, Need.no_knock), List.filled(count, none))
   Board {
     notices: Map(),
     contacts: List.filled(count, Contact { receipts: [], listening_from: none }),
@@ -75,19 +75,18 @@ pub fn Board.next(self, take facts: Facts) -> Board {
   claim result.plan.offers == facts.offers and result.plan.terrain.closed == facts.closed
   claim identical(result.notices, facts.notices) and result.contacts == facts.contacts
 
-  is_waiting = List.filled_by(facts.contacts.size, at => {
-    awaits_any(@village().households[at], facts.contacts[at], facts.notices)
+  needs = List.filled_by(facts.contacts.size, at => {
+    need_of(@village().households[at], facts.contacts[at], facts.notices)
   })
 
   // Most changes, such as a phone's confirmation, leave the plan as it is.
-  is_unchanged = @plan.is_waiting == is_waiting
-    and @plan.offers == facts.offers
-    and @plan.terrain.closed == facts.closed
+  is_unchanged =
+    @plan.needs == needs and @plan.offers == facts.offers and @plan.terrain.closed == facts.closed
   plan = if is_unchanged {
     @plan
   } else {
-    holders = List.filled_by(is_waiting.size, household => @plan.holder(household))
-    Frozen.of(Plan(Terrain(@plan.terrain.village, facts.closed), facts.offers, is_waiting, holders))
+    holders = List.filled_by(needs.size, household => @plan.holder(household))
+    Frozen.of(Plan(Terrain(@plan.terrain.village, facts.closed), facts.offers, needs, holders))
   }
 
   Board { notices: facts.notices, contacts: facts.contacts, plan }
@@ -263,7 +262,7 @@ pub fn Board.errands(self, volunteer: Str) -> List<Errand> {
 fn Board.awaited_by(self, household: HouseholdId) -> List<NoticeId> {
   require household < @contacts.size
   claim every id: NoticeId { result.has(id) == @lacks(household, id) }
-  claim result.is_empty() == not @plan.is_waiting[household]
+  claim result.is_empty() == not @plan.needs[household].is_due
 
   home = @village().households[household]
   @notices.keys().filter(id => awaits(home, @contacts[household], id, @notices[id]))

@@ -1,4 +1,5 @@
-// Divides doors among volunteers, cheapest walk first. Both are known here only by their positions.
+// Divides doors among volunteers, untried doors and then cheapest walks first. Both are known here
+// only by their positions.
 
 // A door that a volunteer could be sent to.
 pub data Candidate { volunteer: Size, door: Size, cost: Int }
@@ -18,8 +19,11 @@ pub spec fn is_taken_for(candidates: [Candidate], owners: [Size?], pair: Candida
 }
 
 // Returns each door's volunteer, if it has one. `room` has how many doors each volunteer will take.
+// `is_tried` has an item for each door, and the tried ones share the room that the others leave.
 // Of two candidates that cost the same, the earlier goes first.
-pub fn assign(take candidates: List<Candidate>, room: [Size], door_count: Size) -> List<Size?> {
+pub fn assign(take candidates: List<Candidate>, room: [Size], is_tried: [Bool]) -> List<Size?> {
+  spec door_count = is_tried.size
+
   claim result.size == door_count
 
   // Nobody gets more doors than they have room for.
@@ -46,8 +50,18 @@ pub fn assign(take candidates: List<Candidate>, room: [Size], door_count: Size) 
       or is_taken_for(old candidates, result, pair)
   }
 
+  // A candidate for an untried door that's left over has no tried one.
+  claim every pair in old candidates {
+    every door in 0..door_count {
+      if result[pair.door] is none and result[door] == pair.volunteer {
+        is_tried[pair.door] or not is_tried[door]
+      }
+    }
+  }
+
   candidates.sort_by_int(pair => pair.cost)
-  var owners: List<Size?> = List.filled(door_count, none), left = copy room
+  candidates.sort_by_int(pair => Int(is_tried[pair.door]))  // A sort keeps the order of ties.
+  var owners: List<Size?> = List.filled(is_tried.size, none), left = copy room
   for at, pair in candidates {
     invariant every volunteer in 0..room.size {
       load(owners, volunteer) + left[volunteer] == room[volunteer]

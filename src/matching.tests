@@ -1,11 +1,11 @@
 // `costs` has a row for each volunteer, and in it the cost of each door.
-fn assign_by(costs: List<List<Int>>, room: List<Size>) -> List<Size?> {
+fn assign_by(costs: List<List<Int>>, room: List<Size>, tried: List<Int> = []) -> List<Size?> {
   var candidates = List<Candidate>()
   for volunteer, row in costs {
     for door, cost in row { candidates.push(Candidate { volunteer, door, cost }) }
   }
 
-  assign(candidates, room, costs[0].size)
+  assign(candidates, room, List.filled_by(costs[0].size, door => tried.has(door)))
 }
 
 test "each door goes to the nearest volunteer who has room" {
@@ -22,4 +22,10 @@ test "a tie goes to the earlier volunteer and the earlier door" {
   expect assign_by([[5, 5, 5], [5, 5, 5]], [1, 1]) == [0, 1, none]
 }
 
-expect assign([], [3], 2) == [none, none]
+test "tried doors share the room that's left, however near they are" {
+  expect assign_by([[30, 10, 20]], [1], tried: [1, 2]) == [0, none, none]
+  expect assign_by([[30, 20, 10]], [2], tried: [1, 2]) == [0, none, 0]
+  expect assign_by([[10, 0], [20, 90]], [1, 1], tried: [1]) == [0, 1]
+}
+
+expect assign([], [3], [false, true]) == [none, none]

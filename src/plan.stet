@@ -11,16 +11,22 @@ const head_start = 100
 // Where a volunteer is, and how many more doors they'll knock on.
 pub data Offer { volunteer: Name, place: PlaceId, doors: Size }
 
-// `is_waiting` and `owners` have an item for each household, and an owner is a position in
-// `offers`.
+// Whether a door is to be handed out. An untried one lacks a notice that has no miss.
+pub table Need | is_due: Bool {
+  no_knock     | false
+  untried      | true
+  tried        | true
+}
+
+// `needs` and `owners` have an item for each household, and an owner is a position in `offers`.
 pub type Plan {
   pub readonly terrain: Terrain,
   pub readonly offers: List<Offer>,
-  pub readonly is_waiting: List<Bool>,
+  pub readonly needs: List<Need>,
   pub readonly owners: List<Size?>,
   walks: List<Walks>,
 }
-  claim @owners.size == @is_waiting.size and @is_waiting.size == @terrain.village.households.size
+  claim @owners.size == @needs.size and @needs.size == @terrain.village.households.size
   claim @walks.size == @offers.size
   claim every at in 0..@offers.size {
     @walks[at].start == @offers[at].place and @terrain.has_no_shortcut(@walks[at])
@@ -31,17 +37,29 @@ pub type Plan {
   // **Capacity.** Nobody has more doors than they offered.
   claim every at in 0..@offers.size { load(@owners, at) <= @offers[at].doors }
 
-  // Only a household that's waiting has an owner, who is one of those who offered.
+  // Only a door that's due has an owner, who is one of those who offered.
   claim every home in 0..@owners.size {
-    if @owners[home] is some(at) { at < @offers.size and @is_waiting[home] }
+    if @owners[home] is some(at) { at < @offers.size and @needs[home].is_due }
   }
 
-  // **Coverage.** A household is left waiting only if everyone who could walk to it is full.
+  // **Coverage.** A door that's due is left over only if everyone who could walk to it is full.
   claim every home in 0..@owners.size {
     every at in 0..@offers.size {
-      if @is_waiting[home]
+      if @needs[home].is_due
           and @terrain.connects(@offers[at].place, @terrain.village.households[home].place) {
         @owners[home] is not none or load(@owners, at) == @offers[at].doors
+      }
+    }
+  }
+
+  // **Untried first.** Nobody has a tried door while one that they could walk to is left untried.
+  claim every home in 0..@owners.size {
+    every other in 0..@owners.size {
+      if @needs[home] is :untried
+          and @owners[home] is none
+          and @owners[other] is some(at)
+          and @terrain.connects(@offers[at].place, @terrain.village.households[home].place) {
+        @needs[other] is :untried
       }
     }
   }
@@ -68,44 +86,45 @@ fn has_one_offer_each(offers: [Offer]) -> Bool {
 pub fn Plan.new(
   take terrain: Terrain,
   take offers: List<Offer>,
-  take is_waiting: List<Bool>,
+  take needs: List<Need>,
   holders: [Name?],
 ) -> Plan {
-  require is_waiting.size == terrain.village.households.size and holders.size == is_waiting.size
+  require needs.size == terrain.village.households.size and holders.size == needs.size
   require has_one_offer_each(offers)
   claim identical(result.terrain, terrain)
-  claim result.offers == offers and result.is_waiting == is_waiting
+  claim result.offers == offers and result.needs == needs
 
   walks = offers.map(offer => terrain.walks_from(offer.place))
-  candidates = list_candidates(terrain, offers, walks, is_waiting, holders)
-  owners = matching.assign(candidates, offers.map(offer => offer.doors), is_waiting.size)
-  Plan { terrain, offers, is_waiting, owners, walks }
+  candidates = list_candidates(terrain, offers, walks, needs, holders)
+  is_tried = needs.map(need => need is :tried)
+  owners = matching.assign(candidates, offers.map(offer => offer.doors), is_tried)
+  Plan { terrain, offers, needs, owners, walks }
 }
 
-// Pairs each volunteer with each waiting household that they can reach.
+// Pairs each volunteer with each door that's due and that they can reach.
 fn list_candidates(
   terrain: Terrain,
   offers: [Offer],
   walks: [Walks],
-  is_waiting: [Bool],
+  needs: [Need],
   holders: [Name?],
 ) -> List<Candidate> {
-  require is_waiting.size == terrain.village.households.size
-  claim every pair in result { pair.door < is_waiting.size and is_waiting[pair.door] }
+  require needs.size == terrain.village.households.size
+  claim every pair in result { pair.door < needs.size and needs[pair.door].is_due }
   claim every pair in result {
     pair.volunteer < walks.size and is_priced(terrain, walks[pair.volunteer], pair)
   }
 
   claim every at in 0..walks.size {
-    every home in 0..is_waiting.size {
-      if is_waiting[home] and can_reach(terrain, walks[at], home) { has_pair(result, at, home) }
+    every home in 0..needs.size {
+      if needs[home].is_due and can_reach(terrain, walks[at], home) { has_pair(result, at, home) }
     }
   }
 
   var candidates = List<Candidate>()
   for volunteer, from_there in walks {
     candidates.append(
-      candidates_of(terrain, volunteer, offers[volunteer], from_there, is_waiting, holders)
+      candidates_of(terrain, volunteer, offers[volunteer], from_there, needs, holders)
     )
   }
 
@@ -117,22 +136,22 @@ fn candidates_of(
   volunteer: Size,
   offer: Offer,
   walks: Walks,
-  is_waiting: [Bool],
+  needs: [Need],
   holders: [Name?],
 ) -> List<Candidate> {
-  require is_waiting.size == terrain.village.households.size
-  claim every pair in result { pair.door < is_waiting.size and is_waiting[pair.door] }
+  require needs.size == terrain.village.households.size
+  claim every pair in result { pair.door < needs.size and needs[pair.door].is_due }
   claim every pair in result {
     pair.volunteer == volunteer and is_priced(terrain, walks, pair)
   }
 
-  claim every home in 0..is_waiting.size {
-    if is_waiting[home] and can_reach(terrain, walks, home) { has_pair(result, volunteer, home) }
+  claim every home in 0..needs.size {
+    if needs[home].is_due and can_reach(terrain, walks, home) { has_pair(result, volunteer, home) }
   }
 
   var candidates = List<Candidate>()
   for door, household in terrain.village.households {
-    if is_waiting[door] and walks.meters_to(household.place) is some(meters) {
+    if needs[door].is_due and walks.meters_to(household.place) is some(meters) {
       cost = if holders[door] == offer.volunteer { meters - head_start } else { meters }
       candidates.push(Candidate { volunteer, door, cost })
     }

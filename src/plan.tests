@@ -14,14 +14,19 @@ const road = """
   household e all east
   """
 
-fn plan_for(offers: [(Name, Str, Size)], holders: [Name?], closed: List<Text> = []) -> Plan {
+fn plan_for(
+  offers: [(Name, Str, Size)],
+  holders: [Name?],
+  closed: List<Text> = [],
+  needs: List<Need> = [:untried, :untried, :untried],
+) -> Plan {
   map = maps.parse(road)
   Plan(
     Terrain(Frozen.of(map), Set.of(closed)),
     offers.map(((volunteer, place, doors)) => {
       Offer { volunteer, place: map.place_id(place) else panic("no such place"), doors }
     }),
-    [true, true, true],
+    needs,
     holders,
   )
 }
@@ -43,6 +48,14 @@ test "a door changes hands for a large saving, but not for a small one" {
   expect plan_for([("ana", "near-middle", 3), ("ben", "middle", 3)], holders).summary()
     == "ana ana ana"
   expect plan_for([("ana", "west", 3), ("ben", "middle", 3)], holders).summary() == "ana ben ben"
+}
+
+test "a tried door gives way to an untried one, even for the volunteer who has it" {
+  needs: List<Need> = [:tried, :no_knock, :untried]
+  holders: List<Name?> = ["ana", "ana", none]
+  expect plan_for([("ana", "west", 1)], holders, needs: needs).summary() == "- - ana"
+  expect plan_for([("ana", "west", 3)], holders, needs: needs).summary() == "ana - ana"
+  expect plan_for([("ana", "west", 1)], holders, ["bridge"], needs).summary() == "ana - -"
 }
 
 test "a list has the nearest door first" {

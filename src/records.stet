@@ -1,6 +1,7 @@
 // What the broker keeps on disk.
 import server/saved_state
 import server/store
+import ./misses { Elapsed, Misses, Timing }
 import ./refusal { Refusal }
 import ./village { Household, Village }
 import ./words { Message, Name }
@@ -22,6 +23,27 @@ pub data Receipt { notice: NoticeId, visitor: Name? }
 // A volunteer's word that they took these notices to this household.
 pub data Report { volunteer: Name, household: Household, notices: List<NoticeId> }
 
+// A volunteer's word that nobody answered when they brought these notices.
+pub data Absence {
+  volunteer: Name,
+  household: Household,
+  notices: List<NoticeId>,
+  timing: Timing,  // when the broker took it up
+  serial: Serial,
+}
+
+// The records' revision when an absence was taken up, and the session that sent it. Once one of a
+// volunteer's absences is saved, their later ones have higher serials, even after a restart.
+pub data Serial { revision: Int, session: Int }
+
+pub Serial is Ordered
+
+// The absences that one volunteer has reported at one household.
+data Calls {
+  last_reported: Map<NoticeId, Elapsed>,  // One that's a rest old may have been dropped.
+  last_counted: Serial?,                  // the latest that wasn't a repeat
+}
+
 data Closure {}
 
 pub type Records {
@@ -34,6 +56,9 @@ pub type Records {
 
   // The latest notice that a volunteer has reported taking to a household, by their two names.
   reported: store.Table<(Text, Text), NoticeId> = store.Table(),
+
+  misses: store.Table<Text, Map<NoticeId, Misses>> = store.Table(),  // as `receipts` is
+  calls: store.Table<(Text, Text), Calls> = store.Table(),           // as `reported` is
 }
 
 pub Records is store.Tables { removed = ["rounds"] }
@@ -79,6 +104,13 @@ pub Records is saved_state.Stored {
 
     kept_reports = tx.keeps_rule("a volunteer's report is never forgotten", reports_last)
     proved require kept_reports
+
+    absences_last = after.calls.all_changes(before.calls, (_, earlier, later) => {
+      if earlier?.last_counted is some(serial) { has_counted(later, serial) } else { true }
+    })
+
+    kept_absences = tx.keeps_rule("an absence that used a door is never forgotten", absences_last)
+    proved require kept_absences
 
     // `latest.since` relies on this to tell that a board is out of date.
     is_marked = after.revision_before_path_change == before.revision
@@ -139,8 +171,19 @@ pub fn Records.end_notice(edit self, id: NoticeId) {
     }
   }
 
+  // So do its misses, and no others.
+  claim if succeeds {
+    every household: Text {
+      every other: NoticeId {
+        @misses_for(household, other)
+          == if other == id { none } else { (old self).misses_for(household, other) }
+      }
+    }
+  }
+
   @check_was_published(id)
   @notices.remove(id)
+  @remove_misses(id)
   rows = @receipts.all().to_list()
   for at, (household, receipts) in rows {
     invariant every name: Text {
@@ -237,6 +280,114 @@ pub fn Records.add_report(edit self, report: Report) {
 
   latest = max(report.notices.max() else 0, @reported.get(report.key()) else 0)
   @reported.put(report.key(), latest)
+}
+
+// ## Misses
+
+pub fn Records.misses_of(self, household: Str) -> Map<NoticeId, Misses> {
+  @misses.get(household) else Map()
+}
+
+spec fn Records.misses_for(self, household: Text, id: NoticeId) -> Misses? {
+  (try @misses.row(household)).get(id)
+}
+
+// The absence names this notice, which is live, has no receipt there and isn't resting there.
+spec fn Records.counts_miss(self, absence: Absence, id: NoticeId) -> Bool {
+  absence.notices.has(id)
+    and @notices.row(id) is not none
+    and count_for(@held_by(absence.household.name), id) == 0
+    and not (@misses_for(absence.household.name, id) is some(earlier)
+      and absence.timing.now - earlier.latest < absence.timing.rest)
+}
+
+// It counts no miss, and names only what its volunteer reported there less than a rest ago.
+spec fn Records.is_repeat(self, absence: Absence) -> Bool {
+  every id in absence.notices {
+    not @counts_miss(absence, id)
+      and @calls.row(absence.key()) is some(calls)
+      and calls.last_reported.get(id) is some(time)
+      and absence.timing.now - time < absence.timing.rest
+  }
+}
+
+fn Absence.key(self) -> (Text, Text) { (@volunteer, @household.name) }
+
+// Returns true once the absence has been saved, unless it was a repeat. That can't be told
+// beforehand, since a RETRY or another volunteer's report may be saved first.
+pub fn Records.has_absence(self, absence: Absence) -> Bool {
+  has_counted(@calls.get(absence.key()), absence.serial)
+}
+
+fn has_counted(calls: Calls?, serial: Serial) -> Bool {
+  calls?.last_counted is some(latest) and latest >= serial
+}
+
+pub fn Records.add_absence(edit self, absence: Absence) {
+  spec household = absence.household.name
+
+  // It counts one miss and begins a rest where it should, and leaves all other misses as they are.
+  claim if succeeds {
+    every id: NoticeId {
+      if (old self).counts_miss(absence, id) {
+        @misses_for(household, id) is some(later)
+          and later.count == ((old self).misses_for(household, id)?.count else 0) + 1
+          and later.latest == absence.timing.now
+      } else {
+        @misses_for(household, id) == (old self).misses_for(household, id)
+      }
+    }
+  }
+
+  claim @misses.differs_only_at(old @misses, household)
+
+  // It's on record as using a door unless it was a repeat, and only for its own volunteer.
+  claim if succeeds {
+    @has_absence(absence) == ((old self).has_absence(absence) or not (old self).is_repeat(absence))
+  }
+
+  claim @calls.differs_only_at(old @calls, absence.key())
+
+  // It reaches nobody, and can't make a later visit a repeat.
+  claim identical(@receipts, old @receipts) and identical(@reported, old @reported)
+
+  has_missed = @count_misses(absence)
+  var calls = @calls.get(absence.key()) else Calls { last_reported: Map(), last_counted: none }
+  calls.last_reported.retain((_, time) => absence.timing.is_recent(time))
+  if has_missed or not absence.notices.all(id => calls.last_reported.has(id)) {
+    if not has_counted(calls, absence.serial) { calls.last_counted = absence.serial }
+  }
+
+  now = absence.timing.now
+  for id in absence.notices {
+    calls.last_reported[id] = max(now, calls.last_reported.get(id) else now)
+  }
+
+  @calls.put(absence.key(), calls)
+}
+
+// Returns false if it counts none.
+fn Records.count_misses(edit self, absence: Absence) -> Bool {
+  earlier = @misses_of(absence.household.name)
+  var later = copy earlier, has_missed = false
+  for id in absence.notices {
+    is_resting = earlier.get(id) is some(misses) and misses.is_resting(absence.timing)
+    if @lacks_receipt(absence.household, id) and not is_resting {
+      later[id] = Misses { count: (earlier.get(id)?.count else 0) + 1, latest: absence.timing.now }
+      has_missed = true
+    }
+  }
+
+  if has_missed { @misses.put(absence.household.name, later) }
+  has_missed
+}
+
+fn Records.remove_misses(edit self, id: NoticeId) {
+  for household in @misses.all().keys() {
+    var kept = @misses_of(household)
+    if kept.swap_remove(id) is none { continue }
+    if kept.is_empty() { @misses.remove(household) } else { @misses.put(household, kept) }
+  }
 }
 
 // ## Paths

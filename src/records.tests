@@ -12,13 +12,25 @@ fn visit_to_cruz(volunteer: Name, notices: List<NoticeId>) -> Report {
   Report { volunteer, household: cruz, notices }
 }
 
+// A rest lasts 20 seconds.
+fn absence_at(now: Elapsed, volunteer: Name, notices: List<NoticeId>) -> Absence {
+  Absence {
+    volunteer,
+    household: cruz,
+    notices,
+    timing: Timing { now, rest: 20s },
+    serial: Serial { revision: now.ms(), session: 1 },
+  }
+}
+
 // Returns the rule that an edit breaks. Before it, notices 1 and 2 are live, notice 3 has ended,
-// Ana has taken notice 1 to Cruz, and the bridge is closed.
+// Ana has taken notice 1 to Cruz and missed with notice 2, and the bridge is closed.
 fn broken_by(make_edit: fn(edit Records) fails Refusal) -> Text {
   var before = Records { revision: 7 }
   for message in [Message("Go"), "Now", "Stay"] { _ = before.publish(notice_saying(message)) }
   before.end_notice(3)
   before.add_report(visit_to_cruz("ana", [1]))
+  before.add_absence(absence_at(1s, "ana", [2]))
   before.closed_paths.put("bridge", Closure {})
 
   var after = copy before, tx = saved_state.fake_tx("", Moment.epoch())
@@ -36,6 +48,8 @@ test "the commands' own edits break no rule" {
   expect broken_by(records => records.end_notice(1)) == "none"
   expect broken_by(records => records.add_report(visit_to_cruz("ben", [1, 2, 2, 3]))) == "none"
   expect broken_by(records => records.add_report(visit_to_cruz("ben", [1, 3]))) == "none"
+  expect broken_by(records => records.add_absence(absence_at(each(0s, 1m), "ana", [1, 2, 3])))
+    == "none"
   expect broken_by(records => records.set_path("bridge", true)) == "none"
 }
 
@@ -66,6 +80,13 @@ test "a report can't be forgotten" {
   expect broken_by(records => records.reported.put(("ana", "cruz"), 0)) == rule
 }
 
+test "an absence that used a door can't be forgotten" {
+  rule = "an absence that used a door is never forgotten"
+  calls = Calls { last_reported: Map(), last_counted: Serial { revision: 999, session: 2 } }
+  expect broken_by(records => { records.calls.remove(("ana", "cruz")) }) == rule
+  expect broken_by(records => records.calls.put(("ana", "cruz"), calls)) == rule
+}
+
 test "a path can't change unannounced" {
   rule = "the revisions show that a path has changed"
   expect broken_by(records => records.closed_paths.put("road", Closure {})) == rule
@@ -79,4 +100,60 @@ test "a notice's receipts end with it, and the others stay" {
   records.add_report(visit_to_cruz("ana", [1, 2]))
   records.end_notice(1)
   expect records.receipts_of("cruz") == [Receipt { notice: 2, visitor: "ana" }]
+}
+
+// ## Misses
+
+fn with_two_notices() -> Records {
+  var records = Records {}
+  for message in [Message("Go"), "Now"] { _ = records.publish(notice_saying(message)) }
+  records
+}
+
+// Saves an absence, and returns false if it was a repeat.
+fn Records.miss(edit self, now: Elapsed, volunteer: Name, notices: List<NoticeId>) -> Bool {
+  absence = absence_at(now, volunteer, notices)
+  expect not @has_absence(absence)
+  @add_absence(absence)
+  @has_absence(absence)
+}
+
+test "during a rest, nobody's report counts another miss or lengthens it" {
+  var records = with_two_notices()
+  expect records.miss(0s, "ana", [1, 1])
+  expect not records.miss(10s, "ana", [1])
+  expect records.miss(19s, "ben", [1])
+  expect records.misses_of("cruz") == Map.of_pairs([(1, Misses { count: 1, latest: 0s })])
+
+  expect records.miss(20s, "ana", [1])
+  expect records.misses_of("cruz") == Map.of_pairs([(1, Misses { count: 2, latest: 20s })])
+}
+
+test "a notice with a receipt, or one that has ended, gets no miss, but a knock for it counts" {
+  var records = with_two_notices()
+  records.add_report(visit_to_cruz("ana", [1]))
+  records.end_notice(2)
+  expect records.miss(0s, "ana", [1])
+  expect records.miss(1s, "ana", [1, 2])
+  expect not records.miss(19s, "ana", [2, 1])
+  expect not records.miss(38s, "ana", [1])
+  expect records.miss(39s, "ana", [1, 2])
+  expect records.misses_of("cruz").is_empty()
+}
+
+test "a notice's misses end with it, and a resent report is still a repeat" {
+  var records = with_two_notices()
+  expect records.miss(0s, "ana", [1, 2])
+  records.end_notice(1)
+  expect records.misses_of("cruz").keys() == [2]
+  records.end_notice(2)
+  expect not records.miss(1s, "ana", [1, 2]) and records.misses.size() == 0
+}
+
+test "a miss delivers nothing, and doesn't make a visit a repeat" {
+  var records = with_two_notices()
+  records.end_notice(2)
+  expect records.miss(0s, "ana", [1, 2])
+  expect records.receipts_of("cruz") == []
+  expect not records.has_report(visit_to_cruz("ana", [each(1, 2)]))
 }

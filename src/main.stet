@@ -1,4 +1,4 @@
-// doorknock --listen HOST:PORT --map FILE --tokens FILE [--data DIR]
+// doorknock --listen HOST:PORT --map FILE --tokens FILE [--data DIR] [--rest SECONDS]
 //
 // A notice broker that reaches connected households directly, and divides the rest among nearby
 // volunteers. README.md describes the protocol.
@@ -15,14 +15,18 @@ import ./latest { Latest }
 import ./people { People }
 import ./presence { Online }
 import ./records { database }
+import ./stopwatch { Stopwatch }
 import ./talk
 import ./village { Village }
 
+type RestSeconds = Int where 1 <= it <= 86_400
+
 data Options is cli.Cli {
-  listen: net.Address,  // where clients connect
-  map: cli.File,        // the village's places, paths and households
-  tokens: cli.File,     // who may sign in, and as what
-  data: cli.File?,      // the folder for notices, visits and closed paths (data by default)
+  listen: net.Address,        // where clients connect
+  map: cli.File,              // the village's places, paths and households
+  tokens: cli.File,           // who may sign in, and as what
+  data: cli.File?,            // the folder for notices, visits and closed paths (data by default)
+  rest: RestSeconds = 1_800,  // the seconds that a notice rests at a door after a miss
 }
 
 fn read_map(file: cli.File) -> Village {
@@ -58,6 +62,9 @@ fn main() {
       fail config.exit_error(2, "{name} is closed or has a live notice, but isn't on the map")
     }
 
-    database.upkeep().run(() => run_listener(options.listen, map, members))
+    rest = Duration.from_seconds(options.rest)
+    with Stopwatch = stopwatch.start(database.state().last_reading, rest) {
+      database.upkeep().run(() => run_listener(options.listen, map, members))
+    }
   }
 }

@@ -73,6 +73,14 @@ test "a mistake in the tokens stops the server from starting" {
   })
 }
 
+test "a rest that's out of range stops the server from starting" {
+  with_server(() => {
+    send_sigterm()
+    outcome = run_command("{flags} --data data --rest {each("0", "86401", "-1", "1.5", "20s")}")
+    expect outcome.exit_code == 2 and outcome.stderr.contains("--rest")
+  })
+}
+
 test "a map that has lost a closed path or an addressed neighborhood is refused" {
   name = each("bamboo-bridge", "riverside")
   with_server(() => {

@@ -3,6 +3,7 @@ import server/saved_state
 import server/store
 import ./misses { Elapsed, Misses, Timing }
 import ./refusal { Refusal }
+import ./stopwatch { Reading }
 import ./village { Household, Village }
 import ./words { Message, Name }
 
@@ -59,6 +60,7 @@ pub type Records {
 
   misses: store.Table<Text, Map<NoticeId, Misses>> = store.Table(),  // as `receipts` is
   calls: store.Table<(Text, Text), Calls> = store.Table(),           // as `reported` is
+  pub readonly last_reading: Reading? = none,
 }
 
 pub Records is store.Tables { removed = ["rounds"] }
@@ -388,6 +390,15 @@ fn Records.remove_misses(edit self, id: NoticeId) {
     if kept.swap_remove(id) is none { continue }
     if kept.is_empty() { @misses.remove(household) } else { @misses.put(household, kept) }
   }
+}
+
+// Changes may be saved out of order, and the stopwatch mustn't resume from before any of them.
+pub fn Records.add_reading(edit self, reading: Reading) {
+  claim @last_reading is some(kept)
+    and kept.elapsed == max(reading.elapsed, (old self).last_reading?.elapsed else reading.elapsed)
+
+  if @last_reading is some(kept) and kept.elapsed > reading.elapsed { return }
+  @last_reading = reading
 }
 
 // ## Paths

@@ -157,3 +157,13 @@ test "a miss delivers nothing, and doesn't make a visit a repeat" {
   expect records.receipts_of("cruz") == []
   expect not records.has_report(visit_to_cruz("ana", [each(1, 2)]))
 }
+
+test "the stopwatch's latest reading is kept, whatever the dates" {
+  var records = Records {}
+  readings = [(5s, 100), (9s, 10), (7s, 200)].map(((elapsed, seconds)) => {
+    Reading { elapsed, date: Moment.from_seconds(seconds) }
+  })
+
+  for reading in readings { records.add_reading(reading) }
+  expect records.last_reading == readings[1]
+}

@@ -1,5 +1,6 @@
 // How things stand at one moment: the live notices, who has each of them, and who will take them to
 // the rest. The committee's listings and the volunteers' door lists are both read from it.
+import ./misses { Misses, Timing }
 import ./plan { Need, Offer, Plan }
 import ./records { Notice, NoticeId, Receipt }
 import ./village { Household, HouseholdId, PlaceId, Village }
@@ -8,7 +9,11 @@ import ./words { Name }
 
 // What's known of one household. If its phone is connected, `listening_from` is the first notice
 // that was published after it connected.
-pub data Contact { receipts: List<Receipt>, listening_from: NoticeId? }
+pub data Contact {
+  receipts: List<Receipt>,
+  listening_from: NoticeId?,
+  misses: Map<NoticeId, Misses>,
+}
 
 // All that can change. There's a contact for each household on the map.
 pub data Facts {
@@ -16,6 +21,7 @@ pub data Facts {
   contacts: List<Contact>,
   offers: List<Offer>,
   closed: Set<Text>,
+  timing: Timing,
 }
 
 // `assigned` holds a position in the plan's offers.
@@ -32,36 +38,58 @@ fn Contact.reached_by(self, id: NoticeId) -> Standing? {
   if @listening_from is some(first) and first <= id { :sent(false) } else { none }
 }
 
+fn Contact.misses_to_show(self, id: NoticeId) -> Int {
+  if @misses.get(id) is some(misses) and @reached_by(id) is none { misses.count } else { 0 }
+}
+
 fn awaits(home: Household, contact: Contact, id: NoticeId, notice: Notice) -> Bool {
   notice.addresses(home) and contact.reached_by(id) is none
 }
 
-fn need_of(home: Household, contact: Contact, notices: Map<NoticeId, Frozen<Notice>>) -> Need {
-  if notices.any((id, notice) => awaits(home, contact, id, notice)) { :untried } else { :no_knock }
+fn need_of(
+  home: Household,
+  contact: Contact,
+  notices: Map<NoticeId, Frozen<Notice>>,
+  timing: Timing,
+) -> Need {
+  if notices.any((id, notice) => not contact.misses.has(id) and awaits(home, contact, id, notice)) {
+    return :untried
+  }
+
+  is_due = contact.misses.any((id, misses) => {
+    misses.allow_knock(timing)
+      and notices.get(id) is some(notice)
+      and awaits(home, contact, id, notice)
+  })
+
+  if is_due { :tried } else { :no_knock }
 }
 
 pub type Board {
   pub readonly notices: Map<NoticeId, Frozen<Notice>>,
   contacts: List<Contact>,
+  timing: Timing,
   pub readonly plan: Frozen<Plan>,
 }
   claim @contacts.size == @plan.needs.size
 
-  // The plan is for exactly the households that lack a notice.
+  // The plan is for exactly the doors where a notice is due.
   claim every at in 0..@contacts.size {
-    @plan.needs[at] == need_of(@plan.terrain.village.households[at], @contacts[at], @notices)
+    @plan.needs[at]
+      == need_of(@plan.terrain.village.households[at], @contacts[at], @notices, @timing)
   }
 
 pub fn Board.village(self) -> read Village { @plan.terrain.village }
 
 // A board with no notices, and nobody connected.
-pub fn Board.new(village: Frozen<Village>) -> Board {
+pub fn Board.new(village: Frozen<Village>, timing: Timing) -> Board {
   count = village.households.size
   plan =
     Plan(Terrain(village, Set()), [], List.filled(count, Need.no_knock), List.filled(count, none))
   Board {
     notices: Map(),
-    contacts: List.filled(count, Contact { receipts: [], listening_from: none }),
+    contacts: List.filled(count, Contact { receipts: [], listening_from: none, misses: Map() }),
+    timing,
     plan: Frozen.of(plan),
   }
 }
@@ -73,10 +101,11 @@ pub fn Board.next(self, take facts: Facts) -> Board {
   // Nothing of the old plan outlives a change to the offers or the paths. So a volunteer who has
   // left has no doors, and the rule on coverage applies to those who remain.
   claim result.plan.offers == facts.offers and result.plan.terrain.closed == facts.closed
-  claim identical(result.notices, facts.notices) and result.contacts == facts.contacts
+  claim identical(result.notices, facts.notices) and identical(result.contacts, facts.contacts)
+  claim result.timing == facts.timing
 
   needs = List.filled_by(facts.contacts.size, at => {
-    need_of(@village().households[at], facts.contacts[at], facts.notices)
+    need_of(@village().households[at], facts.contacts[at], facts.notices, facts.timing)
   })
 
   // Most changes, such as a phone's confirmation, leave the plan as it is.
@@ -89,7 +118,7 @@ pub fn Board.next(self, take facts: Facts) -> Board {
     Frozen.of(Plan(Terrain(@plan.terrain.village, facts.closed), facts.offers, needs, holders))
   }
 
-  Board { notices: facts.notices, contacts: facts.contacts, plan }
+  Board { notices: facts.notices, contacts: facts.contacts, timing: facts.timing, plan }
 }
 
 // ## Terms for claims, which share nothing with the code that they judge
@@ -121,9 +150,26 @@ spec fn Board.lacks(self, household: HouseholdId, id: NoticeId) -> Bool {
   @is_addressed(household, id) and @contacts[household].needs_knock(id)
 }
 
+spec fn Board.times_missed(self, household: HouseholdId, id: NoticeId) -> Int {
+  @contacts[household].misses.get(id)?.count else 0
+}
+
+// The household lacks this notice, which isn't resting there and has fewer than two misses.
+spec fn Board.is_due(self, household: HouseholdId, id: NoticeId) -> Bool {
+  @lacks(household, id)
+    and not (@contacts[household].misses.get(id) is some(misses)
+      and (misses.count >= 2 or @timing.now - misses.latest < @timing.rest))
+}
+
+// The household lacks this notice, and nobody has missed it with that one.
+spec fn Board.is_untried(self, household: HouseholdId, id: NoticeId) -> Bool {
+  @lacks(household, id) and @times_missed(household, id) == 0
+}
+
 // ## For the committee
 
-pub data Listing { household: HouseholdId, standing: Standing }
+// `misses` is 0 for a household that has been reached.
+pub data Listing { household: HouseholdId, standing: Standing, misses: Int }
 
 // Lists the households that a notice addresses, in the order of the map.
 pub fn Board.listings(self, id: NoticeId) -> List<Listing> {
@@ -138,6 +184,11 @@ pub fn Board.listings(self, id: NoticeId) -> List<Listing> {
     listing.household < @contacts.size and listing.standing == @standing(id, listing.household)
   }
 
+  claim every listing in result {
+    listing.misses
+      == if @lacks(listing.household, id) { @times_missed(listing.household, id) } else { 0 }
+  }
+
   notice = @notices[id]
   var listings = List<Listing>()
   for household, home in @village().households {
@@ -147,7 +198,11 @@ pub fn Board.listings(self, id: NoticeId) -> List<Listing> {
     }
 
     if notice.addresses(home) {
-      listings.push(Listing { household, standing: @standing(id, household) })
+      listings.push(Listing {
+        household,
+        standing: @standing(id, household),
+        misses: @contacts[household].misses_to_show(id),
+      })
     }
   }
 
@@ -228,6 +283,11 @@ pub fn Board.errands(self, volunteer: Str) -> List<Errand> {
       and every id: NoticeId { errand.notices.has(id) == @lacks(errand.household, id) }
   }
 
+  // **Due.** Nobody is sent to a door where none of them is due.
+  claim every errand in result {
+    any id, _ in @notices { @is_due(errand.household, id) }
+  }
+
   // A household that the committee sees as assigned to them is on it, with that notice.
   claim every household in 0..@contacts.size {
     every id, _ in @notices {
@@ -239,13 +299,29 @@ pub fn Board.errands(self, volunteer: Str) -> List<Errand> {
     }
   }
 
-  // **Coverage.** The list is full if they could walk to a household that's uncovered.
+  // **Coverage.** The list is full if they could walk to an uncovered door where a notice is due.
   claim every offer in @plan.offers {
     every id, _ in @notices {
       every household in @uncovered(id) {
         if offer.volunteer == volunteer
+            and @is_due(household, id)
             and @plan.terrain.connects(offer.place, @place_of(household)) {
           result.size == offer.doors
+        }
+      }
+    }
+  }
+
+  // **Untried first.** If that door is untried, so is every door on the list.
+  claim every offer in @plan.offers {
+    every id, _ in @notices {
+      every household in @uncovered(id) {
+        if offer.volunteer == volunteer
+            and @is_untried(household, id)
+            and @plan.terrain.connects(offer.place, @place_of(household)) {
+          every errand in result {
+            any other, _ in @notices { @is_untried(errand.household, other) }
+          }
         }
       }
     }
@@ -262,7 +338,7 @@ pub fn Board.errands(self, volunteer: Str) -> List<Errand> {
 fn Board.awaited_by(self, household: HouseholdId) -> List<NoticeId> {
   require household < @contacts.size
   claim every id: NoticeId { result.has(id) == @lacks(household, id) }
-  claim result.is_empty() == not @plan.needs[household].is_due
+  claim if @plan.needs[household].is_due { not result.is_empty() }
 
   home = @village().households[household]
   @notices.keys().filter(id => awaits(home, @contacts[household], id, @notices[id]))

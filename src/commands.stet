@@ -9,8 +9,9 @@ import ./plan { Offer }
 import ./pledge { Pledge }
 import ./presence { Seat }
 import ./protocol { Request }
-import ./records { database, Notice, NoticeId, Receipt, Records, Report }
+import ./records { Absence, database, Notice, NoticeId, Receipt, Records, Report, Serial }
 import ./refusal { Refusal }
+import ./stopwatch
 import ./village { Household, PlaceId, Village }
 
 // Returns the reply. A request that's saved gets its reply only once it's on disk.
@@ -38,8 +39,18 @@ pub fn run(village: Village, seat: Seat, request: Request) -> Text {
     }
   }
 
+  // Nor does anyone report a miss in another's name, and a miss never counts as a delivery.
+  claim before Records.add_absence(_, absence) {
+    seat.person.role is :volunteer and absence.volunteer == seat.person.name
+  }
+
+  claim if request is :missed(_, _) {
+    Records.add_receipt never called and Records.add_report never called
+  }
+
   // These are answered OK only once the store has said that they're on disk.
-  claim if succeeds and request is :publish(_, _) | :end(_) | :set_path(_, _) | :visited(_, _) {
+  claim if succeeds
+      and request is :publish(_, _) | :end(_) | :set_path(_, _) | :visited(_, _) | :missed(_, _) {
     saved_state.Database.change returned _
   }
 
@@ -64,6 +75,9 @@ pub fn run(village: Village, seat: Seat, request: Request) -> Text {
     :offer(doors, place) => offer(seat, village.place_id(place) else fail Refusal.no_place, doors)
     :visited(name, notices) => {
       report_visit(seat, village.household(name) else fail Refusal.no_household, notices)
+    }
+    :missed(name, notices) => {
+      report_miss(seat, village.household(name) else fail Refusal.no_household, notices)
     }
   }
 }
@@ -109,12 +123,13 @@ fn status(id: NoticeId) -> Text {
 // The name doesn't come first, where a household called OK or BYE could pass for something else.
 fn describe(board: Board, listing: Listing) -> Text {
   household = board.village().households[listing.household].name
+  missed = if listing.misses > 0 { " missed {listing.misses}" } else { "" }
   match listing.standing {
     :sent(true) => "sent {household} confirmed"
     :sent(false) => "sent {household} unconfirmed"
     :visited(volunteer) => "visited {household} {volunteer}"
-    :assigned(at) => "assigned {household} {board.plan.offers[at].volunteer}"
-    :uncovered => "uncovered {household}"
+    :assigned(at) => "assigned {household} {board.plan.offers[at].volunteer}{missed}"
+    :uncovered => "uncovered {household}{missed}"
   }
 }
 
@@ -132,20 +147,45 @@ fn offer(seat: Seat, place: PlaceId, doors: Size) -> Text {
   "OK"
 }
 
-// The door needn't be on the volunteer's list, since they may have lost their signal on the way.
 fn report_visit(seat: Seat, household: Household, notices: [NoticeId]) -> Text {
-  volunteer = seat.person.name
+  begin_report(seat, household, notices)
+  report = Report { volunteer: seat.person.name, household, notices }
+  seat.note_report(:visit(report), database.state())
+  save(records => records.add_report(report))
+  reply_to_report(seat)
+}
+
+fn report_miss(seat: Seat, household: Household, notices: [NoticeId]) -> Text {
+  begin_report(seat, household, notices)
+  absence = Absence {
+    volunteer: seat.person.name,
+    household,
+    notices,
+    timing: stopwatch.timing(),
+    serial: Serial { revision: database.state().revision, session: seat.session },
+  }
+
+  reading = stopwatch.reading()
+  seat.note_report(:absence(absence), database.state())
+  save(records => {
+    records.add_absence(absence)
+    records.add_reading(reading)
+  })
+
+  reply_to_report(seat)
+}
+
+// The door needn't be on the volunteer's list, since they may have lost their signal on the way.
+fn begin_report(seat: Seat, household: Household, notices: [NoticeId]) {
   for id in notices { database.state().check_addresses(household, id) }
 
   // Either they crossed before a path closed, or they're back and reporting late. A wrong guess
   // would send them over that path, so they have to say where they are.
-  if fresh_board().plan.is_cut_off(volunteer, household.place) { seat.set_pledge(none) }
+  if fresh_board().plan.is_cut_off(seat.person.name, household.place) { seat.set_pledge(none) }
+}
 
-  report = Report { volunteer, household, notices }
-  seat.note_report(report, database.state())
-
-  // If this fails, the offer stays withdrawn, so the reply to their next try has to say so.
-  save(records => records.add_report(report))
+// If a save fails, the offer stays withdrawn, so the reply to their next try has to say so.
+fn reply_to_report(seat: Seat) -> Text {
   if seat.must_offer_again() { "OK offer_again" } else { "OK" }
 }
 

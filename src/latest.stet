@@ -8,6 +8,7 @@ import ./board { Board, Contact, Facts }
 import ./closures
 import ./presence { Online }
 import ./records { database, Records }
+import ./stopwatch
 import ./village { Village }
 
 pub shared port Latest = SharedState<Edition>
@@ -20,7 +21,10 @@ pub data Version { records: Int, presence: Int, closures: Int }
 
 pub fn new(village: Frozen<Village>) -> SharedState<Edition> {
   before_any = Version { records: -1, presence: -1, closures: -1 }
-  shared_state.new(Edition { version: before_any, board: Frozen.of(Board(village)) })
+  shared_state.new(Edition {
+    version: before_any,
+    board: Frozen.of(Board(village, stopwatch.timing())),
+  })
 }
 
 pub fn version() -> Version {
@@ -96,13 +100,16 @@ fn release(edition: Edition) {
 fn gather_facts(village: Village) -> Facts {
   saved = database.state()
   closed = saved.closed_path_names() + closures.path_names()
+  timing = stopwatch.timing()
   shared_state.read(Online, online => Facts {
     notices: saved.live_notices(),
     contacts: village.households.map(household => Contact {
       receipts: saved.receipts_of(household.name),
       listening_from: online.listening_from(household.name),
+      misses: saved.misses_of(household.name),
     }),
     offers: online.pledges().map(pledge => pledge.remainder(saved)),
     closed: Set.of(closed.sorted()),
+    timing,
   })
 }

@@ -8,6 +8,7 @@ import ./follower { Follower }
 import ./people { committee_member, volunteer_named }
 import ./presence { Seat }
 import ./protocol
+import ./stopwatch { Stopwatch }
 import ./village as maps
 
 const demo_map: [u8] = embed "../demo/village.txt"
@@ -16,6 +17,7 @@ fn demo_village() -> Frozen<Village> { Frozen.of(maps.parse(demo_map.utf8_lossy(
 
 with Fs, Disk, FileInfo, FileControl = FakeDisk.new(), Env = FakeEnv.new()
 with saved_state.Store = database.open_in("data", saved_state.Options {})
+with Stopwatch = stopwatch.start(none, 20s)
 with Online = presence.new(), Closed = closures.new(), Latest = new(demo_village())
 
 // Runs `scene` once notice 1 has gone to the riverside, and passes it the committee's seat.

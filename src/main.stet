@@ -56,14 +56,14 @@ fn main() {
   data: Path = options.data?.path() else "data"
   with saved_state.Store = database.open_in(data, saved_state.Options {}),
       Online = presence.new(),
-      Closed = closures.new(),
-      Latest = latest.new(map) {
+      Closed = closures.new() {
     if database.state().name_missing_from(map) is some(name) {
       fail config.exit_error(2, "{name} is closed or has a live notice, but isn't on the map")
     }
 
     rest = Duration.from_seconds(options.rest)
-    with Stopwatch = stopwatch.start(database.state().last_reading, rest) {
+    with Stopwatch = stopwatch.start(database.state().last_reading, rest),
+        Latest = latest.new(map) {
       database.upkeep().run(() => run_listener(options.listen, map, members))
     }
   }

@@ -7,7 +7,7 @@ import server/scenarios {
 }
 import ./scenes {
   demo_map, exchange, flags, hello, receive, reply_to, restart, send, sign_in, status, token_lines,
-  token_of, with_server, with_server_on,
+  token_of, with_rest, with_server, with_server_on,
 }
 
 with scenarios
@@ -193,6 +193,7 @@ test "each role can use only its own commands" {
       ("GOT 1", "cruz"),
       ("OFFER 1 plaza", "ana"),
       ("VISITED cruz 1", "ana"),
+      ("MISSED cruz 1", "ana"),
     ] {
       for name in ["cruz", "ana", "kapitan"] {
         expect (reply_to(name, request) == "ERR forbidden") == (name != owner)
@@ -786,6 +787,125 @@ test "a volunteer is told to offer again even if their report couldn't be saved 
     expect send("ana", "VISITED cruz 1") == ["OK offer_again"]
     expect reply_to("ana", "OFFER 1 landing") == "OK"
     expect send("ana", "VISITED bautista 1") == ["OK", "DOORS 0"]
+  })
+}
+
+// ## Missed doors
+
+// Has Ana find nobody at Cruz's, and returns what she's sent. Neither she nor Kapitan has any
+// earlier news waiting.
+fn miss_cruz() -> List<Text> {
+  warn_riverside()
+  _ = send("ana", "OFFER 5 school") + receive("kapitan")
+  send("ana", "MISSED cruz 1")
+}
+
+// Runs the scene just after that miss, with a rest of 20 seconds.
+fn after_missing_cruz(scene: fn()) {
+  with_rest(20, () => {
+    _ = miss_cruz() + receive("kapitan")
+    scene()
+  })
+}
+
+const list_without_cruz: List<Text> = [
+  "DOORS 2",
+  "DOOR bautista 1 landing 0",
+  "DOOR peña 1 fishpond 250 river-walk",
+]
+
+const listing_after_miss: List<Text> = [
+  "uncovered cruz missed 1",
+  "assigned bautista ana",
+  "assigned peña ana",
+  "uncovered ramos",
+]
+
+test "a missed door leaves the list, and the next route starts from there" {
+  with_rest(20, () => {
+    expect miss_cruz() == ["OK"] + list_without_cruz
+    expect receive("kapitan") == ["UNCOVERED 1 2 cruz ramos"]
+    expect send("kapitan", "STATUS 1") == ["OK 4"] + listing_after_miss
+  })
+}
+
+test "a miss uses a door unless it's that volunteer's own repeat" {
+  after_missing_cruz(() => {
+    expect send("ana", "OFFER 2 landing") == ["OK"]
+    expect send("ana", "MISSED bautista 1")
+      == ["OK", "DOORS 1", "DOOR peña 1 fishpond 250 river-walk"]
+    expect send("ana", "MISSED bautista 1") == ["OK"]
+    expect send("ben", "OFFER 1 fishpond") == ["OK", "DOORS 1", "DOOR peña 1 fishpond 0"]
+    expect send("ben", "MISSED cruz 1") == ["OK", "DOORS 0"]
+    expect status(1) == [
+      "uncovered cruz missed 1",
+      "uncovered bautista missed 1",
+      "assigned peña ana",
+      "uncovered ramos",
+    ]
+  })
+}
+
+test "a new notice brings a missed door back at once, and the older one keeps its miss" {
+  after_missing_cruz(() => {
+    expect reply_to("kapitan", "PUBLISH riverside Go now") == "OK 2"
+    expect receive("ana") == [
+      "NOTICE 2 riverside Go now",
+      "DOORS 3",
+      "DOOR cruz 1,2 landing 0",
+      "DOOR bautista 1,2 landing 0",
+      "DOOR peña 1,2 fishpond 250 river-walk",
+    ]
+    expect status(1)[0] == "assigned cruz ana missed 1" and status(2)[0] == "assigned cruz ana"
+    expect reply_to("kapitan", "END 2") == "OK"
+    expect receive("ana") == ["ENDED 2"] + list_without_cruz
+  })
+}
+
+test "a phone or a visit can reach a household during its rest" {
+  after_missing_cruz(() => {
+    expect hello("cruz") == ["NOTICE 1 riverside Go"] and send("cruz", "GOT 1") == ["OK"]
+    expect receive("kapitan") == ["UNCOVERED 1 1 ramos"]
+    expect reply_to("ana", "MISSED bautista 1") == "OK"
+    expect send("ana", "VISITED bautista 1") == ["OK"]
+    expect status(1)
+      == ["sent cruz confirmed", "visited bautista ana", "assigned peña ana", "uncovered ramos"]
+    wait(30s)
+    expect receive("ana") == [] and status(1)[2] == "assigned peña ana"
+  })
+}
+
+test "a visit after a miss uses another door" {
+  after_missing_cruz(() => {
+    expect send("ana", "OFFER 2 landing") == ["OK"]
+    expect send("ana", "MISSED bautista 1")[1] == "DOORS 1"
+    expect send("ana", "VISITED bautista 1") == ["OK", "DOORS 0"]
+  })
+}
+
+test "a miss while a phone has yet to confirm shows once that phone drops" {
+  with_rest(20, () => {
+    sign_in(["cruz"])
+    _ = miss_cruz()
+    expect status(1)[0] == "sent cruz unconfirmed"
+    close("cruz")
+    expect status(1) == listing_after_miss
+  })
+}
+
+test "a miss is refused as a visit is, and can withdraw an offer as one does" {
+  after_missing_cruz(() => {
+    expect send("ana", "MISSED santos 1\nMISSED cruz 9\nMISSED cruz\nMISSED nope 1")
+      == ["ERR not_addressed", "ERR no_notice", "ERR bad", "ERR no_household"]
+    expect send("ana", "MISSED bautista 1,9") == ["ERR no_notice"]
+    expect send("kapitan", "MISSED cruz 1") == ["ERR forbidden"]
+    set_disk_fault(:full)
+    expect send("ana", "MISSED bautista 1") == ["ERR down"]
+    expect status(1) == listing_after_miss
+
+    set_disk_fault(:ok)
+    expect send("ana", "MISSED ramos 1") == ["OK offer_again", "DOORS 0"]
+    expect status(1)[3] == "uncovered ramos missed 1"
   })
 }
 

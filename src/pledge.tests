@@ -1,4 +1,4 @@
-import ./records { empty_records, Notice, Receipt }
+import ./records { Report, empty_records, Notice, Receipt }
 import ./village { Household }
 import ./words { Name }
 
@@ -25,7 +25,7 @@ test "a report uses a door exactly when any of its notices is new" (steps: Steps
   for step in steps {
     match step {
       :report(ids) => {
-        pledge = pledge.with_report(visit_by("ana", ids), saved)
+        pledge = pledge.with_report(:visit(visit_by("ana", ids)), saved)
         saved.add_report(visit_by("ana", ids))
         if ids.any(id => needed.has(id) or taken.all(earlier => earlier < id)) { doors -= 1 }
         for id in ids { taken.push(id) }

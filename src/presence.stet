@@ -3,7 +3,7 @@ import shared_state { SharedState, Table, Visitor }
 import tasks
 import ./people { Person, Role }
 import ./pledge { Pledge }
-import ./records { NoticeId, Records, Report }
+import ./records { Knock, NoticeId, Records }
 
 pub shared port Online = SharedState<Presence>
 
@@ -55,7 +55,8 @@ pub fn Presence.pledges(self) -> List<Pledge> {
 
 // A connection's hold on its session. However the connection ends, even in a panic, this is
 // dropped, and the person leaves.
-pub unique type Seat { pub readonly person: Person, session: Int } cleanup leave(person, session)
+pub unique type Seat { pub readonly person: Person, pub readonly session: Int }
+  cleanup leave(person, session)
 
 // A phone that lost its signal calls again before we notice, so a new session replaces an old one.
 pub fn join(person: Person, first_notice: NoticeId) -> Seat {
@@ -155,7 +156,7 @@ pub fn Seat.set_pledge(self, pledge: Pledge?) {
 }
 
 // Has a report count against this session's offer once it's saved, and against no later offer.
-pub fn Seat.note_report(self, report: Report, saved: Records) {
+pub fn Seat.note_report(self, report: Knock, saved: Records) {
   shared_state.change(Online, (presence, tx) => {
     pledge = presence.sessions.get(@person.name)?.pledge else return
     if presence.set_pledge(@person, @session, pledge.with_report(report, saved)) {

@@ -16,20 +16,22 @@ pub type Request =
   | got(NoticeId)
   | offer(doors: DoorCount, place: Name)
   | visited(household: Name, notices: List<NoticeId>)
+  | missed(household: Name, notices: List<NoticeId>)
 
 pub fn Request.is_allowed_for(self, role: Role) -> Bool {
   match self {
     :ping => true
     :publish(_, _) | :end(_) | :status(_) | :set_path(_, _) => role is :committee
     :got(_) => role is :household
-    :offer(_, _) | :visited(_, _) => role is :volunteer
+    :offer(_, _) | :visited(_, _) | :missed(_, _) => role is :volunteer
   }
 }
 
 pub fn Request.is_change(self) -> Bool {
   match self {
     :ping | :status(_) => false
-    :publish(_, _) | :end(_) | :set_path(_, _) | :got(_) | :offer(_, _) | :visited(_, _) => true
+    :publish(_, _) | :end(_) | :set_path(_, _) | :got(_) => true
+    :offer(_, _) | :visited(_, _) | :missed(_, _) => true
   }
 }
 
@@ -55,10 +57,9 @@ pub fn parse(line: [u8]) -> Request {
     ("OFFER", [doors, place]) => {
       :offer(DoorCount.of(parse_number(doors)) else fail Refusal.bad, parse_name(place))
     }
-    ("VISITED", [household, ids]) => {
-      :visited(parse_name(household), ids.split(',').list().map(id => parse_number(id)))
-    }
-    ("PING" | "END" | "STATUS" | "CLOSE" | "OPEN" | "GOT" | "OFFER" | "VISITED", _) =>
+    ("VISITED", [household, ids]) => :visited(parse_name(household), parse_numbers(ids))
+    ("MISSED", [household, ids]) => :missed(parse_name(household), parse_numbers(ids))
+    ("PING" | "END" | "STATUS" | "CLOSE" | "OPEN" | "GOT" | "OFFER" | "VISITED" | "MISSED", _) =>
       fail Refusal.bad
     else => fail Refusal.unknown
   }
@@ -72,6 +73,8 @@ fn parse_publish(arguments: Str) -> Request {
 
 fn parse_number(word: Str) -> Int { word.parse_digits(10) else fail Refusal.bad }
 
+fn parse_numbers(word: Str) -> List<Int> { word.split(',').list().map(id => parse_number(id)) }
+
 fn parse_name(word: Str) -> Name { Name.of(word) else fail Refusal.bad }
 
 expect parse("PUBLISH b,a,b  Go  now ") == :publish(Set.of([Name("a"), Name("b")]), "Go  now")
@@ -81,4 +84,6 @@ expect parse("OFFER 50 plaza") == :offer(50, "plaza")
 expect parse(each("OFFER 51 plaza", "OFFER -1 plaza", "OFFER 3", "OFFER plaza 3")) fails :bad
 expect parse("VISITED cruz 1,3") == :visited("cruz", [1, 3])
 expect parse(each("VISITED cruz", "VISITED cruz 1,", "VISITED cruz 1 3")) fails :bad
+expect parse("MISSED cruz 1,3") == :missed("cruz", [1, 3])
+expect parse(each("MISSED", "MISSED cruz", "MISSED cruz 1,", "MISSED cruz 1 3")) fails :bad
 expect parse(each("", "publish a Go", "GET / HTTP/1.1")) fails :unknown

@@ -4,7 +4,7 @@ import server/store
 import ./misses { Elapsed, Misses, Timing }
 import ./refusal { Refusal }
 import ./stopwatch { Reading }
-import ./village { Household, Village }
+import ./village { Household, PlaceId, Village }
 import ./words { Message, Name }
 
 pub const max_live_notices = 32
@@ -32,6 +32,9 @@ pub data Absence {
   timing: Timing,  // when the broker took it up
   serial: Serial,
 }
+
+// Either kind of report.
+pub type Knock = visit(Report) | absence(Absence)
 
 // The records' revision when an absence was taken up, and the session that sent it. Once one of a
 // volunteer's absences is saved, their later ones have higher serials, even after a restart.
@@ -399,6 +402,22 @@ pub fn Records.add_reading(edit self, reading: Reading) {
 
   if @last_reading is some(kept) and kept.elapsed > reading.elapsed { return }
   @last_reading = reading
+}
+
+// ## Knocks
+
+pub fn Knock.place(self) -> PlaceId {
+  match self {
+    :visit(report) => report.household.place
+    :absence(absence) => absence.household.place
+  }
+}
+
+pub fn Records.has_knock(self, knock: Knock) -> Bool {
+  match knock {
+    :visit(report) => @has_report(report)
+    :absence(absence) => @has_absence(absence)
+  }
 }
 
 // ## Paths

@@ -13,14 +13,18 @@ pub fn token_lines(names: [Str], role_code: Int) -> Text {
 
 pub fn with_server(scene: fn()) { with_server_on(demo_map, scene) }
 
+// Runs the scene with `--rest` at this many seconds.
+pub fn with_rest(seconds: Int, scene: fn()) { with_server_on(demo_map, scene, "--rest {seconds}") }
+
 // Two households with no phone, garcia and bautista, have namesakes in other roles.
-pub fn with_server_on(map: [u8], scene: fn()) {
+pub fn with_server_on(map: [u8], scene: fn(), more_flags: Str = "") {
   tokens = token_lines(["santos", "reyes", "cruz", "peña"], 0)
     + token_lines(["ana", "ben", "garcia"], 1)
     + token_lines(["kapitan", "kagawad", "bautista"], 2)
+  settings = "{flags} {more_flags}"
   scenarios.run(
     main.main,
-    settings: flags.words().list(),
+    settings: settings.words().list(),
     files: [("village.txt", map), ("tokens.txt", tokens.bytes)],
     scene,
   )

@@ -1,6 +1,6 @@
 // How things stand at one moment: the live notices, who has each of them, and who will take them to
 // the rest. The committee's listings and the volunteers' door lists are both read from it.
-import ./misses { Misses, Timing }
+import ./misses { Elapsed, Misses, Timing }
 import ./plan { Need, Offer, Plan }
 import ./records { Notice, NoticeId, Receipt }
 import ./village { Household, HouseholdId, PlaceId, Village }
@@ -119,6 +119,25 @@ pub fn Board.next(self, take facts: Facts) -> Board {
   }
 
   Board { notices: facts.notices, contacts: facts.contacts, timing: facts.timing, plan }
+}
+
+// Returns when the next rest ends. Until then, time alone changes nothing on the board.
+pub fn Board.next_rest_end(self) -> Elapsed? {
+  claim every contact in @contacts {
+    every _, misses in contact.misses {
+      if misses.is_resting(@timing) { result is some(end) and end <= misses.latest + @timing.rest }
+    }
+  }
+
+  var next: Elapsed? = none
+  for contact in @contacts {
+    for _, misses in contact.misses {
+      end = misses.latest + @timing.rest
+      if misses.is_resting(@timing) { next = min(end, next else end) }
+    }
+  }
+
+  next
 }
 
 // ## Terms for claims, which share nothing with the code that they judge

@@ -6,6 +6,7 @@ import tasks
 import server/saved_state
 import ./board { Board, Contact, Facts }
 import ./closures
+import ./misses { Elapsed }
 import ./presence { Online }
 import ./records { database, Records }
 import ./stopwatch
@@ -13,14 +14,15 @@ import ./village { Village }
 
 pub shared port Latest = SharedState<Edition>
 
-// A board, and the version of the facts that it was made from.
-pub data Edition { version: Version, board: Frozen<Board> }
+// A board, and the version of the facts that it was made from. It expires when a rest ends.
+pub data Edition { version: Version, board: Frozen<Board>, expires: Elapsed? = none }
 
-// This differs after any change to what's saved, to who is connected or to what's closed.
-pub data Version { records: Int, presence: Int, closures: Int }
+// This differs after any change to what's saved, to who is connected or to what's closed, and once
+// the last board has expired.
+pub data Version { records: Int, presence: Int, closures: Int, expiries: Int }
 
 pub fn new(village: Frozen<Village>) -> SharedState<Edition> {
-  before_any = Version { records: -1, presence: -1, closures: -1 }
+  before_any = Version { records: -1, presence: -1, closures: -1, expiries: 0 }
   shared_state.new(Edition {
     version: before_any,
     board: Frozen.of(Board(village, stopwatch.timing())),
@@ -28,11 +30,17 @@ pub fn new(village: Frozen<Village>) -> SharedState<Edition> {
 }
 
 pub fn version() -> Version {
+  edition = last_made()
   Version {
     records: database.state().revision,
     presence: shared_state.read(Online, online => online.revision),
     closures: closures.revision(),
+    expiries: edition.version.expiries + Int(edition.time_left() <= 0s),
   }
+}
+
+fn Edition.time_left(self) -> Duration {
+  if @expires is some(time) { time - stopwatch.timing().now } else { forever }
 }
 
 // ## Reading
@@ -70,7 +78,7 @@ fn last_made() -> Edition { shared_state.read(Latest, edition => copy edition) }
 
 // Runs until it's canceled.
 pub fn keep_up_to_date() {
-  while presence.facts_changed.wait_until(() => last_made().version != version()) {
+  while wait_for_change() {
     release(make_edition() else return)
 
     // Rest for as long as the board's followers take to read it. In a busy hour they then leave
@@ -81,13 +89,28 @@ pub fn keep_up_to_date() {
   }
 }
 
+// Returns false if the task is canceled.
+fn wait_for_change() -> Bool {
+  loop {
+    timeout = max(last_made().time_left(), 0s)
+    if presence.facts_changed.wait_until(timeout, () => last_made().version != version()) {
+      return true
+    }
+
+    if tasks.is_canceled() { return false }
+  }
+}
+
 fn make_edition() -> Edition? {
   previous = last_made().board
 
   // There's no wait between these two, so the version is that of the facts.
   now = version()
   facts = gather_facts(previous.village())
-  Edition { version: now, board: try cores.compute(() => Frozen.of(previous.next(facts))) }
+  cores.compute(() => {
+    board = Frozen.of(previous.next(facts))
+    Edition { version: now, expires: board.next_rest_end(), board }
+  })
 }
 
 fn release(edition: Edition) {

@@ -140,6 +140,23 @@ test "a PING or a STATUS doesn't hold back the news in a busy hour" {
   })
 }
 
+test "a rest that ends while a board is being made calls for another" {
+  with_notice(_ => {
+    ana = presence.join(volunteer_named("ana"), 2)
+    var follower = Follower(ana.person)
+    ask(ana, "OFFER 5 landing")
+    release(begin_board())
+    follower.ask(ana, "MISSED cruz 1")
+    during_rest = begin_board()
+    _ = tasks.sleep(20s)
+    release(during_rest)
+    expect follower.hear().has("DOORS 2") and wait_for_change()
+
+    release(begin_board())
+    expect follower.hear().has("DOORS 3") and last_made().version == version()
+  })
+}
+
 type Bridge = bamboo | steel
 type Doors = Int where 0 <= it <= 3
 

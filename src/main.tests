@@ -2,8 +2,8 @@
 import fake_net
 import tasks
 import server/scenarios {
-  checkpoint, close, DiskFault, count_writes_containing, power_loss, run_command, send_sigterm,
-  set_disk_fault, start, wait, write_bytes, write_file,
+  Checkpoint, checkpoint, close, DiskFault, count_writes_containing, power_loss, run_command,
+  send_sigterm, set_disk_fault, start, wait, write_bytes, write_file,
 }
 import ./scenes {
   demo_map, exchange, flags, hello, receive, reply_to, restart, send, sign_in, status, token_lines,
@@ -826,6 +826,61 @@ test "a missed door leaves the list, and the next route starts from there" {
     expect miss_cruz() == ["OK"] + list_without_cruz
     expect receive("kapitan") == ["UNCOVERED 1 2 cruz ramos"]
     expect send("kapitan", "STATUS 1") == ["OK 4"] + listing_after_miss
+  })
+}
+
+const list_with_cruz: List<Text> = [
+  "DOORS 3",
+  "DOOR cruz 1 landing 0",
+  "DOOR bautista 1 landing 0",
+  "DOOR peña 1 fishpond 250 river-walk",
+]
+
+// Waits until this long after the checkpoint.
+fn wait_until(time: Duration, since: Checkpoint) {
+  wait(time - Duration.from_ms(checkpoint().at - since.at))
+}
+
+test "a door comes back as its rest ends, with no request, even if the disk is full" {
+  fault = each(DiskFault.ok, DiskFault.full)
+  with_rest(20, () => {
+    warn_riverside()
+    _ = send("ana", "OFFER 5 school")
+    miss = checkpoint()
+    _ = send("ana", "MISSED cruz 1") + receive("kapitan")
+    set_disk_fault(fault, optional: true)
+    wait_until(19_750ms, miss)
+    expect receive("ana") == []
+    expect receive("ana") == list_with_cruz
+    expect receive("kapitan") == ["UNCOVERED 1 1 ramos"]
+    expect status(1)[0] == "assigned cruz ana missed 1"
+  })
+}
+
+test "a rest lasts 30 minutes by default" {
+  with_server(() => {
+    _ = miss_cruz()
+    close("ana")
+    wait(30m - 5s)
+    sign_in(["ana"])
+    expect send("ana", "OFFER 5 landing") == ["OK"] + list_without_cruz
+    wait(5s)
+    expect receive("ana") == list_with_cruz
+  })
+}
+
+test "untried doors go first, and a door that's missed twice isn't handed out again" {
+  after_missing_cruz(() => {
+    wait(20s)
+    expect receive("ana") == list_with_cruz
+    expect send("ana", "OFFER 2 landing") == ["OK"] + list_without_cruz
+    expect status(1) == listing_after_miss
+
+    expect send("ana", "OFFER 5 landing") == ["OK"] + list_with_cruz
+    expect send("ana", "MISSED cruz 1") == ["OK"] + list_without_cruz
+    expect status(1)[0] == "uncovered cruz missed 2"
+    wait(40s)
+    expect receive("ana") == []
   })
 }
 

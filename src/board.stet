@@ -244,6 +244,28 @@ pub fn Board.uncovered(self, id: NoticeId) -> List<HouseholdId> {
   @listings(id).filter(listing => listing.standing is :uncovered).map(listing => listing.household)
 }
 
+pub fn Board.unanswered(self, id: NoticeId) -> List<HouseholdId> {
+  require @notices.has(id)
+
+  // It has exactly the households that lack this notice and have a miss for it, in the map's order.
+  claim every household in result { household < @contacts.size }
+  claim every household in 0..@contacts.size {
+    result.has(household) == (@lacks(household, id) and @times_missed(household, id) > 0)
+  }
+
+  claim every next in 1..result.size { result[next - 1] < result[next] }
+
+  notice = @notices[id]
+  var households = List<HouseholdId>()
+  for household, home in @village().households {
+    if @contacts[household].misses_to_show(id) > 0 and notice.addresses(home) {
+      households.push(household)
+    }
+  }
+
+  households
+}
+
 fn Board.standing(self, id: NoticeId, household: HouseholdId) -> Standing {
   require household < @contacts.size
 

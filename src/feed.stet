@@ -10,6 +10,7 @@ pub type Feed {
   closed: Set<Text> = Set(),
   errands: List<Errand>? = none,
   uncovered: Map<NoticeId, List<HouseholdId>> = Map(),
+  unanswered: Map<NoticeId, List<HouseholdId>> = Map(),
 }
 
 pub fn Feed.new() -> Feed { Feed {} }
@@ -19,7 +20,7 @@ pub fn Feed.new() -> Feed { Feed {} }
 pub fn Feed.tell_board(edit self, board: Board, person: Person, now: MonotonicTime) -> Text {
   var lines = @tell_notices(board.notices, now) + @tell_paths(board.plan.terrain.closed)
   if person.role is :committee {
-    lines.add(@tell_uncovered(board))
+    lines.add(@tell_unreached(board))
   } else {
     lines.add(@tell_errands(board.village(), board.errands(person.name)))
   }
@@ -57,19 +58,33 @@ fn Feed.tell_paths(edit self, closed: Set<Text>) -> Text {
   lines
 }
 
-fn Feed.tell_uncovered(edit self, board: Board) -> Text {
+fn Feed.tell_unreached(edit self, board: Board) -> Text {
   var lines = ""
   @uncovered.retain((id, _) => board.notices.has(id))
+  @unanswered.retain((id, _) => board.notices.has(id))
   for id, _ in board.notices {
-    households = board.uncovered(id)
-    if @uncovered.get(id) == households { continue }
-    lines.add("UNCOVERED {id} {households.size}")
-    for household in households { lines.add(" {board.village().households[household].name}") }
-    lines.add("\n")
-    @uncovered[id] = households
+    uncovered = board.uncovered(id)
+    if @uncovered.get(id) != uncovered {
+      lines.add(roll_call("UNCOVERED", id, board.village(), uncovered))
+      @uncovered[id] = uncovered
+    }
+
+    // Unlike UNCOVERED, this isn't sent until it has a name.
+    unanswered = board.unanswered(id)
+    if @unanswered.get_or_insert(id, []) != unanswered {
+      lines.add(roll_call("UNANSWERED", id, board.village(), unanswered))
+      @unanswered[id] = unanswered
+    }
   }
 
   lines
+}
+
+fn roll_call(verb: Str, id: NoticeId, village: Village, households: [HouseholdId]) -> Text {
+  var line = "{verb} {id} {households.size}"
+  for household in households { line.add(" {village.households[household].name}") }
+  line.add("\n")
+  line
 }
 
 fn Feed.tell_errands(edit self, village: Village, take errands: List<Errand>) -> Text {

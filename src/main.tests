@@ -824,7 +824,7 @@ const listing_after_miss: List<Text> = [
 test "a missed door leaves the list, and the next route starts from there" {
   with_rest(20, () => {
     expect miss_cruz() == ["OK"] + list_without_cruz
-    expect receive("kapitan") == ["UNCOVERED 1 2 cruz ramos"]
+    expect receive("kapitan") == ["UNCOVERED 1 2 cruz ramos", "UNANSWERED 1 1 cruz"]
     expect send("kapitan", "STATUS 1") == ["OK 4"] + listing_after_miss
   })
 }
@@ -920,7 +920,7 @@ test "a new notice brings a missed door back at once, and the older one keeps it
 test "a phone or a visit can reach a household during its rest" {
   after_missing_cruz(() => {
     expect hello("cruz") == ["NOTICE 1 riverside Go"] and send("cruz", "GOT 1") == ["OK"]
-    expect receive("kapitan") == ["UNCOVERED 1 1 ramos"]
+    expect receive("kapitan") == ["UNCOVERED 1 1 ramos", "UNANSWERED 1 0"]
     expect reply_to("ana", "MISSED bautista 1") == "OK"
     expect send("ana", "VISITED bautista 1") == ["OK"]
     expect status(1)
@@ -942,8 +942,9 @@ test "a miss while a phone has yet to confirm shows once that phone drops" {
   with_rest(20, () => {
     sign_in(["cruz"])
     _ = miss_cruz()
-    expect status(1)[0] == "sent cruz unconfirmed"
+    expect send("kapitan", "STATUS 1").first_items(2) == ["OK 4", "sent cruz unconfirmed"]
     close("cruz")
+    expect receive("kapitan") == ["UNCOVERED 1 2 cruz ramos", "UNANSWERED 1 1 cruz"]
     expect status(1) == listing_after_miss
   })
 }
@@ -993,6 +994,26 @@ test "the committee is told who is uncovered, as connections and paths change" {
     expect receive("kapitan").last() == "UNCOVERED 1 0"
     close("ana")
     expect receive("kapitan") == ["UNCOVERED 1 3 cruz bautista peña"]
+  })
+}
+
+test "the committee is told who hasn't answered, by notice and in the order of the map" {
+  with_server(() => {
+    warn_riverside()
+    _ = send("kapitan", "PUBLISH poblacion Go\nPUBLISH riverside Now")
+    expect reply_to("ana", "MISSED peña 3,1") == "OK"
+    expect receive("kapitan") == ["UNANSWERED 1 1 peña", "UNANSWERED 3 1 peña"]
+    expect reply_to("ana", "MISSED cruz 1") == "OK"
+    expect receive("kapitan") == ["UNANSWERED 1 2 cruz peña"]
+    expect hello("kagawad").last_items(5) == [
+      "UNCOVERED 1 4 cruz bautista peña ramos",
+      "UNANSWERED 1 2 cruz peña",
+      "UNCOVERED 2 3 santos reyes garcia",
+      "UNCOVERED 3 4 cruz bautista peña ramos",
+      "UNANSWERED 3 1 peña",
+    ]
+    expect send("kapitan", "END 1") == ["OK", "ENDED 1"]
+    expect not receive("ben").any(line => line.starts_with("UNANSWERED"))
   })
 }
 

@@ -16,9 +16,14 @@ import ./village { Household, PlaceId, Village }
 
 // Returns the reply. A request that's saved gets its reply only once it's on disk.
 pub fn run(village: Village, seat: Seat, request: Request) -> Text {
-  // Only the committee publishes or ends a notice, closes or opens a path, or sees the listings.
+  // Only the committee publishes or ends a notice, closes or opens a path, wipes misses, or sees
+  // the listings.
   claim if seat.person.role is not :committee {
-    publish never called and end never called and set_path never called and status never called
+    publish never called
+      and end never called
+      and set_path never called
+      and retry never called
+      and status never called
   }
 
   // Nor can anyone else get there by another command.
@@ -26,6 +31,7 @@ pub fn run(village: Village, seat: Seat, request: Request) -> Text {
     Records.publish never called
       and Records.end_notice never called
       and Records.set_path never called
+      and Records.wipe_misses never called
       and closures.begin_turn never called
       and Board.listings never called
   }
@@ -50,7 +56,12 @@ pub fn run(village: Village, seat: Seat, request: Request) -> Text {
 
   // These are answered OK only once the store has said that they're on disk.
   claim if succeeds
-      and request is :publish(_, _) | :end(_) | :set_path(_, _) | :visited(_, _) | :missed(_, _) {
+      and request is :publish(_, _)
+        | :end(_)
+        | :set_path(_, _)
+        | :retry(_)
+        | :visited(_, _)
+        | :missed(_, _) {
     saved_state.Database.change returned _
   }
 
@@ -70,6 +81,7 @@ pub fn run(village: Village, seat: Seat, request: Request) -> Text {
     :publish(neighborhoods, message) => publish(village, Notice { neighborhoods, message })
     :end(id) => end(id)
     :set_path(name, is_open) => set_path(village, name, is_open)
+    :retry(name) => retry(village.household(name) else fail Refusal.no_household)
     :status(id) => status(id)
     :got(id) => confirm(seat.person.home(village), id)
     :offer(doors, place) => offer(seat, village.place_id(place) else fail Refusal.no_place, doors)
@@ -105,6 +117,11 @@ fn set_path(village: Village, name: Str, is_open: Bool) -> Text {
   if not turn.wait() { fail Refusal.down }
   save(records => records.set_path(name, is_open))
   if is_open { turn.open_path() }
+  "OK"
+}
+
+fn retry(household: Household) -> Text {
+  save(records => records.wipe_misses(household.name))
   "OK"
 }
 

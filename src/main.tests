@@ -190,6 +190,7 @@ test "each role can use only its own commands" {
       ("STATUS 1", "kapitan"),
       ("CLOSE river-walk", "kapitan"),
       ("OPEN river-walk", "kapitan"),
+      ("RETRY cruz", "kapitan"),
       ("GOT 1", "cruz"),
       ("OFFER 1 plaza", "ana"),
       ("VISITED cruz 1", "ana"),
@@ -869,7 +870,7 @@ test "a rest lasts 30 minutes by default" {
   })
 }
 
-test "untried doors go first, and a door that's missed twice isn't handed out again" {
+test "untried doors go first, and a door that's missed twice waits for a RETRY" {
   after_missing_cruz(() => {
     wait(20s)
     expect receive("ana") == list_with_cruz
@@ -881,6 +882,9 @@ test "untried doors go first, and a door that's missed twice isn't handed out ag
     expect status(1)[0] == "uncovered cruz missed 2"
     wait(40s)
     expect receive("ana") == []
+
+    expect send("kapitan", "RETRY cruz") == ["OK", "UNCOVERED 1 1 ramos", "UNANSWERED 1 0"]
+    expect receive("ana") == list_with_cruz and status(1)[0] == "assigned cruz ana"
   })
 }
 
@@ -965,6 +969,30 @@ test "a miss is refused as a visit is, and can withdraw an offer as one does" {
   })
 }
 
+test "a RETRY ends one household's rests for all notices, and its next miss is a first" {
+  after_missing_cruz(() => {
+    expect reply_to("kapitan", "PUBLISH riverside Now") == "OK 2"
+    _ = send("ana", "OFFER 3 landing\nMISSED cruz 2\nMISSED bautista 1,2")
+    expect reply_to("kapitan", "RETRY cruz") == "OK"
+    expect receive("ana") == ["DOORS 1", "DOOR cruz 1,2 landing 0"]
+    expect status(2).first_items(2) == ["assigned cruz ana", "uncovered bautista missed 1"]
+
+    expect send("ana", "MISSED cruz 1,2") == ["OK", "DOORS 0"]
+    expect status(1)[0] == "uncovered cruz missed 1"
+  })
+}
+
+test "a RETRY needs a household on the map and a disk that works, but no misses" {
+  after_missing_cruz(() => {
+    expect send("ana", "RETRY cruz") == ["ERR forbidden"]
+    expect send("kapitan", "RETRY nope\nRETRY santos") == ["ERR no_household", "OK"]
+    set_disk_fault(:full)
+    expect send("kapitan", "RETRY cruz") == ["ERR down"]
+    expect send("kapitan", "RETRY santos") == ["ERR down"]
+    expect status(1) == listing_after_miss
+  })
+}
+
 // ## What the committee sees
 
 test "the committee is told who is uncovered, as connections and paths change" {
@@ -1040,6 +1068,49 @@ test "when volunteers offer, leave and report at once, each door ends up in one 
     listings = status(1)
     expect listings[0] == "visited cruz ana" or listings[0] == "visited cruz ben"
     expect listings[1..] == ["uncovered bautista", "assigned peña ben", "uncovered ramos"]
+  })
+}
+
+test "when volunteers miss one door at once, it has one miss, and each has used a door" {
+  with_server(() => {
+    warn_riverside()
+    names = ["ana", "ben"]
+    for name in names { _ = send(name, "OFFER 1 plaza") }
+    simulate(only: [], () => {
+      _ = tasks.map(names, name => send(name, "MISSED cruz 1"))
+      wait(1s)
+    })
+
+    expect status(1)
+      == ["uncovered cruz missed 1", "uncovered bautista", "uncovered peña", "uncovered ramos"]
+  })
+}
+
+test "a resent miss that a RETRY overtakes counts, and uses a door" {
+  after_missing_cruz(() => {
+    _ = send("ana", "OFFER 1 landing")
+    set_disk_fault(:slow(2s))
+    expect send("kapitan", "RETRY cruz").all(line => line != "OK")
+    expect send("ana", "MISSED cruz 1") == []
+    wait(10s)
+    expect receive("ana") == ["OK", "DOORS 0"]
+    expect status(1).first_items(2) == ["uncovered cruz missed 1", "uncovered bautista"]
+  })
+}
+
+test "a replaced connection's miss uses no door of the newer one, even if that resends it" {
+  with_server(() => {
+    warn_riverside()
+    set_disk_fault(:slow(2s))
+    expect send("ana", "MISSED cruz 1") == []
+    _ = send("new", "HELLO {token_of("ana")}")
+    _ = send("new", "OFFER 1 fishpond")
+    expect send("new", "MISSED cruz 1") == []
+
+    wait(10s)
+    expect receive("new") == ["OK"]
+    expect status(1).first_items(3)
+      == ["uncovered cruz missed 1", "uncovered bautista", "assigned peña ana"]
   })
 }
 

@@ -13,6 +13,7 @@ pub type Request =
   | end(NoticeId)
   | status(NoticeId)
   | set_path(name: Name, is_open: Bool)
+  | retry(household: Name)
   | got(NoticeId)
   | offer(doors: DoorCount, place: Name)
   | visited(household: Name, notices: List<NoticeId>)
@@ -21,7 +22,7 @@ pub type Request =
 pub fn Request.is_allowed_for(self, role: Role) -> Bool {
   match self {
     :ping => true
-    :publish(_, _) | :end(_) | :status(_) | :set_path(_, _) => role is :committee
+    :publish(_, _) | :end(_) | :status(_) | :set_path(_, _) | :retry(_) => role is :committee
     :got(_) => role is :household
     :offer(_, _) | :visited(_, _) | :missed(_, _) => role is :volunteer
   }
@@ -30,7 +31,7 @@ pub fn Request.is_allowed_for(self, role: Role) -> Bool {
 pub fn Request.is_change(self) -> Bool {
   match self {
     :ping | :status(_) => false
-    :publish(_, _) | :end(_) | :set_path(_, _) | :got(_) => true
+    :publish(_, _) | :end(_) | :set_path(_, _) | :retry(_) | :got(_) => true
     :offer(_, _) | :visited(_, _) | :missed(_, _) => true
   }
 }
@@ -53,14 +54,15 @@ pub fn parse(line: [u8]) -> Request {
     ("STATUS", [id]) => :status(parse_number(id))
     ("CLOSE", [path]) => :set_path(parse_name(path), false)
     ("OPEN", [path]) => :set_path(parse_name(path), true)
+    ("RETRY", [household]) => :retry(parse_name(household))
     ("GOT", [id]) => :got(parse_number(id))
     ("OFFER", [doors, place]) => {
       :offer(DoorCount.of(parse_number(doors)) else fail Refusal.bad, parse_name(place))
     }
     ("VISITED", [household, ids]) => :visited(parse_name(household), parse_numbers(ids))
     ("MISSED", [household, ids]) => :missed(parse_name(household), parse_numbers(ids))
-    ("PING" | "END" | "STATUS" | "CLOSE" | "OPEN" | "GOT" | "OFFER" | "VISITED" | "MISSED", _) =>
-      fail Refusal.bad
+    ("PING" | "END" | "STATUS" | "CLOSE" | "OPEN" | "RETRY", _) => fail Refusal.bad
+    ("GOT" | "OFFER" | "VISITED" | "MISSED", _) => fail Refusal.bad
     else => fail Refusal.unknown
   }
 }
@@ -86,4 +88,5 @@ expect parse("VISITED cruz 1,3") == :visited("cruz", [1, 3])
 expect parse(each("VISITED cruz", "VISITED cruz 1,", "VISITED cruz 1 3")) fails :bad
 expect parse("MISSED cruz 1,3") == :missed("cruz", [1, 3])
 expect parse(each("MISSED", "MISSED cruz", "MISSED cruz 1,", "MISSED cruz 1 3")) fails :bad
+expect parse(each("RETRY", "RETRY cruz 1", "RETRY cruz,ramos")) fails :bad
 expect parse(each("", "publish a Go", "GET / HTTP/1.1")) fails :unknown

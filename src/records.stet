@@ -387,6 +387,13 @@ fn Records.count_misses(edit self, absence: Absence) -> Bool {
   has_missed
 }
 
+// This ends the household's rests too.
+pub fn Records.wipe_misses(edit self, household: Str) {
+  claim @misses.row(household) is none and @misses.differs_only_at(old @misses, household)
+
+  @misses.remove(household)
+}
+
 fn Records.remove_misses(edit self, id: NoticeId) {
   for household in @misses.all().keys() {
     var kept = @misses_of(household)

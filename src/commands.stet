@@ -1,6 +1,4 @@
 // Carries out the requests of people who have signed in.
-import error
-import server/rules
 import server/saved_state
 import ./board { Board, Listing }
 import ./closures { Turn }
@@ -11,6 +9,7 @@ import ./presence { Seat }
 import ./protocol { Request }
 import ./records { Absence, database, Notice, NoticeId, Receipt, Records, Report, Serial }
 import ./refusal { Refusal }
+import ./saving { save }
 import ./stopwatch
 import ./village { Household, PlaceId, Village }
 
@@ -207,21 +206,3 @@ fn reply_to_report(seat: Seat) -> Text {
 }
 
 fn fresh_board() -> Frozen<Board> { latest.fresh_board() else fail Refusal.down }
-
-// Runs `apply` on a draft of the records, and waits until its edits are on disk.
-fn save<T: Copy + Owned>(apply: pure fn(edit Records) -> T fails Refusal uses nothing) -> T {
-  notice_changes = database.state().notice_changes()
-  _announcement = Announcement { notice_changes }
-  database.change(rules.no_caller(), (records, _) => apply(edit records)) catch error.Error(e) {
-    Log.line("can't save a change: {e}")
-    fail Refusal.down
-  }
-}
-
-// A change that fails may still have been saved, so the news goes out however it ends.
-unique type Announcement { notice_changes: Int } cleanup announce(notice_changes)
-
-fn announce(earlier_notice_changes: Int) {
-  if database.state().notice_changes() != earlier_notice_changes { presence.wake_households() }
-  presence.facts_changed.wake_all()
-}

@@ -15,6 +15,7 @@ import ./latest { Latest }
 import ./people { People }
 import ./presence { Online }
 import ./records { database }
+import ./saving
 import ./stopwatch { Stopwatch }
 import ./talk
 import ./village { Village }
@@ -41,7 +42,9 @@ fn run_listener(address: net.Address, map: Village, members: People) {
     port => Console.line("listening on {address.line_with_port(port)}"),
     connection => talk.handle_connection(edit connection, map, members),
     talk.send_goodbye,
-    background: latest.keep_up_to_date,
+    background: () => {
+      _ = tasks.all(latest.keep_up_to_date, saving.follow_the_clock)
+    },
   )
   if not has_listened { tasks.quit(1) }
 }

@@ -2,7 +2,7 @@
 import fake_net
 import tasks
 import server/scenarios {
-  Checkpoint, checkpoint, close, DiskFault, count_writes_containing, power_loss, run_command,
+  checkpoint, close, DiskFault, count_writes_containing, move_clock, power_loss, run_command,
   send_sigterm, set_disk_fault, start, wait, write_bytes, write_file,
 }
 import ./scenes {
@@ -837,17 +837,14 @@ const list_with_cruz: List<Text> = [
   "DOOR peña 1 fishpond 250 river-walk",
 ]
 
-// Waits until this long after the checkpoint.
-fn wait_until(time: Duration, since: Checkpoint) {
-  wait(time - Duration.from_ms(checkpoint().at - since.at))
-}
+fn wait_until(time: Duration, since: MonotonicTime) { wait(since + time - Clock.monotonic()) }
 
 test "a door comes back as its rest ends, with no request, even if the disk is full" {
   fault = each(DiskFault.ok, DiskFault.full)
   with_rest(20, () => {
     warn_riverside()
     _ = send("ana", "OFFER 5 school")
-    miss = checkpoint()
+    miss = Clock.monotonic()
     _ = send("ana", "MISSED cruz 1") + receive("kapitan")
     set_disk_fault(fault, optional: true)
     wait_until(19_750ms, miss)
@@ -990,6 +987,93 @@ test "a RETRY needs a household on the map and a disk that works, but no misses"
     expect send("kapitan", "RETRY cruz") == ["ERR down"]
     expect send("kapitan", "RETRY santos") == ["ERR down"]
     expect status(1) == listing_after_miss
+  })
+}
+
+// ## Rests, restarts and the clock
+
+// Cuts the power for this long.
+fn go_down_for(time: Duration, clock_step: Duration = 0s) {
+  power_loss()
+  move_clock(clock_step)
+  wait(time)
+  start([])
+}
+
+// Ana signs in, and is sent to Cruz between these two lengths of time.
+fn expect_cruz_back(earliest: Duration, latest: Duration, since: MonotonicTime) {
+  sign_in(["ana"])
+  expect send("ana", "OFFER 5 landing") == ["OK"] + list_without_cruz
+  wait_until(earliest - 200ms, since)
+  expect receive("ana") == []
+  wait_until(latest - 200ms, since)
+  expect receive("ana") == list_with_cruz
+}
+
+// Runs the scene after Ana has missed Cruz, and passes it the time from just before that.
+fn timed_from_miss(scene: fn(MonotonicTime)) {
+  with_rest(20, () => {
+    warn_riverside()
+    wait(30s)
+    miss = Clock.monotonic()
+    expect reply_to("ana", "MISSED cruz 1") == "OK"
+    close("ana")
+    scene(miss)
+  })
+}
+
+test "a miss survives a power failure, and its rest runs on meanwhile" {
+  timed_from_miss(miss => {
+    close("kapitan")
+    go_down_for(10s)
+    expect hello("kapitan")[1..]
+      == ["UNCOVERED 1 4 cruz bautista peña ramos", "UNANSWERED 1 1 cruz"]
+    sign_in(["ana"])
+    expect send("ana", "OFFER 5 school").map(line => line.words().list().first_items(2).join(" "))
+      == ["OK", "DOORS 2", "DOOR bautista", "DOOR peña"]
+    expect send("ana", "MISSED cruz 1") == ["OK"]  // It's still a repeat, so she hasn't moved.
+
+    wait_until(19_750ms, miss)
+    expect receive("ana") == []
+    expect receive("ana").first_items(2)
+      == ["DOORS 3", "DOOR cruz 1 landing 320 school-road bamboo-bridge"]
+  })
+}
+
+test "a rest can end while the server is down" {
+  timed_from_miss(_ => {
+    go_down_for(20s)
+    sign_in(["ana"])
+    expect send("ana", "OFFER 5 landing") == ["OK"] + list_with_cruz
+  })
+}
+
+test "setting the clock while the server runs doesn't change a rest, even after a restart" {
+  step = each(-1h, -5s, 1h)
+  is_restarted = each(false, true)
+  timed_from_miss(miss => {
+    move_clock(step)
+    wait(2s)
+    if is_restarted { go_down_for(5s) }
+    expect_cruz_back(19_900ms, 20_500ms, miss)
+  })
+}
+
+test "if the clock is set back while the server is down, one whole rest remains at most" {
+  timed_from_miss(_ => {
+    go_down_for(5s, clock_step: -1h)
+    back = Clock.monotonic()
+    wait(5s)
+    go_down_for(5s)  // This doesn't begin it again.
+    expect_cruz_back(19s, 20_500ms, back)
+  })
+}
+
+test "a rest ends even if the clock is set back and the disk is full" {
+  timed_from_miss(miss => {
+    set_disk_fault(:full)
+    move_clock(-1h)
+    expect_cruz_back(19_900ms, 20_500ms, miss)
   })
 }
 
@@ -1304,6 +1388,22 @@ test "whatever fails, a notice that was confirmed as ended, or a path as open, s
 
     // A notice that's still live still has its receipts.
     expect send("kagawad", "STATUS 1").has("visited cruz ana") == seen.has("NOTICE 1 riverside Go")
+  })
+}
+
+test "whatever fails, a miss or a retry that got OK is kept" {
+  set_time_limit(120s)
+  (name, request, evidence) = each(
+    ("ana", "MISSED peña 1", "uncovered peña missed 1"),
+    ("kapitan", "RETRY cruz", "uncovered cruz"),
+  )
+  with_server(() => {
+    _ = miss_cruz()
+    reply = simulate(() => reply_to(name, request))
+
+    restart([])
+    seen = hello("kagawad") + send("kagawad", "STATUS 1")
+    expect seen.has("OK 4") and (seen.has(evidence) or not reply.starts_with("OK"))
   })
 }
 

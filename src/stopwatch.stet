@@ -22,6 +22,11 @@ fn Reading.resumed_at(self, date: Moment) -> Elapsed {
   @elapsed + max(date - @date, 0s)
 }
 
+// Returns true if the machine's clock was set by more than a second between the two.
+pub fn Reading.is_out_of_step_with(self, earlier: Reading) -> Bool {
+  ((@date - earlier.date) - (@elapsed - earlier.elapsed)).abs() > 1s
+}
+
 fn Watch.timing_at(self, time: MonotonicTime) -> Timing {
   Timing { now: @elapsed_at_start + (time - @started), rest: @rest }
 }

@@ -14,6 +14,12 @@ const slow_save_time = 4s
 // The store takes a moment to give up on a bad disk, and to notice that it works again.
 const recovery_time = 200ms
 
+// The model counts time in lulls, since a whole day's other steps take under a minute. A rest
+// outlasts one lull and all of those, and is over by the end of the second.
+const lull = 92s
+const rest_seconds = 180
+const lulls_in_rest = 2
+
 // What one connection has been told.
 data View {
   connection: Text,
@@ -24,7 +30,10 @@ data View {
 // `place` is empty without an offer. `doors` has the words of each DOOR line in the latest list.
 data Walker { place: Text = "", room: Int = 0, is_lost: Bool = false, doors: List<List<Text>> = [] }
 
-data Report { household: Text, notices: List<Int> }
+data Report { household: Text, notices: List<Int>, is_miss: Bool = false }
+
+// One notice that a volunteer reported missing at a household, and how many lulls came before.
+data Call { volunteer: Text, household: Text, notice: Int, lulls: Int }
 
 data Model {
   town: Town,
@@ -34,12 +43,16 @@ data Model {
   saved_closed: Set<Text> = Set(),          // the paths that would be closed after a restart
   reached: Map<(Int, Text), Text> = Map(),  // the listing of a household that has a notice for good
   knocks: List<(Text, Report)> = [],        // every report that's been saved, and who made it
+  calls: List<Call> = [],                   // all that have been saved
+  misses: List<Call> = [],                  // those that counted, and haven't been wiped
+  lulls: Int = 0,
   sign_ins: Int = 0,
   views: Map<Text, View> = Map(),
   phones: Map<Text, Int> = Map(),  // how many notices came before each connected
   walkers: Map<Text, Walker> = Map(),
   uncovered: Map<Text, List<Text>> = Map(),  // what the committee was last told of each notice
-  old_reports: List<Report> = [],            // of every door that has been on a list
+  unanswered: Map<Text, List<Text>> = Map(),
+  old_reports: List<Report> = [],  // of every door that has been on a list
 }
 
 // ## Talking
@@ -69,6 +82,11 @@ fn Model.talk(edit self, name: Str, text: Str) -> List<Text> {
         expect number(words[2]) == words.size - 3
         @uncovered[words[1]] = copy words[3..]
       }
+      "UNANSWERED" => {
+        expect number(words[2]) == words.size - 3
+        expect (@unanswered.get(words[1]) else []) != words[3..]
+        @unanswered[words[1]] = copy words[3..]
+      }
       else => replies.push(line)
     }
   }
@@ -88,7 +106,10 @@ fn Model.sign_in(edit self, name: Str, role: Str) {
   match role {
     "household" => @phones[name] = @published
     "volunteer" => @walkers[name] = Walker {}
-    else => @uncovered.clear()
+    else => {
+      @uncovered.clear()
+      @unanswered.clear()
+    }
   }
 
   @ask(name, "HELLO {token_of(name)}", "OK {role} {name}")
@@ -142,6 +163,37 @@ fn Model.step(edit self, edit rng: random.Rng) {
     38 => @set_path_at_once(path, edit rng)
     39..=41 => @report_again(volunteer, edit rng)
     else => @cut_power()
+  }
+}
+
+// These are mixed with the other steps on a day when many are away from home.
+fn Model.step_with_misses(edit self, edit rng: random.Rng) {
+  volunteer = ["ana", "ben", "garcia"][rng.below(3)]
+  household = @town.homes[rng.below(@town.homes.size)].name
+  door = rng.choice(@walkers.get(volunteer)?.doors else []).map(words => report_of(words))
+  match rng.below(20) {
+    0..=3 => @offer(volunteer, edit rng)
+    4..=8 => if door is some(report) { @report(volunteer, Report { ..report, is_miss: true }) }
+    9 => if door is some(report) {
+      @report_and_drop_out(volunteer, Report { ..report, is_miss: true }, edit rng)
+    }
+
+    // This one may be resent, during its rest or after, or someone else's.
+    10..=12 => if @calls.get(@calls.size - 1 - rng.below(4)) is some(call) {
+      sender: Text = if rng.below(3) == 0 { volunteer } else { copy call.volunteer }
+      @report(sender, Report { household: call.household, notices: [call.notice], is_miss: true })
+    }
+    13 | 14 => @report(volunteer, Report {
+      household,
+      notices: List.filled_by(1 + rng.below(2), _ => 1 + rng.below(@published)),
+      is_miss: true,
+    })
+    15 => {
+      @misses.retain(miss => miss.household != household)
+      @ask("kapitan", "RETRY {household}")
+    }
+    16..=18 => @pass_time(silent: "")
+    else => @cut_power(is_for_a_lull: true)
   }
 }
 
@@ -265,6 +317,7 @@ fn Model.report_again(edit self, name: Str, edit rng: random.Rng) {
 // Returns false for a repeat, which changes no listing, and names no later notice than this
 // volunteer has taken to that door before. What anyone else has done there makes no difference.
 fn Model.save_report(edit self, name: Str, report: Report) -> Bool {
+  if report.is_miss { return @save_miss(name, report) }
   taken_before = @knocks
     .filter(((who, earlier)) => who == name and earlier.household == report.household)
     .flat_map(((_, earlier)) => copy earlier.notices)
@@ -276,6 +329,34 @@ fn Model.save_report(edit self, name: Str, report: Report) -> Bool {
   }
 
   not news.is_empty() or report.notices.any(id => taken_before.all(earlier => earlier < id))
+}
+
+// Returns false for a repeat, which counts no miss, and names only what this volunteer reported
+// missing there less than a rest ago.
+fn Model.save_miss(edit self, name: Str, report: Report) -> Bool {
+  household = report.household
+  was_all_reported = report.notices.all(id => @calls.any(call => {
+    call.volunteer == name
+      and call.household == household
+      and call.notice == id
+      and @is_recent(call)
+  }))
+
+  misses_before = @misses.size
+  for id in report.notices {
+    call = Call { volunteer: name, household, notice: id, lulls: @lulls }
+    is_resting = @misses_at(id, household).any(miss => @is_recent(miss))
+    if @live.has(id) and not @reached.has((id, household)) and not is_resting { @misses.push(call) }
+    @calls.push(call)
+  }
+
+  @misses.size > misses_before or not was_all_reported
+}
+
+fn Model.is_recent(self, call: Call) -> Bool { @lulls - call.lulls < lulls_in_rest }
+
+fn Model.misses_at(self, id: Int, household: Str) -> List<Call> {
+  @misses.filter(miss => miss.notice == id and miss.household == household)
 }
 
 // Begins a request that's slow to save. Whoever hangs up meanwhile has left at once.
@@ -309,9 +390,10 @@ fn Model.report_and_drop_out(edit self, name: Str, report: Report, edit rng: ran
 fn Model.pass_time(edit self, silent: Str) {
   for _ in 0..2 {
     for name in @walkers.keys().filter(each => each != silent) { @ask(name, "PING") }
-    wait(46s)
+    wait(lull / 2)
   }
 
+  @lulls += 1
   is_behind = Set.of(@phones.keys().filter(name => {
     @notices_for(@town.home(name)).any(id => not @reached.has((id, name)))
   }))
@@ -324,10 +406,15 @@ fn Model.pass_time(edit self, silent: Str) {
   for name in @walkers.keys() { @ask(name, "PING") }
 }
 
-fn Model.cut_power(edit self) {
+fn Model.cut_power(edit self, is_for_a_lull: Bool = false) {
   power_loss()
   for name in @views.keys() { @hang_up(name) }
   @closed = @saved_closed
+  if is_for_a_lull {
+    wait(lull)
+    @lulls += 1
+  }
+
   start([])
   @sign_in("kapitan", "committee")
 }
@@ -341,7 +428,8 @@ fn report_of(door: [Text]) -> Report {
 }
 
 fn Report.request(self) -> Text {
-  "VISITED {@household} {@notices.map(id => "{id}").join(",")}"
+  verb = if @is_miss { "MISSED" } else { "VISITED" }
+  "{verb} {@household} {@notices.map(id => "{id}").join(",")}"
 }
 
 fn number(word: Str) -> Int { word.to_int() else panic("not a number") }
@@ -365,10 +453,13 @@ fn Model.check(edit self) {
     addressed = @town.homes.filter(home => neighborhoods.contains(home.neighborhood))
     expected = addressed.map(home => @listing(id, home))
     expect @talk("kapitan", "STATUS {id}\n") == ["OK {addressed.size}"] + expected
-    expect @uncovered["{id}"].map(name => "uncovered {name}")
-      == expected.filter(line => line.starts_with("uncovered"))
+    expect @uncovered["{id}"] == names_in(expected.filter(line => line.starts_with("uncovered")))
+    expect (@unanswered.get("{id}") else [])
+      == names_in(expected.filter(line => line.contains(" missed ")))
   }
 }
+
+fn names_in(listings: [Text]) -> List<Text> { listings.map(line => copy line.words().list()[1]) }
 
 // A household is told only of its own notices. The others are told of all, and of the paths.
 fn Model.check_view(self, name: Str) {
@@ -383,16 +474,38 @@ fn Model.listing(self, id: Int, home: Home) -> Text {
   if not @lacks(id, home) { return "sent {home.name} unconfirmed" }
   holders = @walkers.keys().filter(name => @walkers[name].doors.any(door => door[1] == home.name))
   expect holders.size <= 1
-  if holders.first() is some(name) { return "assigned {home.name} {name}" }
-  expect @nearest_with_room(home) is none
+  count = @misses_at(id, home.name).size
+  missed = if count == 0 { "" } else { " missed {count}" }
+  if holders.first() is some(name) { return "assigned {home.name} {name}{missed}" }
+  if @is_due(home) { @check_passed_over(home) }
+  "uncovered {home.name}{missed}"
+}
 
-  // The shortest walks are handed out first, so nobody passed this door over for a far longer one.
+// Untried doors are handed out first, and of each kind the shortest walks. So nobody passed an
+// untried door over for a tried one, or any door for a far longer walk of the same kind.
+fn Model.check_passed_over(self, home: Home) {
+  expect @nearest_with_room(home) is none
   for _, walker in @walkers {
     meters = @town.distance(walker.place, home.place, @closed) else continue
-    expect walker.doors.all(door => number(door[4]) <= meters + 100)
+    for door in walker.doors {
+      if @is_untried(@town.home(door[1])) == @is_untried(home) {
+        expect number(door[4]) <= meters + 100
+      } else {
+        expect not @is_untried(home)
+      }
+    }
   }
+}
 
-  "uncovered {home.name}"
+fn Model.is_due(self, home: Home) -> Bool {
+  @live.keys().any(id => {
+    misses = @misses_at(id, home.name)
+    @lacks(id, home) and misses.size < 2 and not misses.any(miss => @is_recent(miss))
+  })
+}
+
+fn Model.is_untried(self, home: Home) -> Bool {
+  @live.keys().any(id => @lacks(id, home) and @misses_at(id, home.name).is_empty())
 }
 
 fn Model.lacks(self, id: Int, home: Home) -> Bool {
@@ -403,6 +516,7 @@ fn Model.lacks(self, id: Int, home: Home) -> Bool {
 fn Model.check_door(self, walker: Walker, door: [Text]) {
   home = @town.home(door[1])
   expect report_of(door).notices == @live.keys().sorted().filter(id => @lacks(id, home))
+  expect @is_due(home)
 
   var at = walker.place, meters = 0
   for name in door[5..] {
@@ -426,13 +540,18 @@ fn Model.nearest_with_room(self, home: Home) -> Int? {
 
 // ## Days
 
-fn play_day(town: Town, map: [u8], edit rng: random.Rng) {
-  with_server_on(map, () => {
+fn play_day(town: Town, map: [u8], edit rng: random.Rng, has_misses: Bool = false) {
+  with_server_on(map, more_flags: "--rest {rest_seconds}", () => {
     var model = Model { town }
     model.sign_in("kapitan", "committee")
     model.publish("poblacion,riverside")
     for _ in 0..60 {
-      model.step(edit rng)
+      if has_misses and rng.below(3) > 0 {
+        model.step_with_misses(edit rng)
+      } else {
+        model.step(edit rng)
+      }
+
       model.check()
     }
   })
@@ -449,4 +568,11 @@ test "it agrees with the model on any map" with scenarios {
   var rng = random.new(each(100..200))
   town = towns.random_town(edit rng)
   play_day(town, town.map_text(), edit rng)
+}
+
+test "it agrees with the model when doors are missed" with scenarios {
+  set_time_limit(120s)
+  var rng = random.new(each(200..260))
+  town = towns.random_town(edit rng)
+  play_day(town, town.map_text(), edit rng, has_misses: true)
 }

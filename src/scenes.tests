@@ -14,10 +14,10 @@ pub fn token_lines(names: [Str], role_code: Int) -> Text {
 pub fn with_server(scene: fn()) { with_server_on(demo_map, scene) }
 
 // Runs the scene with `--rest` at this many seconds.
-pub fn with_rest(seconds: Int, scene: fn()) { with_server_on(demo_map, scene, "--rest {seconds}") }
+pub fn with_rest(seconds: Int, scene: fn()) { with_server_on(demo_map, "--rest {seconds}", scene) }
 
 // Two households with no phone, garcia and bautista, have namesakes in other roles.
-pub fn with_server_on(map: [u8], scene: fn(), more_flags: Str = "") {
+pub fn with_server_on(map: [u8], more_flags: Str = "", scene: fn()) {
   tokens = token_lines(["santos", "reyes", "cruz", "peña"], 0)
     + token_lines(["ana", "ben", "garcia"], 1)
     + token_lines(["kapitan", "kagawad", "bautista"], 2)

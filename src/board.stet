@@ -185,6 +185,15 @@ spec fn Board.is_untried(self, household: HouseholdId, id: NoticeId) -> Bool {
   @lacks(household, id) and @times_missed(household, id) == 0
 }
 
+// What the plan takes a door to need, in those terms.
+proof fn needs_follow_the_rules(board: Board, household: HouseholdId) {
+  require household < board.contacts.size
+  claim board.plan.needs[household].is_due
+    == any id, _ in board.notices { board.is_due(household, id) }
+  claim (board.plan.needs[household] is :untried)
+    == any id, _ in board.notices { board.is_untried(household, id) }
+}
+
 // ## For the committee
 
 // `misses` is 0 for a household that has been reached.
@@ -368,7 +377,26 @@ pub fn Board.errands(self, volunteer: Str) -> List<Errand> {
     }
   }
 
+  prove every household in 0..@contacts.size {
+    @plan.needs[household].is_due == (any id, _ in @notices { @is_due(household, id) })
+      and (@plan.needs[household] is :untried)
+        == (any id, _ in @notices { @is_untried(household, id) })
+  } by {
+    needs_follow_the_rules(self, household)
+  }
+
   at = @plan.find_offer(volunteer) else return []
+  prove every id, _ in @notices {
+    every household in @uncovered(id) {
+      every door in @plan.doors(at) {
+        if @is_untried(household, id)
+            and @plan.terrain.connects(@plan.offers[at].place, @place_of(household)) {
+          @plan.needs[door.household] is :untried
+        }
+      }
+    }
+  }
+
   @plan.doors(at).map(door => Errand {
     household: door.household,
     notices: @awaited_by(door.household),

@@ -306,6 +306,21 @@ spec fn Records.counts_miss(self, absence: Absence, id: NoticeId) -> Bool {
       and absence.timing.now - earlier.latest < absence.timing.rest)
 }
 
+// The household has one more miss and a new rest for each such notice, and the others are as
+// before.
+spec fn Records.has_misses_after(self, before: Records, absence: Absence) -> Bool {
+  household = absence.household.name
+  every id: NoticeId {
+    if before.counts_miss(absence, id) {
+      @misses_for(household, id) is some(later)
+        and later.count == (before.misses_for(household, id)?.count else 0) + 1
+        and later.latest == absence.timing.now
+    } else {
+      @misses_for(household, id) == before.misses_for(household, id)
+    }
+  }
+}
+
 // It counts no miss, and names only what its volunteer reported there less than a rest ago.
 spec fn Records.is_repeat(self, absence: Absence) -> Bool {
   every id in absence.notices {
@@ -329,22 +344,8 @@ fn has_counted(calls: Calls?, serial: Serial) -> Bool {
 }
 
 pub fn Records.add_absence(edit self, absence: Absence) {
-  spec household = absence.household.name
-
-  // It counts one miss and begins a rest where it should, and leaves all other misses as they are.
-  claim if succeeds {
-    every id: NoticeId {
-      if (old self).counts_miss(absence, id) {
-        @misses_for(household, id) is some(later)
-          and later.count == ((old self).misses_for(household, id)?.count else 0) + 1
-          and later.latest == absence.timing.now
-      } else {
-        @misses_for(household, id) == (old self).misses_for(household, id)
-      }
-    }
-  }
-
-  claim @misses.differs_only_at(old @misses, household)
+  claim if succeeds { @has_misses_after(old self, absence) }
+  claim @misses.differs_only_at(old @misses, absence.household.name)
 
   // It's on record as using a door unless it was a repeat, and only for its own volunteer.
   claim if succeeds {
@@ -373,9 +374,26 @@ pub fn Records.add_absence(edit self, absence: Absence) {
 
 // Returns false if it counts none.
 fn Records.count_misses(edit self, absence: Absence) -> Bool {
+  claim if succeeds {
+    result == any id in absence.notices { (old self).counts_miss(absence, id) }
+  }
+
+  claim if succeeds { @has_misses_after(old self, absence) }
+
   earlier = @misses_of(absence.household.name)
   var later = copy earlier, has_missed = false
-  for id in absence.notices {
+  for at, id in absence.notices {
+    invariant has_missed == any done in absence.notices[..at] { @counts_miss(absence, done) }
+    invariant every other: NoticeId {
+      if absence.notices[..at].has(other) and @counts_miss(absence, other) {
+        later.get(other) is some(misses)
+          and misses.count == (earlier.get(other)?.count else 0) + 1
+          and misses.latest == absence.timing.now
+      } else {
+        later.get(other) == earlier.get(other)
+      }
+    }
+
     is_resting = earlier.get(id) is some(misses) and misses.is_resting(absence.timing)
     if @lacks_receipt(absence.household, id) and not is_resting {
       later[id] = Misses { count: (earlier.get(id)?.count else 0) + 1, latest: absence.timing.now }
@@ -395,7 +413,26 @@ pub fn Records.wipe_misses(edit self, household: Str) {
 }
 
 fn Records.remove_misses(edit self, id: NoticeId) {
-  for household in @misses.all().keys() {
+  claim every household: Text {
+    every other: NoticeId {
+      @misses_for(household, other)
+        == if other == id { none } else { (old self).misses_for(household, other) }
+    }
+  }
+
+  households = @misses.all().keys()
+  for at, household in households {
+    invariant every name: Text {
+      every other: NoticeId {
+        @misses_for(name, other)
+          == if other == id and households[..at].has(name) {
+            none
+          } else {
+            (old self).misses_for(name, other)
+          }
+      }
+    }
+
     var kept = @misses_of(household)
     if kept.swap_remove(id) is none { continue }
     if kept.is_empty() { @misses.remove(household) } else { @misses.put(household, kept) }

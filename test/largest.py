@@ -11,6 +11,7 @@ import time
 
 PORT = int(os.environ["PORT"])
 WIDTH, HEIGHT, HOUSEHOLDS, VOLUNTEERS, NOTICES = 50, 40, 5000, 200, 32
+REST = 5  # seconds
 
 
 def long_name(kind, number):
@@ -49,7 +50,7 @@ class Client:
     async def connect(self, name):
         self.is_household = name.startswith("house")
         self.replies = asyncio.Queue()
-        self.doors, self.listings, self.uncovered = [], [], {}
+        self.doors, self.listings, self.uncovered, self.unanswered = [], [], {}, {}
         self.reader, self.writer = await asyncio.open_connection("127.0.0.1", PORT, limit=1 << 20)
         self.task = asyncio.create_task(self.follow())
         await self.ask(f"HELLO token-{name}")
@@ -68,6 +69,8 @@ class Client:
                 self.doors.append(words)
             elif verb == "UNCOVERED":
                 self.uncovered[int(words[0])] = int(words[1])
+            elif verb == "UNANSWERED":
+                self.unanswered[int(words[0])] = int(words[1])
             elif verb.islower():
                 self.listings.append(verb)
         self.doors = []  # A list ends with its connection.
@@ -156,8 +159,42 @@ async def after_the_kill():
     assert await kapitan.tally(NOTICES + 1) == {"sent": HOUSEHOLDS}
 
 
-def run_server(scene, stop):
-    flags = f"--listen 127.0.0.1:{PORT} --map village.txt --tokens tokens.txt --data data"
+async def with_nobody_home():
+    [kapitan] = await connect_all([long_name("kapitan", 0)])
+    walkers = await connect_all(volunteers)
+    for n in range(NOTICES):
+        await kapitan.ask(f"PUBLISH {','.join(neighborhoods)} {str(n).ljust(2000, '!')}")
+    await asyncio.gather(*(walker.ask(f"OFFER 50 {places[0]}") for walker in walkers))
+    notices = ",".join(str(n + 1) for n in range(NOTICES))
+
+    async def miss_share(at):
+        for name in households[at::VOLUNTEERS]:
+            await walkers[at].ask(f"MISSED {name} {notices}")
+
+    with timed("every household is missed with 32 notices"):
+        await asyncio.gather(*(miss_share(at) for at in range(VOLUNTEERS)))
+        last_miss = time.monotonic()
+        await until(lambda: kapitan.unanswered.get(NOTICES) == HOUSEHOLDS)
+    await asyncio.sleep(last_miss + REST - time.monotonic())
+    with timed("the last rest ends, and every door is on a list again"):
+        await until(lambda: sum(len(walker.doors) for walker in walkers) == HOUSEHOLDS)
+        assert await kapitan.tally(NOTICES) == {"assigned": HOUSEHOLDS}
+    with timed("a household is retried"):
+        await kapitan.ask(f"RETRY {households[0]}")
+        await until(lambda: kapitan.unanswered[NOTICES] == HOUSEHOLDS - 1)
+    with timed("a notice with 4,999 misses ends"):
+        await kapitan.ask("END 1")
+
+
+async def with_the_misses_saved():
+    [kapitan] = await connect_all([long_name("kapitan", 0)])
+    await until(lambda: NOTICES in kapitan.unanswered)
+    assert kapitan.unanswered == {n: HOUSEHOLDS - 1 for n in range(2, NOTICES + 1)}
+
+
+def run_server(scene, stop, data="data"):
+    flags = f"--listen 127.0.0.1:{PORT} --map village.txt --tokens tokens.txt"
+    flags += f" --data {data} --rest {REST}"
     server = subprocess.Popen([os.environ["PROGRAM"], *flags.split()], stdout=subprocess.PIPE)
     try:
         assert server.stdout.readline().startswith(b"listening on")
@@ -173,3 +210,5 @@ resource.setrlimit(resource.RLIMIT_NOFILE, (min(most_files, 20_000), most_files)
 write_files()
 run_server(before_the_kill, subprocess.Popen.kill)
 assert run_server(after_the_kill, subprocess.Popen.terminate) == 0
+run_server(with_nobody_home, subprocess.Popen.kill, "missed")
+assert run_server(with_the_misses_saved, subprocess.Popen.terminate, "missed") == 0

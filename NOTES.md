@@ -27,6 +27,7 @@
 - `MISSED` counts one miss for each live notice named that the household has no receipt for, unless it's resting there. That notice then rests there for 30 minutes, or `--rest` seconds, from when the broker took up the report.
 - When a rest ends, lists change within a second, even if the disk is full.
 - A rest runs on while the server is down, and no more than a whole rest remains if the clock is set back. After a restart with another `--rest`, earlier misses rest for the new length.
+- A miss counts once it's saved. As with a visit, a list that was being planned just then may still have the door, and the next one follows at once.
 - A miss counts even while the household is listed as `sent … unconfirmed`, and shows if its phone drops.
 - A volunteer who knocks unasked can count a third miss, or more.
 - `RETRY` wipes a household's misses and rests, and gives back no door. A notice's misses also go when it ends.

@@ -26,7 +26,7 @@ data Options is cli.Cli {
   listen: net.Address,        // where clients connect
   map: cli.File,              // the village's places, paths and households
   tokens: cli.File,           // who may sign in, and as what
-  data: cli.File?,            // the folder for notices, visits and closed paths (data by default)
+  data: cli.File?,            // the folder for notices, reports and closed paths (data by default)
   rest: RestSeconds = 1_800,  // the seconds that a notice rests at a door after a miss
 }
 

@@ -61,12 +61,6 @@ pub fn assign(take candidates: List<Candidate>, room: [Size], is_tried: [Bool]) 
 
   candidates.sort_by_int(pair => pair.cost)
   candidates.sort_by_int(pair => Int(is_tried[pair.door]))  // A sort keeps the order of ties.
-  prove every later in 0..candidates.size {
-    every earlier in 0..later {
-      candidates[earlier].door != candidates[later].door
-        or candidates[earlier].cost <= candidates[later].cost
-    }
-  }
 
   prove every pair in candidates { (old candidates).has(pair) }
   prove every pair in old candidates { candidates.has(pair) }

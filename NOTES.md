@@ -1,8 +1,7 @@
 # Notes
 
 ## Open questions about the spec
-- **Does a repeated `MISSED` count as having reported again?** It does here, so a client that keeps resending one at a door where it counts no miss uses only one door, however long that goes on. The alternative is to measure from the last report that used a door.
-- **Should a rest follow a clock that's set forward?** While the server runs, a rest takes its true length, whatever is done to the clock. While it's down, it has only the clock to go by, so one that's set forward then ends rests early.
+- **May a volunteer keep a tried door that they're going to, while an untried one that they can reach is uncovered?** Not here. `GOING` is to keep a door even if other doors turn up, but rule 10 must always hold, so the door gives way in just that case. If someone else has room for the untried door, it's kept. The alternative is to make `GOING` an exception to rule 10.
 
 ## Rules that must always hold
 1. Every household that a notice addresses is listed once: as sent directly, visited, assigned to one volunteer or uncovered. A miss never makes a household count as reached, or drops it from a listing.
@@ -15,6 +14,7 @@
 8. No map that the server accepts has one neighborhood under two spellings that differ only by case or by an accent's encoding.
 9. Nobody is sent to a door where no notice is due. A notice is due at a household that lacks it, unless it's resting there or has two misses or more.
 10. Nobody is assigned a tried door while an untried one that they can reach is uncovered. A door is untried if it lacks a notice that has no miss.
+11. Distance alone never takes from a volunteer the door that they're going to.
 
 ## Other rules that a user would notice
 - A phone has 60 seconds to confirm each notice, since one that has gone flat can look connected for minutes. Its household goes to a volunteer if it doesn't.
@@ -22,11 +22,16 @@
 - A phone needn't confirm a notice that it has confirmed before, or that a volunteer has reported bringing.
 - A door is a household, however many notices it lacks. Two households at one place are two doors.
 - There's no limit on distance. A long walk is preferred to an uncovered household.
-- Untried doors are handed out first, and then the other due doors, in the room that's left. Of each kind, the shortest walks are handed out first, each measured from where the volunteer is. Ties go by the volunteer's name, and then by the order of the map.
-- A volunteer counts as 100 meters nearer to a door that they already have. Beyond that, a door can move to someone nearer, or give way to a nearer door. A tried door gives way to any untried one.
+- Doors that volunteers are going to stay with them. Of the rest, untried doors are handed out first, and then the other due doors, in the room that's left. Of each kind, the shortest walks are handed out first, each measured from where the volunteer is. Ties go by the volunteer's name, and then by the order of the map.
+- A volunteer counts as 100 meters nearer to a door that they already have. Beyond that, a door that they aren't going to can move to someone nearer, or give way to a nearer door, and a tried one gives way to any untried one.
+- `GOING` names one door on the volunteer's list, as it stands after every earlier change, and replaces any that they named before. A refusal replaces nothing. It uses no door, doesn't move them and isn't saved.
+- A `GOING` lasts through new offers and reports, until the door leaves their list. If the door comes back, it's an ordinary one. It leaves when no notice is due there, no open path leads to it, their offer is used up or withdrawn, their connection ends, or rule 10 calls for it.
+- Where rule 10 takes doors that volunteers are going to, it takes one for each untried door that would be uncovered, from whoever is nearest to that.
+- A door that stays on the list after a visit or a miss, for another notice, is still the one that they're going to. So is one that other people's changes take off and put back so quickly that no list is made without it.
+- While a volunteer is going to a door, the reply to their `OFFER`, `VISITED` or `MISSED` waits for lists that allow for it.
 - `MISSED` counts one miss for each live notice named that the household has no receipt for, unless it's resting there. That notice then rests there for 30 minutes, or `--rest` seconds, from when the broker took up the report.
-- When a rest ends, lists change within a second, even if the disk is full.
-- A rest runs on while the server is down, and no more than a whole rest remains if the clock is set back. After a restart with another `--rest`, earlier misses rest for the new length.
+- When a rest ends, lists change within a second, even if the disk is full. On the largest map that is one long road, it can take over a second.
+- While the server runs, a rest takes its true length, whatever is done to the clock. It runs on while the server is down, and a clock that's set forward shortens it only then. No more than a whole rest remains if the clock is set back. After a restart with another `--rest`, earlier misses rest for the new length.
 - A miss counts once it's saved. As with a visit, a list that was being planned just then may still have the door, and the next one follows at once.
 - A miss counts even while the household is listed as `sent … unconfirmed`, and shows if its phone drops.
 - A volunteer who knocks unasked can count a third miss, or more.
@@ -36,7 +41,7 @@
 - A household's first receipt for a notice stands. A receipt for an ended notice is accepted and ignored.
 - A report uses one door of the offer and moves the volunteer there, even if the household had the notice by then, or the notice has ended. A repeat does neither.
 - A `VISITED` is a repeat if it adds no receipt, and names no later notice than the same volunteer has reported taking to that household. A `MISSED` never makes it one.
-- A `MISSED` is a repeat if it counts no miss, and names only what the same volunteer reported missing there less than a rest's length ago. That outlasts a restart, a `RETRY` and the notice's end.
+- A `MISSED` is a repeat if it counts no miss, and names only what the same volunteer reported missing there less than a rest's length ago. That outlasts a restart, a `RETRY` and the notice's end. A repeat counts as having reported again, so resending one steadily where it counts no miss uses only one door, however long that goes on.
 - A late report moves its volunteer, since a report carries no time. So clients have to report before they offer.
 - The broker knows where a volunteer is only from `OFFER`, `VISITED` and `MISSED`. If they report a door that no open path joins to that place, their offer is withdrawn, since they could be on either side. That holds even if the report can't be saved, and each report that's accepted gets `OK offer_again` until they do.
 - Publishing the words and neighborhoods of a live notice again returns its number, and sends nothing.
@@ -44,7 +49,7 @@
 - A newer connection under the same name replaces the older one. A report that the older one had already begun is still saved, and leaves the newer one's offer as it is.
 - Someone who hangs up has left at once, even if a request of theirs is still being saved. Silence is noticed only between requests.
 - After a request other than `PING` or `STATUS`, a volunteer's or the committee's news waits for lists that allow for it. So sending such requests without a pause delays one's own news.
-- While the disk is full, nothing can be published, confirmed, reported or retried. Offers, departures and closures still take effect.
+- While the disk is full, nothing can be published, confirmed, reported or retried. Offers, `GOING`, departures and closures still take effect.
 - A closure may wait for its connection's own request. A `CLOSE` that's sent behind a request that is still being saved isn't taken up until that one is answered, and a volunteer whose report is being saved hears of a closure only after its reply. So it is with the end of a rest.
 - A closure may wait for the store's upkeep, as may everything else. The store rewrites its files a minute after the start, and then at least every eight hours if anything was saved. The whole server waits for those syncs, which came to 16 seconds on a disk where each took two.
 - A closure stays if its sender hangs up or is replaced, saved or not.

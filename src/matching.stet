@@ -1,5 +1,5 @@
-// Divides doors among volunteers, untried doors and then cheapest walks first. Both are known here
-// only by their positions.
+// Divides doors among volunteers: the doors that they keep, then untried doors, and then cheapest
+// walks first. Both are known here only by their positions.
 
 // A door that a volunteer could be sent to.
 pub data Candidate { volunteer: Size, door: Size, cost: Int }
@@ -20,8 +20,14 @@ pub spec fn is_taken_for(candidates: [Candidate], owners: [Size?], pair: Candida
 
 // Returns each door's volunteer, if it has one. `room` has how many doors each volunteer will take.
 // `is_tried` has an item for each door, and the tried ones share the room that the others leave.
+// `kept` has the door that each volunteer keeps, if any, for which they have to be a candidate.
 // Of two candidates that cost the same, the earlier goes first.
-pub fn assign(take candidates: List<Candidate>, room: [Size], is_tried: [Bool]) -> List<Size?> {
+pub fn assign(
+  take candidates: List<Candidate>,
+  room: [Size],
+  is_tried: [Bool],
+  kept: [Size?],
+) -> List<Size?> {
   spec door_count = is_tried.size
 
   claim result.size == door_count
@@ -65,6 +71,13 @@ pub fn assign(take candidates: List<Candidate>, room: [Size], is_tried: [Bool]) 
   prove every pair in candidates { (old candidates).has(pair) }
   prove every pair in old candidates { candidates.has(pair) }
   var owners: List<Size?> = List.filled(is_tried.size, none), left = copy room
+  for volunteer, choice in kept {
+    if choice is some(door) and left[volunteer] > 0 {
+      owners[door] = volunteer
+      left[volunteer] -= 1
+    }
+  }
+
   for at, pair in candidates {
     invariant every volunteer in 0..room.size {
       load(owners, volunteer) + left[volunteer] == room[volunteer]

@@ -1,11 +1,17 @@
 // `costs` has a row for each volunteer, and in it the cost of each door.
-fn assign_by(costs: List<List<Int>>, room: List<Size>, tried: List<Int> = []) -> List<Size?> {
+fn assign_by(
+  costs: List<List<Int>>,
+  room: List<Size>,
+  tried: List<Int> = [],
+  kept: List<Size?> = [],
+) -> List<Size?> {
   var candidates = List<Candidate>()
   for volunteer, row in costs {
     for door, cost in row { candidates.push(Candidate { volunteer, door, cost }) }
   }
 
-  assign(candidates, room, List.filled_by(costs[0].size, door => tried.has(door)))
+  is_tried = List.filled_by(costs[0].size, door => tried.has(door))
+  assign(candidates, room, is_tried, kept + List.filled(room.size - kept.size, none))
 }
 
 test "each door goes to the nearest volunteer who has room" {
@@ -28,4 +34,10 @@ test "tried doors share the room that's left, however near they are" {
   expect assign_by([[10, 0], [20, 90]], [1, 1], tried: [1]) == [0, 1]
 }
 
-expect assign([], [3], [false, true]) == [none, none]
+test "a kept door stays with its volunteer if they have any room, and takes up one of their doors" {
+  expect assign_by([[90, 10, 20], [0, 30, 40]], [2, 3], kept: [0]) == [0, 0, 1]
+  expect assign_by([[90, 10, 20], [0, 30, 40]], [1, 1], kept: [0, 2]) == [0, none, 1]
+  expect assign_by([[90, 10, 20], [0, 30, 40]], [0, 1], kept: [0]) == [1, none, none]
+}
+
+expect assign([], [3], [false, true], [none]) == [none, none]

@@ -8,8 +8,8 @@ import ./words { Name }
 // doesn't change a list that someone is already walking.
 const head_start = 100
 
-// Where a volunteer is, and how many more doors they'll knock on.
-pub data Offer { volunteer: Name, place: PlaceId, doors: Size }
+// Where a volunteer is, how many more doors they'll knock on, and which one they're walking to.
+pub data Offer { volunteer: Name, place: PlaceId, doors: Size, going_to: HouseholdId? = none }
 
 // Whether a door is to be handed out. An untried one lacks a notice that has no miss.
 pub table Need | is_due: Bool {
@@ -97,8 +97,23 @@ pub fn Plan.new(
   walks = offers.map(offer => terrain.walks_from(offer.place))
   candidates = list_candidates(terrain, offers, walks, needs, holders)
   is_tried = needs.map(need => need is :tried)
-  owners = matching.assign(candidates, offers.map(offer => offer.doors), is_tried)
+  kept =
+    List.filled_by(offers.size, at => door_to_keep(terrain, offers[at], walks[at], needs, holders))
+  owners = matching.assign(candidates, offers.map(offer => offer.doors), is_tried, kept)
   Plan { terrain, offers, needs, owners, walks }
+}
+
+// Returns the door that a volunteer is going to, if it's theirs and they can still be sent there.
+fn door_to_keep(
+  terrain: Terrain,
+  offer: Offer,
+  walks: Walks,
+  needs: [Need],
+  holders: [Name?],
+) -> HouseholdId? {
+  door = try offer.going_to
+  is_in_reach = walks.meters_to(terrain.village.households[door].place) is not none
+  if holders[door] == offer.volunteer and needs[door].is_due and is_in_reach { door } else { none }
 }
 
 // Pairs each volunteer with each door that's due and that they can reach.

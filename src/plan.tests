@@ -19,12 +19,14 @@ fn plan_for(
   holders: [Name?],
   closed: List<Text> = [],
   needs: List<Need> = [:untried, :untried, :untried],
+  ana_is_going_to: HouseholdId? = none,
 ) -> Plan {
   map = maps.parse(road)
   Plan(
     Terrain(Frozen.of(map), Set.of(closed)),
     offers.map(((volunteer, place, doors)) => {
-      Offer { volunteer, place: map.place_id(place) else panic("no such place"), doors }
+      going_to = if volunteer == "ana" { ana_is_going_to } else { none }
+      Offer { volunteer, place: map.place_id(place) else panic("no such place"), doors, going_to }
     }),
     needs,
     holders,
@@ -56,6 +58,17 @@ test "a tried door gives way to an untried one, even for the volunteer who has i
   expect plan_for([("ana", "west", 1)], holders, needs: needs).summary() == "- - ana"
   expect plan_for([("ana", "west", 3)], holders, needs: needs).summary() == "ana - ana"
   expect plan_for([("ana", "west", 1)], holders, ["bridge"], needs).summary() == "ana - -"
+}
+
+test "a volunteer keeps the door that they're going to, while it's theirs, due and in reach" {
+  offers: List<(Name, Str, Size)> = [("ana", "west", 1), ("ben", "east", 1)]
+  holders: List<Name?> = [none, none, "ana"]
+  expect plan_for(offers, holders, ana_is_going_to: 2).summary() == "- ben ana"
+  expect plan_for(offers, nobody, ana_is_going_to: 2).summary() == "ana - ben"
+  expect plan_for(offers, holders, ["bridge"], ana_is_going_to: 2).summary() == "ana - ben"
+
+  needs: List<Need> = [:untried, :untried, :no_knock]
+  expect plan_for(offers, holders, needs: needs, ana_is_going_to: 2).summary() == "ana ben -"
 }
 
 test "a list has the nearest door first" {

@@ -21,12 +21,13 @@ pub spec fn is_taken_for(candidates: [Candidate], owners: [Size?], pair: Candida
 // Returns each door's volunteer, if it has one. `room` has how many doors each volunteer will take.
 // `is_tried` has an item for each door, and the tried ones share the room that the others leave.
 // `kept` has the door that each volunteer keeps, if any, for which they have to be a candidate.
+// A tried one is given up only if an untried door would otherwise be left over.
 // Of two candidates that cost the same, the earlier goes first.
 pub fn assign(
   take candidates: List<Candidate>,
   room: [Size],
   is_tried: [Bool],
-  kept: [Size?],
+  take kept: List<Size?>,
 ) -> List<Size?> {
   spec door_count = is_tried.size
 
@@ -70,6 +71,18 @@ pub fn assign(
 
   prove every pair in candidates { (old candidates).has(pair) }
   prove every pair in old candidates { candidates.has(pair) }
+
+  // Starting again hands out the doors just as if those that were given up had never been kept.
+  loop {
+    owners = hand_out(candidates, room, is_tried, kept)
+    if not give_way(candidates, owners, is_tried, edit kept) { return owners }
+  }
+}
+
+// Hands out the kept doors, and then goes through the candidates in order.
+fn hand_out(candidates: [Candidate], room: [Size], is_tried: [Bool], kept: [Size?]) -> List<Size?> {
+  spec door_count = is_tried.size
+
   var owners: List<Size?> = List.filled(is_tried.size, none), left = copy room
   for volunteer, choice in kept {
     if choice is some(door) and left[volunteer] > 0 {
@@ -106,4 +119,25 @@ pub fn assign(
   }
 
   owners
+}
+
+// For each untried door that's left over, its first candidate who keeps a tried door gives that up.
+// Returns false if nobody has to.
+fn give_way(
+  candidates: [Candidate],
+  owners: [Size?],
+  is_tried: [Bool],
+  edit kept: List<Size?>,
+) -> Bool {
+  var is_provided_for = owners.map(owner => owner is not none), has_given_way = false
+  for pair in candidates {
+    is_left_untried = not is_provided_for[pair.door] and not is_tried[pair.door]
+    if is_left_untried and kept[pair.volunteer] is some(door) and is_tried[door] {
+      kept[pair.volunteer] = none
+      is_provided_for[pair.door] = true
+      has_given_way = true
+    }
+  }
+
+  has_given_way
 }

@@ -40,4 +40,20 @@ test "a kept door stays with its volunteer if they have any room, and takes up o
   expect assign_by([[90, 10, 20], [0, 30, 40]], [0, 1], kept: [0]) == [1, none, none]
 }
 
+test "a kept door that's tried gives way only to an untried one that nobody else has room for" {
+  expect assign_by([[0, 10], [50, 90]], [1, 1], tried: [0], kept: [0]) == [0, 1]
+  expect assign_by([[0, 10], [50, 90]], [1, 0], tried: [0], kept: [0]) == [none, 0]
+  expect assign_by([[90, 10, 20]], [2], tried: [0, 1], kept: [0]) == [0, none, 0]
+}
+
+test "one untried door takes one kept door, from whoever is nearest" {
+  costs: List<List<Int>> = [[0, 5, 90], [5, 0, 80]]
+  expect assign_by(costs, [1, 1], tried: [0, 1], kept: [0, 1]) == [0, none, 1]
+}
+
+test "once a kept door has given way, the doors go out as if it had never been kept" {
+  costs: List<List<Int>> = [[0, 10, 50], [70, 30, 80]]
+  expect assign_by(costs, [1, 1], tried: [0], kept: [0]) == [none, 0, 1]
+}
+
 expect assign([], [3], [false, true], [none]) == [none, none]

@@ -11,7 +11,7 @@ import ./records { Absence, database, Notice, NoticeId, Receipt, Records, Report
 import ./refusal { Refusal }
 import ./saving { save }
 import ./stopwatch
-import ./village { Household, PlaceId, Village }
+import ./village { Household, HouseholdId, PlaceId, Village }
 
 // Returns the reply. A request that's saved gets its reply only once it's on disk.
 pub fn run(village: Village, seat: Seat, request: Request) -> Text {
@@ -84,6 +84,7 @@ pub fn run(village: Village, seat: Seat, request: Request) -> Text {
     :status(id) => status(id)
     :got(id) => confirm(seat.person.home(village), id)
     :offer(doors, place) => offer(seat, village.place_id(place) else fail Refusal.no_place, doors)
+    :going(name) => go_to(seat, village.household_id(name) else fail Refusal.no_household)
     :visited(name, notices) => {
       report_visit(seat, village.household(name) else fail Refusal.no_household, notices)
     }
@@ -159,7 +160,15 @@ fn confirm(household: Household, id: NoticeId) -> Text {
 }
 
 fn offer(seat: Seat, place: PlaceId, doors: Size) -> Text {
-  seat.set_pledge(Pledge { offer: Offer { volunteer: seat.person.name, place, doors } })
+  going_to = seat.going_to()
+  seat.set_pledge(Pledge { offer: Offer { volunteer: seat.person.name, place, doors, going_to } })
+  "OK"
+}
+
+fn go_to(seat: Seat, door: HouseholdId) -> Text {
+  // There's no wait between these two, so the door is still theirs on the latest board.
+  if fresh_board().plan.holder(door) != seat.person.name { fail Refusal.not_yours }
+  if not seat.go_to(door) { fail Refusal.not_yours }
   "OK"
 }
 

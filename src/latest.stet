@@ -114,6 +114,7 @@ fn make_edition() -> Edition? {
 }
 
 fn release(edition: Edition) {
+  presence.forget_doors_taken_by(edition.board.plan)
   shared_state.change(Latest, (kept, tx) => {
     kept = edition
     tx.wake_all(presence.new_board)

@@ -195,6 +195,11 @@ pub fn Plan.holder(self, household: HouseholdId) -> Name? {
   @offers[try @owners[household]].volunteer
 }
 
+// Returns true if the volunteer is going to a door that isn't on their list here.
+pub fn Plan.takes_door_from(self, offer: Offer) -> Bool {
+  offer.going_to is some(door) and @holder(door) != offer.volunteer
+}
+
 pub fn Plan.find_offer(self, volunteer: Str) -> Size? {
   claim (result is none) == every offer in @offers { offer.volunteer != volunteer }
   claim if result is some(at) { at < @offers.size and @offers[at].volunteer == volunteer }

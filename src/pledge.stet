@@ -1,6 +1,7 @@
 // What's left of a volunteer's offer as they knock on their doors.
 import ./plan { Offer }
 import ./records { Knock, Records }
+import ./village { HouseholdId }
 
 // An offer, and the latest report that was made under it, which `offer` doesn't allow for yet.
 pub data Pledge { offer: Offer, report: Knock? = none }
@@ -22,6 +23,10 @@ pub fn Pledge.remainder(self, saved: Records) -> Offer {
 
   // A volunteer may choose to knock on more doors than they offered.
   Offer { ..@offer, place: report.place(), doors: max(@offer.doors - 1, 0) }
+}
+
+pub fn Pledge.with_going_to(self, door: HouseholdId?) -> Pledge {
+  Pledge { ..self, offer: Offer { ..@offer, going_to: door } }
 }
 
 // Call this before the report is saved. It takes the place of an earlier one whose save failed.

@@ -2,8 +2,10 @@
 import shared_state { SharedState, Table, Visitor }
 import tasks
 import ./people { Person, Role }
+import ./plan { Plan }
 import ./pledge { Pledge }
 import ./records { Knock, NoticeId, Records }
+import ./village { HouseholdId }
 
 pub shared port Online = SharedState<Presence>
 
@@ -186,6 +188,37 @@ fn Presence.set_pledge(edit self, person: Person, id: Int, pledge: Pledge?) -> B
 
 pub fn Seat.must_offer_again(self) -> Bool {
   shared_state.read(Online, presence => presence.sessions.get(@person.name)?.is_withdrawn == true)
+}
+
+// ## Going to a door
+
+pub fn Seat.going_to(self) -> HouseholdId? {
+  shared_state.read(Online, presence => presence.sessions.get(@person.name)?.pledge?.offer.going_to)
+}
+
+// Returns false if the session has been replaced, or has no offer.
+pub fn Seat.go_to(self, door: HouseholdId) -> Bool {
+  shared_state.change(Online, (presence, tx) => {
+    pledge = presence.sessions.get(@person.name)?.pledge else return false
+    tx.wake_all(facts_changed)
+    presence.set_pledge(@person, @session, pledge.with_going_to(door))
+  })
+}
+
+// Call this with each plan as it's released, so that a door which leaves a list comes back as an
+// ordinary one.
+pub fn forget_doors_taken_by(plan: Plan) {
+  shared_state.change(Online, (presence, _) => {
+    for pledge in presence.pledges() {
+      if plan.takes_door_from(pledge.offer) { presence.forget_door(pledge.offer.volunteer) }
+    }
+  })
+}
+
+fn Presence.forget_door(edit self, name: Str) {
+  @revision += 1
+  earlier = @sessions.at(name)
+  @sessions.put(name, Session { ..earlier, pledge: earlier.pledge?.with_going_to(none) })
 }
 
 // ## Waking tasks

@@ -16,6 +16,7 @@ pub type Request =
   | retry(household: Name)
   | got(NoticeId)
   | offer(doors: DoorCount, place: Name)
+  | going(household: Name)
   | visited(household: Name, notices: List<NoticeId>)
   | missed(household: Name, notices: List<NoticeId>)
 
@@ -24,7 +25,7 @@ pub fn Request.is_allowed_for(self, role: Role) -> Bool {
     :ping => true
     :publish(_, _) | :end(_) | :status(_) | :set_path(_, _) | :retry(_) => role is :committee
     :got(_) => role is :household
-    :offer(_, _) | :visited(_, _) | :missed(_, _) => role is :volunteer
+    :offer(_, _) | :going(_) | :visited(_, _) | :missed(_, _) => role is :volunteer
   }
 }
 
@@ -32,7 +33,7 @@ pub fn Request.is_change(self) -> Bool {
   match self {
     :ping | :status(_) => false
     :publish(_, _) | :end(_) | :set_path(_, _) | :retry(_) | :got(_) => true
-    :offer(_, _) | :visited(_, _) | :missed(_, _) => true
+    :offer(_, _) | :going(_) | :visited(_, _) | :missed(_, _) => true
   }
 }
 
@@ -59,10 +60,11 @@ pub fn parse(line: [u8]) -> Request {
     ("OFFER", [doors, place]) => {
       :offer(DoorCount.of(parse_number(doors)) else fail Refusal.bad, parse_name(place))
     }
+    ("GOING", [household]) => :going(parse_name(household))
     ("VISITED", [household, ids]) => :visited(parse_name(household), parse_numbers(ids))
     ("MISSED", [household, ids]) => :missed(parse_name(household), parse_numbers(ids))
     ("PING" | "END" | "STATUS" | "CLOSE" | "OPEN" | "RETRY", _) => fail Refusal.bad
-    ("GOT" | "OFFER" | "VISITED" | "MISSED", _) => fail Refusal.bad
+    ("GOT" | "OFFER" | "GOING" | "VISITED" | "MISSED", _) => fail Refusal.bad
     else => fail Refusal.unknown
   }
 }
@@ -84,6 +86,7 @@ expect parse(each("PUBLISH", "PUBLISH a", "PUBLISH a, Go", "PUBLISH a Go\rOK")) 
 expect parse(each("END", "END x", "END -1", "END 1 2", "END 99999999999999999999")) fails :bad
 expect parse("OFFER 50 plaza") == :offer(50, "plaza")
 expect parse(each("OFFER 51 plaza", "OFFER -1 plaza", "OFFER 3", "OFFER plaza 3")) fails :bad
+expect parse(each("GOING", "GOING cruz 1", "GOING cruz,ramos")) fails :bad
 expect parse("VISITED cruz 1,3") == :visited("cruz", [1, 3])
 expect parse(each("VISITED cruz", "VISITED cruz 1,", "VISITED cruz 1 3")) fails :bad
 expect parse("MISSED cruz 1,3") == :missed("cruz", [1, 3])

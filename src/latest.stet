@@ -114,6 +114,10 @@ fn make_edition() -> Edition? {
 }
 
 fn release(edition: Edition) {
+  // A GOING that got OK while this board was being made comes first, and the next will allow for
+  // it. Each GOING waits for a fresh board, so they can't keep on holding boards back.
+  if presence.is_going_overlooked_by(edition.board.plan) { return }
+
   presence.forget_doors_taken_by(edition.board.plan)
   shared_state.change(Latest, (kept, tx) => {
     kept = edition

@@ -157,6 +157,85 @@ test "a rest that ends while a board is being made calls for another" {
   })
 }
 
+// Ana then has cruz and bautista, on the latest board.
+fn ana_at_the_school() -> Seat {
+  ana = presence.join(volunteer_named("ana"), 2)
+  ask(ana, "OFFER 2 school")
+  release(begin_board())
+  ana
+}
+
+fn holder_of(household: Str) -> Text {
+  door = demo_village().household_id(household) else panic("no such household")
+  last_made().board.plan.holder(door) else "nobody"
+}
+
+test "a GOING is judged by a board that has every change so far" {
+  with_notice(_ => {
+    ana = ana_at_the_school()
+    ask(ana, "GOING bautista")
+    ben = presence.join(volunteer_named("ben"), 2)
+    ask(ben, "OFFER 2 landing")
+    expect reply_before_board(ana, "GOING cruz") fails :not_yours
+    expect holder_of("cruz") == "ben" and holder_of("bautista") == "ana"
+  })
+}
+
+test "a board that was begun before a GOING doesn't give that door away" {
+  with_notice(_ => {
+    ana = ana_at_the_school()
+    ask(ana, "OFFER 2 school")
+    first = begin_board()
+
+    // Ben offers while her request waits, and the next board is begun before it resumes.
+    (_, (_ben, second)) = tasks.all(
+      () => ask(ana, "GOING cruz"),
+      () => {
+        _ = tasks.sleep(1s)
+        ben = presence.join(volunteer_named("ben"), 2)
+        ask(ben, "OFFER 2 landing")
+        release(first)
+        (ben, begin_board())
+      },
+    )
+
+    expect second.board.errands("ana").size == 1
+      and second.board.errands("ana")[0].route.meters == 570
+    release(second)
+    expect holder_of("cruz") == "ana" and wait_for_change()
+    release(begin_board())
+    expect holder_of("cruz") == "ana" and holder_of("bautista") == "ben"
+  })
+}
+
+test "a GOING is over by the reply to the volunteer's own request that takes the door away" {
+  request = each("OFFER 0 school", "OFFER 2 islet", "VISITED cruz 1", "MISSED cruz 1")
+  with_notice(_ => {
+    ana = ana_at_the_school()
+    ask(ana, "GOING cruz")
+    release(begin_board())
+    _ = tasks.all(
+      () => {
+        ask(ana, request)
+        expect ana.going_to() is none
+      },
+      () => {
+        _ = tasks.sleep(1s)
+        release(begin_board())
+      },
+    )
+  })
+}
+
+test "a replaced connection can't say where the newer one is going" {
+  with_notice(_ => {
+    older = ana_at_the_school()
+    newer = ana_at_the_school()
+    expect commands.run(demo_village(), older, protocol.parse("GOING cruz")) fails :not_yours
+    expect newer.going_to() is none
+  })
+}
+
 type Bridge = bamboo | steel
 type Doors = Int where 0 <= it <= 3
 

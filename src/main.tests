@@ -1328,6 +1328,25 @@ test "when volunteers miss one door at once, it has one miss, and each has used 
   })
 }
 
+test "when a GOING races a nearer offer, the door is kept exactly if it got OK" {
+  with_server(() => {
+    send_ana_over_the_bridge()
+    lines = simulate(only: [], () => {
+      (early, _, _) = tasks.all(
+        () => send("ana", "OFFER 2 plaza\nGOING cruz"),
+        () => send("ben", "OFFER 2 landing"),
+        () => send("kapitan", "CLOSE steel-bridge"),
+      )
+      wait(1s)
+      early + receive("ana")
+    })
+
+    replies = lines.filter(line => line == "OK" or line.starts_with("ERR"))
+    expect replies == ["OK", "OK"] or replies == ["OK", "ERR not_yours"]
+    expect status(1)[0] == "assigned cruz {if replies[1] == "OK" { "ana" } else { "ben" }}"
+  })
+}
+
 test "a resent miss that a RETRY overtakes counts, and uses a door" {
   after_missing_cruz(() => {
     _ = send("ana", "OFFER 1 landing")

@@ -200,6 +200,14 @@ pub fn Plan.takes_door_from(self, offer: Offer) -> Bool {
   offer.going_to is some(door) and @holder(door) != offer.volunteer
 }
 
+// Returns true if this plan does that, and was made without knowing where they were going.
+pub fn Plan.overlooks(self, offer: Offer) -> Bool {
+  @takes_door_from(offer)
+    and not @offers.any(
+      known => known.volunteer == offer.volunteer and known.going_to == offer.going_to
+    )
+}
+
 pub fn Plan.find_offer(self, volunteer: Str) -> Size? {
   claim (result is none) == every offer in @offers { offer.volunteer != volunteer }
   claim if result is some(at) { at < @offers.size and @offers[at].volunteer == volunteer }

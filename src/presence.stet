@@ -205,6 +205,13 @@ pub fn Seat.go_to(self, door: HouseholdId) -> Bool {
   })
 }
 
+pub fn is_going_overlooked_by(plan: Plan) -> Bool {
+  shared_state.read(
+    Online,
+    presence => presence.pledges().any(pledge => plan.overlooks(pledge.offer)),
+  )
+}
+
 // Call this with each plan as it's released, so that a door which leaves a list comes back as an
 // ordinary one.
 pub fn forget_doors_taken_by(plan: Plan) {

@@ -28,7 +28,15 @@ data View {
 }
 
 // `place` is empty without an offer. `doors` has the words of each DOOR line in the latest list.
-data Walker { place: Text = "", room: Int = 0, is_lost: Bool = false, doors: List<List<Text>> = [] }
+data Walker {
+  place: Text = "",
+  room: Int = 0,
+  is_lost: Bool = false,
+  doors: List<List<Text>> = [],
+  going_to: Text? = none,
+}
+
+fn Walker.has_door(self, household: Str) -> Bool { @doors.any(door => door[1] == household) }
 
 data Report { household: Text, notices: List<Int>, is_miss: Bool = false }
 
@@ -197,6 +205,30 @@ fn Model.step_with_misses(edit self, edit rng: random.Rng) {
   }
 }
 
+// These are mixed in on a day when volunteers say where they're going.
+fn Model.step_with_going(edit self, edit rng: random.Rng) {
+  volunteer = ["ana", "ben", "garcia"][rng.below(3)]
+  doors = (@walkers.get(volunteer)?.doors else []).map(door => copy door[1])
+  tried = doors.filter(name => not @is_untried(@town.home(name)))
+  match rng.below(10) {
+    0..=3 => @offer(volunteer, edit rng)
+    4..=6 => if rng.choice(doors) is some(name) { @go_to(volunteer, name) }
+    7 | 8 => if rng.choice(tried) is some(name) { @go_to(volunteer, name) }
+    else => @go_to(volunteer, @town.homes[rng.below(@town.homes.size)].name)
+  }
+}
+
+// Begins the day with some doors that are tried, and due again.
+fn Model.miss_some(edit self, edit rng: random.Rng) {
+  for home in copy @town.homes {
+    if rng.below(2) == 0 {
+      @report("ana", Report { household: home.name, notices: [1], is_miss: true })
+    }
+  }
+
+  for _ in 0..lulls_in_rest { @pass_time(silent: "") }
+}
+
 fn Model.publish(edit self, neighborhoods: Str) {
   @published += 1
   @live[@published] = neighborhoods
@@ -282,6 +314,16 @@ fn Model.offer(edit self, name: Str, edit rng: random.Rng) {
   if not @walkers.has(name) { @sign_in(name, "volunteer") }
   @walkers[name] = Walker { ..@walkers[name], place, room, is_lost: false }
   @ask(name, "OFFER {room} {place}")
+}
+
+fn Model.go_to(edit self, name: Str, household: Str) {
+  if not @walkers.has(name) { @sign_in(name, "volunteer") }
+  if not @walkers[name].has_door(household) {
+    return @ask(name, "GOING {household}", "ERR not_yours")
+  }
+
+  @walkers[name].going_to = household
+  @ask(name, "GOING {household}")
 }
 
 fn Model.report(edit self, name: Str, report: Report) {
@@ -442,6 +484,13 @@ fn Model.check(edit self) {
     @check_view(name)
   }
 
+  for name, walker in copy @walkers {
+    if walker.going_to is some(household) and not walker.has_door(household) {
+      expect @cannot_keep(walker, @town.home(household))
+      @walkers[name].going_to = none
+    }
+  }
+
   for _, walker in @walkers {
     expect walker.doors.size <= walker.room
     expect Set.of(walker.doors.map(door => door[1])).size == walker.doors.size
@@ -459,6 +508,25 @@ fn Model.check(edit self) {
   }
 }
 
+// Nothing but these takes away the door that someone is going to.
+fn Model.cannot_keep(self, walker: Walker, home: Home) -> Bool {
+  if walker.room == 0 or not @is_due(home) or not @can_reach(walker, home.place) { return true }
+  if @is_untried(home) { return false }
+
+  // The untried doors need all the room that isn't taken by the tried ones that others have kept.
+  untried = @town.homes.count(other => @is_untried(other) and @can_reach(walker, other.place))
+  nearby = @walkers.values().filter(other => @can_reach(walker, other.place))
+  kept = nearby.count(other => {
+    other.going_to is some(name) and other.has_door(name) and not @is_untried(@town.home(name))
+  })
+
+  untried >= nearby.sum(other => other.room) - kept
+}
+
+fn Model.can_reach(self, walker: Walker, place: Str) -> Bool {
+  @town.distance(walker.place, place, @closed) is not none
+}
+
 fn names_in(listings: [Text]) -> List<Text> { listings.map(line => copy line.words().list()[1]) }
 
 // A household is told only of its own notices. The others are told of all, and of the paths.
@@ -472,7 +540,7 @@ fn Model.check_view(self, name: Str) {
 fn Model.listing(self, id: Int, home: Home) -> Text {
   if @reached.get((id, home.name)) is some(line) { return line }
   if not @lacks(id, home) { return "sent {home.name} unconfirmed" }
-  holders = @walkers.keys().filter(name => @walkers[name].doors.any(door => door[1] == home.name))
+  holders = @walkers.keys().filter(name => @walkers[name].has_door(home.name))
   expect holders.size <= 1
   count = @misses_at(id, home.name).size
   missed = if count == 0 { "" } else { " missed {count}" }
@@ -482,14 +550,15 @@ fn Model.listing(self, id: Int, home: Home) -> Text {
 }
 
 // Untried doors are handed out first, and of each kind the shortest walks. So nobody passed an
-// untried door over for a tried one, or any door for a far longer walk of the same kind.
+// untried door over for a tried one, or any door for a far longer walk of the same kind, unless
+// that is the door that they're going to.
 fn Model.check_passed_over(self, home: Home) {
   expect @nearest_with_room(home) is none
   for _, walker in @walkers {
     meters = @town.distance(walker.place, home.place, @closed) else continue
     for door in walker.doors {
       if @is_untried(@town.home(door[1])) == @is_untried(home) {
-        expect number(door[4]) <= meters + 100
+        expect number(door[4]) <= meters + 100 or walker.going_to == door[1]
       } else {
         expect not @is_untried(home)
       }
@@ -528,7 +597,9 @@ fn Model.check_door(self, walker: Walker, door: [Text]) {
 
   expect at == home.place and door[3] == home.place and number(door[4]) == meters
   expect @town.distance(walker.place, home.place, @closed) == meters
-  if @nearest_with_room(home) is some(nearest) { expect meters <= nearest + 100 }
+  if @nearest_with_room(home) is some(nearest) {
+    expect meters <= nearest + 100 or walker.going_to == home.name
+  }
 }
 
 fn Model.nearest_with_room(self, home: Home) -> Int? {
@@ -540,13 +611,22 @@ fn Model.nearest_with_room(self, home: Home) -> Int? {
 
 // ## Days
 
-fn play_day(town: Town, map: [u8], edit rng: random.Rng, has_misses: Bool = false) {
+fn play_day(
+  town: Town,
+  map: [u8],
+  edit rng: random.Rng,
+  has_misses: Bool = false,
+  has_going: Bool = false,
+) {
   with_server_on(map, more_flags: "--rest {rest_seconds}", () => {
     var model = Model { town }
     model.sign_in("kapitan", "committee")
     model.publish("poblacion,riverside")
+    if has_going { model.miss_some(edit rng) }
     for _ in 0..60 {
-      if has_misses and rng.below(3) > 0 {
+      if has_going and rng.below(3) > 0 {
+        model.step_with_going(edit rng)
+      } else if has_misses and rng.below(3) > 0 {
         model.step_with_misses(edit rng)
       } else {
         model.step(edit rng)
@@ -575,4 +655,11 @@ test "it agrees with the model when doors are missed" with scenarios {
   var rng = random.new(each(200..260))
   town = towns.random_town(edit rng)
   play_day(town, town.map_text(), edit rng, has_misses: true)
+}
+
+test "it agrees with the model when volunteers say where they're going" with scenarios {
+  set_time_limit(120s)
+  var rng = random.new(each(300..380))
+  town = towns.random_town(edit rng)
+  play_day(town, town.map_text(), edit rng, has_misses: true, has_going: true)
 }

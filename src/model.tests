@@ -227,6 +227,7 @@ fn Model.miss_some(edit self, edit rng: random.Rng) {
   }
 
   for _ in 0..lulls_in_rest { @pass_time(silent: "") }
+  @check()
 }
 
 fn Model.publish(edit self, neighborhoods: Str) {

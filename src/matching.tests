@@ -47,7 +47,7 @@ test "a kept door that's tried gives way only to an untried one that nobody else
 }
 
 test "one untried door takes one kept door, from whoever is nearest" {
-  costs: List<List<Int>> = [[0, 5, 90], [5, 0, 80]]
+  costs: List<List<Int>> = [[5, 0, 90], [0, 5, 80]]
   expect assign_by(costs, [1, 1], tried: [0, 1], kept: [0, 1]) == [0, none, 1]
 }
 

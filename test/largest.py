@@ -192,6 +192,38 @@ async def with_the_misses_saved():
     assert kapitan.unanswered == {n: HOUSEHOLDS - 1 for n in range(2, NOTICES + 1)}
 
 
+async def with_everyone_going():
+    """This goes on from the misses, so every door is tried but the one that was retried."""
+    [kapitan] = await connect_all([long_name("kapitan", 0)])
+    walkers = await connect_all(volunteers)
+
+    async def all_offer(doors, place):
+        await asyncio.gather(*(walker.ask(f"OFFER {doors} {place}") for walker in walkers))
+        await until(lambda: all(len(walker.doors) == doors for walker in walkers))
+
+    def kept():
+        return [goal for w, goal in zip(walkers, goals) if any(goal == door[0] for door in w.doors)]
+
+    await all_offer(25, places[0])
+    await kapitan.tally(NOTICES)
+    for _ in range(2):  # The list from that board comes before the second reply, at the latest.
+        await asyncio.gather(*(walker.ask("PING") for walker in walkers))
+    first_neighborhood = set(households[::100])
+    goals = [next(d[0] for d in w.doors if d[0] not in first_neighborhood) for w in walkers]
+    with timed("200 volunteers each say where they're going"):
+        await asyncio.gather(*(w.ask(f"GOING {goal}") for w, goal in zip(walkers, goals)))
+    with timed("they offer again from the far corner, and keep those doors"):
+        await all_offer(24, places[-1])
+        assert kept() == goals
+    with timed("they offer one door each, and one gives way to the untried door"):
+        await all_offer(1, places[-1])
+        await until(lambda: len(kept()) == VOLUNTEERS - 1)
+    with timed("a notice makes that 50 untried doors, and as many give way"):
+        await kapitan.ask(f"PUBLISH {neighborhoods[0]} Lumikas na")
+        await until(lambda: kapitan.uncovered.get(NOTICES + 1) == 0)
+        await until(lambda: len(kept()) == VOLUNTEERS - 50)
+
+
 def run_server(scene, stop, data="data"):
     flags = f"--listen 127.0.0.1:{PORT} --map village.txt --tokens tokens.txt"
     flags += f" --data {data} --rest {REST}"
@@ -212,3 +244,4 @@ run_server(before_the_kill, subprocess.Popen.kill)
 assert run_server(after_the_kill, subprocess.Popen.terminate) == 0
 run_server(with_nobody_home, subprocess.Popen.kill, "missed")
 assert run_server(with_the_misses_saved, subprocess.Popen.terminate, "missed") == 0
+assert run_server(with_everyone_going, subprocess.Popen.terminate, "missed") == 0

@@ -104,6 +104,15 @@ pub fn Board.next(self, take facts: Facts) -> Board {
   claim identical(result.notices, facts.notices) and identical(result.contacts, facts.contacts)
   claim result.timing == facts.timing
 
+  // Distance alone never takes from a volunteer the door that they're going to.
+  claim every at, offer in facts.offers {
+    if offer.going_to is some(door)
+        and door < @contacts.size
+        and @plan.holder(door) == offer.volunteer {
+      result.plan.holder(door) == offer.volunteer or result.plan.has_cause_to_take(at, door)
+    }
+  }
+
   needs = List.filled_by(facts.contacts.size, at => {
     need_of(@village().households[at], facts.contacts[at], facts.notices, facts.timing)
   })

@@ -64,6 +64,10 @@ pub fn run(village: Village, seat: Seat, request: Request) -> Text {
     saved_state.Database.change returned _
   }
 
+  // A GOING is only for a volunteer, and never goes to the disk.
+  claim if seat.person.role is not :volunteer { Seat.go_to never called }
+  claim if request is :going(_) { saved_state.Database.change never called }
+
   // The committee's CLOSE takes effect, whatever becomes of its save.
   claim if seat.person.role is :committee and request is :set_path(name, false) {
     closures.begin_turn(name, false) returned _ or not village.has_path(name)

@@ -64,13 +64,14 @@ pub type Plan {
     }
   }
 
-  // **Nearness.** A door's owner can reach it, and nobody with room is over 100 meters nearer.
+  // **Nearness.** A door's owner can reach it. Unless they're going to it, nobody with room is over
+  // 100 meters nearer.
   claim every home in 0..@owners.size {
     if @owners[home] is some(owner) {
       distance(@terrain, @walks[owner], home) is some(meters) and every at in 0..@offers.size {
         if load(@owners, at) < @offers[at].doors
             and distance(@terrain, @walks[at], home) is some(other) {
-          meters <= other + 100
+          meters <= other + 100 or @offers[owner].going_to == home
         }
       }
     }
@@ -93,6 +94,13 @@ pub fn Plan.new(
   require has_one_offer_each(offers)
   claim identical(result.terrain, terrain)
   claim result.offers == offers and result.needs == needs
+
+  // **Going.** Distance alone never takes from a volunteer the door that they're going to.
+  claim every at in 0..offers.size {
+    if offers[at].going_to is some(door) and holders.get(door) == some(some(offers[at].volunteer)) {
+      result.owners[door] == at or result.has_cause_to_take(at, door)
+    }
+  }
 
   walks = offers.map(offer => terrain.walks_from(offer.place))
   candidates = list_candidates(terrain, offers, walks, needs, holders)
@@ -173,6 +181,17 @@ fn candidates_of(
   }
 
   candidates
+}
+
+// The volunteer has no room, or the door isn't due, or no open path leads there. Or else it's a
+// tried door, and they can reach an untried one.
+pub spec fn Plan.has_cause_to_take(self, at: Size, door: HouseholdId) -> Bool {
+  @offers[at].doors == 0
+    or not @needs[door].is_due
+    or not @terrain.connects(@offers[at].place, @terrain.village.households[door].place)
+    or (@needs[door] is :tried and any other in 0..@needs.size {
+      @needs[other] is :untried and can_reach(@terrain, @walks[at], other)
+    })
 }
 
 spec fn has_pair(candidates: [Candidate], volunteer: Int, door: Int) -> Bool {

@@ -9,7 +9,7 @@ pub data Pledge { offer: Offer, report: Knock? = none }
 // A report counts from the moment that it's saved. Any sooner or later, and a board could have the
 // household's receipt or miss without the volunteer's knock, or the other way around.
 pub fn Pledge.remainder(self, saved: Records) -> Offer {
-  claim result.volunteer == @offer.volunteer
+  claim result.volunteer == @offer.volunteer and result.going_to == @offer.going_to
 
   // A knock uses up one door, and the next walk starts from there. Nothing else changes an offer.
   claim if @report is some(knock) and saved.has_knock(knock) {
@@ -26,6 +26,11 @@ pub fn Pledge.remainder(self, saved: Records) -> Offer {
 }
 
 pub fn Pledge.with_going_to(self, door: HouseholdId?) -> Pledge {
+  // It uses no door, gives none back, and doesn't move the volunteer.
+  claim every saved: Records {
+    result.remainder(saved) == Offer { ..@remainder(saved), going_to: door }
+  }
+
   Pledge { ..self, offer: Offer { ..@offer, going_to: door } }
 }
 

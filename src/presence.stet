@@ -223,6 +223,8 @@ pub fn forget_doors_taken_by(plan: Plan) {
 }
 
 fn Presence.forget_door(edit self, name: Str) {
+  claim @differs_only_for(old self, name)
+
   @revision += 1
   earlier = @sessions.at(name)
   @sessions.put(name, Session { ..earlier, pledge: earlier.pledge?.with_going_to(none) })

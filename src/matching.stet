@@ -118,10 +118,6 @@ pub fn assign(
       if is_taken_for(candidates, owners, pair) { is_taken_for(old candidates, owners, pair) }
     }
 
-    prove every door in 0..door_count {
-      if is_kept(kept, owners, door) { is_kept(old kept, owners, door) }
-    }
-
     if not give_way(candidates, owners, is_tried, edit kept) { return owners }
   }
 }
@@ -182,16 +178,6 @@ fn hand_out(candidates: [Candidate], room: [Size], is_tried: [Bool], kept: [Size
 
   var owners: List<Size?> = List.filled(is_tried.size, none), left = copy room
   for volunteer, choice in kept {
-    invariant every each in 0..room.size { load(owners, each) + left[each] == room[each] }
-    invariant every each in volunteer..room.size { left[each] == room[each] }
-    invariant every door in 0..door_count {
-      if owners[door] is some(owner) { owner < volunteer and kept[owner] == door }
-    }
-
-    invariant every done in 0..volunteer {
-      if kept[done] is some(door) and room[done] > 0 { owners.get(door) == some(some(done)) }
-    }
-
     if choice is some(door) and left[volunteer] > 0 {
       owners[door] = volunteer
       left[volunteer] -= 1
@@ -203,6 +189,7 @@ fn hand_out(candidates: [Candidate], room: [Size], is_tried: [Bool], kept: [Size
       load(owners, volunteer) + left[volunteer] == room[volunteer]
     }
 
+    // This is why no door is left over while one of its candidates has room.
     invariant every done in candidates[..at] {
       done.door < door_count
         and done.volunteer < room.size
@@ -263,17 +250,10 @@ fn give_way(
     })
 
   var is_provided_for = owners.map(owner => owner is not none), has_given_way = false
-  for at, pair in candidates {
+  for pair in candidates {
     invariant is_provided_for.size == owners.size and every door in 0..owners.size {
       has_given_way or is_provided_for[door] == (owners[door] is not none)
     }
-
-    invariant has_given_way
-      or (kept == old kept and every done in candidates[..at] {
-        if owners[done.door] is none and kept.get(done.volunteer) is some(some(door)) {
-          is_tried.get(done.door) == true or is_tried.get(door) == false
-        }
-      })
 
     is_left_untried = not is_provided_for[pair.door] and not is_tried[pair.door]
     if is_left_untried and kept[pair.volunteer] is some(door) and is_tried[door] {

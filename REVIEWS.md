@@ -52,3 +52,56 @@ Four gaps that the owner has already settled are as described: a late report mov
 - test/largest.py, and one long road at the limits with the longest names, where each of five changes took under half a second.
 
 A real power failure and setting the machine's clock weren't tried.
+
+## 2027-01-07, at e31d2c0
+
+A second review of the same code, which looked where the first didn't. One more bug was found. Everything below was seen on the built server.
+
+### Bug: on a large map, a run of `CLOSE`s stops all news to volunteers and the committee
+
+A volunteer keeps her route over a bridge whose `CLOSE` has had its `OK`, while other paths are being closed. It takes a map near the limits, and closures that come a few hundredths of a second apart, as when a client sends a list of flooded paths.
+
+**Input.** Add to the demo map a separate road of 1,900 places, `p0` to `p1899`, joined by paths `r0` to `r1898` of 50 m. Spread 4,900 households of `upland` along it. The disk is a normal one.
+
+1. Kapitan sends `PUBLISH riverside Go` and `PUBLISH upland Go`, and 190 volunteers each send `OFFER 10 p0`.
+2. Ana sends `OFFER 2 school`, and has cruz and bautista, over bamboo-bridge.
+3. Kapitan sends `CLOSE bamboo-bridge`, and gets `OK` at once.
+4. He closes 200 more paths, `r1898` down to `r1699`, each 0.05 s after the last one's `OK`. That takes 10.3 s.
+
+**The right answer** is that ana gets `CLOSED bamboo-bridge` and a new list within about a second of step 3. Without step 4, she has them in 0.1 s. SPEC.md says that nobody is assigned a route over a closed path, and README.md that lists settle within a second and a half of a change, even at the limits. NOTES.md lets a closure wait for its connection's own request and for the store's upkeep, but ana had sent nothing, and the upkeep hadn't begun.
+
+**The program** told her after 10.5 s in four runs of five, and after 7.7 s in the other.
+
+Everything else that's read from the lists waited too. In another run, with a notice to `poblacion` and more volunteers, each of these happened in the first two seconds, and showed only after 10.4 s:
+
+- Cora hung up, and her door went to ben, who had room. SPEC.md says "immediately".
+- Another member of the committee got `OK` for a `PUBLISH` at once, but its `NOTICE` had yet to reach ana or ben.
+- That member's `STATUS` and a volunteer's `VISITED` waited for their replies.
+
+A rest that ended in the third second showed just as late, though NOTES.md allows about a second.
+
+**A slow disk does it with no pause from the client.** With each sync delayed by 0.05 s, and each `CLOSE` sent on the last one's `OK`, ana waited 10.5 s in 3 runs of 3. With 1,000 closures, she waited 6, 16 and 33 s. A grid of 49 by 40 places did the same as the road.
+
+It didn't happen with 1,000 households and 40 volunteers, or with 0.5 s between closures. On a normal disk with no pause, all 200 were over in 0.05 s.
+
+### For the owner to decide
+
+README.md or NOTES.md allows each of these, but they could hurt someone. The first three use the demo map.
+
+- **Should going back to an earlier notice's words send them again?** Kapitan published `Go to the school`, then `Stay home`, and then `Go to the school` again, all to `riverside`. The third got `OK 1` and sent nothing, so the last that cruz heard was `Stay home`. The reply has the same form as for a notice that went out.
+- **Should an empty line end a connection?** Ana, going to cruz, sent one, as a stray Enter in `nc` does. She got `ERR unknown`, and lost her connection, her offer and her `GOING`.
+- **Should a rest that has ended be able to begin again?** With `--rest 20`, cruz's rest had been over for 2 s when the server was killed. It came back with its date an hour behind, and cruz was on no list for another 20 s. By default that's 30 minutes, on a machine that loses its date with its power.
+- **Should `UNCOVERED` repeat every name at each change?** With 1,000 households, three notices and two phones confirming each second, a member of the committee who read 15 KB a second fell about 20 s behind. His `CLOSE`s got their `OK` that late, and took up to 4 s to reach a volunteer.
+
+### What else was tried, and was right
+
+- The date, shifted for the server's process alone: a year each way while it ran, with and without a kill afterwards, to 1970 and 400 years on and back again, and each way while it was down. Rests were as NOTES.md says.
+- Syncs that fail with an I/O error or a full disk, and writes or syncs that fail through the store's upkeep. Closures took effect, saving resumed by itself, and a restart had all that got `OK`. The server starts on a disk that refuses writes, but exits with 1 if syncs fail too.
+- A data folder that's removed or swapped for a copy while in use, after which saves get `ERR down`, and one that's reached through a link.
+- Data from the release before `MISSED`, after a kill and after a clean stop. It opens, and that release then refuses it and leaves it whole.
+- Sixty volunteers at once for 75 s, offering, going, visiting and signing in again, while a notice came and went. None of 15,000 `GOING`s lost its door, and a kill afterwards lost no visit.
+- A batch of 2,000 reports that took 86 s to save, 32 `GOT`s that took 105 s, and a server that was paused across a phone's and a volunteer's deadlines. Nobody who had sent in time was dropped.
+- 600 publishes and ends, with 15 restarts. Notices stayed in order, and a repeat with its neighborhoods in another order was still a repeat.
+- A map that's reordered between runs, with households moved to other neighborhoods. Empty maps, a path from a place to itself, parallel paths, names such as `OK` and `BYE`, and one token given to two people, which is refused.
+
+A real power failure still wasn't tried.

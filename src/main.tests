@@ -240,6 +240,40 @@ test "a notice keeps its number through a power failure, and publishing it again
   })
 }
 
+test "going back to an earlier notice's words is refused until that notice has ended" {
+  with_server(() => {
+    sign_in(["kapitan", "cruz", "ana"])
+    expect reply_to("kapitan", "PUBLISH riverside Go to the school") == "OK 1"
+    expect reply_to("kapitan", "PUBLISH riverside Stay home") == "OK 2"
+    _ = receive("cruz") + receive("ana")
+    expect send("kapitan", "PUBLISH riverside Go to the school") == ["ERR overtaken"]
+    expect send("kapitan", "PUBLISH riverside Stay home") == ["OK 2"]
+    expect receive("cruz") == [] and receive("ana") == []
+
+    expect reply_to("kapitan", "END 1") == "OK"
+    expect reply_to("kapitan", "PUBLISH riverside Go to the school") == "OK 3"
+    expect receive("cruz") == ["ENDED 1", "NOTICE 3 riverside Go to the school"]
+  })
+}
+
+test "a notice is overtaken only while a later one shares a neighborhood, even after a restart" {
+  repeats = "PUBLISH riverside Go\nPUBLISH poblacion Stay"
+  with_server(() => {
+    sign_in(["kapitan"])
+    expect reply_to("kapitan", "PUBLISH riverside Go") == "OK 1"
+    expect reply_to("kapitan", "PUBLISH poblacion Stay") == "OK 2"
+    expect send("kapitan", "PUBLISH riverside Go") == ["OK 1"]
+    expect reply_to("kapitan", "PUBLISH poblacion,riverside Wait") == "OK 3"
+    expect send("kapitan", repeats) == ["ERR overtaken", "ERR overtaken"]
+
+    restart(["kapitan"])
+    sign_in(["kapitan", "cruz"])
+    expect send("kapitan", repeats) == ["ERR overtaken", "ERR overtaken"]
+    expect send("kapitan", "END 3") == ["OK", "ENDED 3"]
+    expect send("kapitan", repeats) == ["OK 1", "OK 2"] and receive("cruz") == ["ENDED 3"]
+  })
+}
+
 test "notices that are published at once get different numbers" {
   with_server(() => {
     names = ["kapitan", "kagawad"]

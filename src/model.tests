@@ -139,7 +139,7 @@ fn Model.step(edit self, edit rng: random.Rng) {
   volunteer = ["ana", "ben", "garcia"][rng.below(3)]
   phone = ["santos", "reyes", "cruz", "peña"][rng.below(4)]
   path = @town.ways[rng.below(@town.ways.size)].name
-  match rng.below(43) {
+  match rng.below(45) {
     0 | 1 => @publish(["poblacion", "riverside", "poblacion,riverside"][rng.below(3)])
     2 | 3 => if @live.size > 1 { @end(@live.keys()[rng.below(@live.size)]) }
     4..=7 => @toggle_path(path)
@@ -170,6 +170,7 @@ fn Model.step(edit self, edit rng: random.Rng) {
     35..=37 => @set_path_in_vain(path, edit rng)
     38 => @set_path_at_once(path, edit rng)
     39..=41 => @report_again(volunteer, edit rng)
+    42 | 43 => @publish_again(@live.keys()[rng.below(@live.size)])
     else => @cut_power()
   }
 }
@@ -234,6 +235,16 @@ fn Model.publish(edit self, neighborhoods: Str) {
   @published += 1
   @live[@published] = neighborhoods
   @ask("kapitan", "PUBLISH {neighborhoods} Bulletin {@published}", "OK {@published}")
+}
+
+// Either way, nothing changes.
+fn Model.publish_again(edit self, id: Int) {
+  is_last_word = @live[id].split(',').all(neighborhood => {
+    @live.all((other, names) => other <= id or not names.contains(neighborhood))
+  })
+
+  reply = if is_last_word { "OK {id}" } else { "ERR overtaken" }
+  @ask("kapitan", "PUBLISH {@live[id]} Bulletin {id}", reply)
 }
 
 fn Model.end(edit self, id: Int) {

@@ -150,6 +150,11 @@ pub fn Records.notice_changes(self) -> Int {
 // Returns the notice's number. If the same notice is live already, it returns that one's, so that
 // a committee member who got no reply can safely publish again.
 pub fn Records.publish(edit self, notice: Notice) -> NoticeId {
+  // It's accepted only as the last word in each neighborhood that it names.
+  claim if succeeds {
+    @notices.row(result) is some(live) and live.value == notice and not @has_newer(result, notice)
+  }
+
   for row in @notices.all() {
     if row.value().value == notice { return row.key() }
   }
@@ -159,6 +164,14 @@ pub fn Records.publish(edit self, notice: Notice) -> NoticeId {
   @notices.insert(id, Frozen.of(notice))
   @next_notice += 1
   id
+}
+
+// A live notice that was published after number `id` goes to one of this notice's neighborhoods.
+spec fn Records.has_newer(self, id: NoticeId, notice: Notice) -> Bool {
+  any later in id + 1..@next_notice {
+    @notices.row(later) is some(other)
+      and any name in notice.neighborhoods { other.neighborhoods.has(name) }
+  }
 }
 
 // Ending a notice twice is no mistake, since the first reply may have been lost.

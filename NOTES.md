@@ -15,6 +15,7 @@
 9. Nobody is sent to a door where no notice is due. A notice is due at a household that lacks it, unless it's resting there or has two misses or more.
 10. Nobody is assigned a tried door while an untried one that they can reach is uncovered. A door is untried if it lacks a notice that has no miss.
 11. Distance alone never takes from a volunteer the door that they're going to.
+12. A `PUBLISH` gets `OK` only if its notice is the newest live one in each neighborhood that it names.
 
 ## Other rules that a user would notice
 - A phone has 60 seconds to confirm each notice, since one that has gone flat can look connected for minutes. Its household goes to a volunteer if it doesn't.
@@ -44,7 +45,6 @@
 - A `MISSED` is a repeat if it counts no miss, and names only what the same volunteer reported missing there less than a rest's length ago. That outlasts a restart, a `RETRY` and the notice's end. A repeat counts as having reported again, so resending one steadily where it counts no miss uses only one door, however long that goes on.
 - A late report moves its volunteer, since a report carries no time. So clients have to report before they offer.
 - The broker knows where a volunteer is only from `OFFER`, `VISITED` and `MISSED`. If they report a door that no open path joins to that place, their offer is withdrawn, since they could be on either side. That holds even if the report can't be saved, and each report that's accepted gets `OK offer_again` until they do.
-- Publishing the words and neighborhoods of a live notice again returns its number, and sends nothing.
 - A volunteer or a member of the committee may have the name of a household that has no token. Their connection doesn't count as its phone.
 - A newer connection under the same name replaces the older one. A report that the older one had already begun is still saved, and leaves the newer one's offer as it is.
 - Someone who hangs up has left at once, even if a request of theirs is still being saved. Silence is noticed only between requests.

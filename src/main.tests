@@ -284,6 +284,18 @@ test "notices that are published at once get different numbers" {
   })
 }
 
+test "a repeat is overtaken by a notice that was still being saved when it arrived" {
+  with_server(() => {
+    sign_in(["kapitan", "kagawad"])
+    expect reply_to("kapitan", "PUBLISH riverside Go") == "OK 1"
+    set_disk_fault(:slow(2s))
+    expect reply_to("kagawad", "PUBLISH riverside Stay") == "no reply"
+    expect send("kapitan", "PUBLISH riverside Go") == []
+    wait(10s)
+    expect receive("kagawad")[0] == "OK 2" and receive("kapitan")[0] == "ERR overtaken"
+  })
+}
+
 test "a misspelled neighborhood refuses the whole notice" {
   with_server(() => {
     sign_in(["kapitan"])

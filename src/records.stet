@@ -148,15 +148,24 @@ pub fn Records.notice_changes(self) -> Int {
 }
 
 // Returns the notice's number. If the same notice is live already, it returns that one's, so that
-// a committee member who got no reply can safely publish again.
+// a committee member who got no reply can safely publish again. But once a later notice has reached
+// any of the same people, a repeat could be a change of mind, which nobody would hear.
 pub fn Records.publish(edit self, notice: Notice) -> NoticeId {
   // It's accepted only as the last word in each neighborhood that it names.
   claim if succeeds {
-    @notices.row(result) is some(live) and live.value == notice and not @has_newer(result, notice)
+    @notices.row(result) is some(kept) and kept.value == notice and not @has_newer(result, notice)
   }
 
-  for row in @notices.all() {
-    if row.value().value == notice { return row.key() }
+  claim if fails { identical(self, old self) }
+
+  live = @live_notices()
+  for id, earlier in live {
+    if earlier.value != notice { continue }
+    for later, other in live {
+      if later > id and other.neighborhoods.has_any(notice.neighborhoods) { fail Refusal.overtaken }
+    }
+
+    return id
   }
 
   if @notices.size() >= max_live_notices { fail Refusal.full }

@@ -13,6 +13,7 @@ pub type Refusal =
   | ended            // That notice has ended.
   | not_addressed    // That notice isn't for that household.
   | not_yours        // That household isn't on this volunteer's list.
+  | overtaken        // That notice is live, and so is a later one to one of its neighborhoods.
   | full             // Too many notices are live. End one first.
   | down             // The disk failed, or the server is stopping. It's safe to try again.
                      // After a CLOSE, the path is closed all the same, but a restart may open it.

@@ -227,6 +227,28 @@ test "a GOING is over by the reply to the volunteer's own request that takes the
   })
 }
 
+test "a closure that's undone before the volunteer is sent a list doesn't end a GOING" {
+  with_notice(kapitan => {
+    ask(kapitan, "CLOSE steel-bridge")
+    ana = ana_at_the_school()
+    var follower = Follower(ana.person)
+    _ = follower.hear()
+    follower.ask(ana, "GOING cruz")
+
+    ask(kapitan, "CLOSE bamboo-bridge")
+    cut_off = begin_board()
+    ask(kapitan, "OPEN bamboo-bridge")
+    release(cut_off)
+    release(begin_board())
+    expect follower.hear() == []
+
+    ben = presence.join(volunteer_named("ben"), 2)
+    ask(ben, "OFFER 2 landing")
+    release(begin_board())
+    expect holder_of("cruz") == "ana"
+  })
+}
+
 test "a replaced connection can't say where the newer one is going" {
   with_notice(_ => {
     older = ana_at_the_school()

@@ -1267,6 +1267,27 @@ test "a tried door is kept until an untried one would be uncovered, and is then 
   })
 }
 
+test "the door is kept if others take it away and put it back while a report is being saved" {
+  with_rest(1, () => {
+    warn_riverside()
+    sign_in(["garcia"])
+    expect reply_to("garcia", "MISSED peña 1") == "OK"
+    wait(1s)
+    _ = send("ben", "OFFER 1 landing") + send("ana", "OFFER 2 school")
+    expect send("ana", "GOING peña") == ["OK"]
+
+    // While Ben has no offer, Ana's room is needed for the untried doors.
+    set_disk_fault(:slow(2s))
+    expect send("ana", "VISITED bautista 1") == []
+    _ = send("new", "HELLO {token_of("ben")}") + send("new", "OFFER 1 landing")
+    wait(5s)
+    expect receive("ana") == ["OK", "DOORS 1", "DOOR peña 1 fishpond 250 river-walk"]
+
+    _ = send("garcia", "OFFER 1 fishpond")
+    expect status(1)[2] == "assigned peña ana missed 1"
+  })
+}
+
 test "a GOING needs a door on the sender's list, but no disk" {
   with_server(() => {
     send_ana_over_the_bridge()

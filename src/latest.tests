@@ -165,10 +165,12 @@ fn ana_at_the_school() -> Seat {
   ana
 }
 
-fn holder_of(household: Str) -> Text {
+fn Edition.holder_of(self, household: Str) -> Text {
   door = demo_village().household_id(household) else panic("no such household")
-  last_made().board.plan.holder(door) else "nobody"
+  @board.plan.holder(door) else "nobody"
 }
+
+fn holder_of(household: Str) -> Text { last_made().holder_of(household) }
 
 test "a GOING is judged by a board that has every change so far" {
   with_notice(_ => {
@@ -341,5 +343,64 @@ test "no late list has a closed path or a door too many, and no good board is he
         }
       }
     }
+  })
+}
+
+// All but the first four are other people's doing, and each of those undoes its last turn.
+type GoingStep = begin | release | hear | going | toggle_road | toggle_notice | toggle_ben
+type GoingSteps = List<GoingStep> where it.size <= 30
+
+// Ana can reach Cruz only by the school road, and Ben is nearer whenever he's there.
+test "a volunteer is going to a door until they're sent a list without it, and no longer" (
+  steps: GoingSteps,
+) {
+  with_notice(kapitan => {
+    ana = ana_at_the_school()
+    ben = presence.join(volunteer_named("ben"), 2)
+    var follower = Follower(ana.person), begun = begin_board()
+    var is_open = true, is_live = true, has_ben = false, is_going = false, notice = 1
+    for step in [GoingStep.going] + steps + [:begin, :release, :hear] {
+      match step {
+        :begin => {
+          begun = begin_board()
+          if is_going and is_open and is_live { expect begun.holder_of("cruz") == "ana" }
+        }
+        :release => release(begun)
+        :hear => {
+          news = follower.hear()
+          has_list = news.any(line => line.starts_with("DOORS "))
+          if has_list and not news.any(line => line.starts_with("DOOR cruz ")) { is_going = false }
+        }
+        :going => {
+          while last_made().version != version() {
+            begun = begin_board()
+            release(begun)
+          }
+
+          if holder_of("cruz") == "ana" {
+            follower.ask(ana, "GOING cruz")
+            is_going = true
+          }
+        }
+        :toggle_road => {
+          ask(kapitan, if is_open { "CLOSE school-road" } else { "OPEN school-road" })
+          is_open = not is_open
+        }
+        :toggle_notice => {
+          ask(kapitan, if is_live { "END {notice}" } else { "PUBLISH riverside Go" })
+          if is_live { notice += 1 }
+          is_live = not is_live
+        }
+        :toggle_ben => {
+          ask(ben, if has_ben { "OFFER 0 landing" } else { "OFFER 2 landing" })
+          has_ben = not has_ben
+        }
+      }
+
+      expect (ana.going_to() is not none) == is_going
+    }
+
+    // Nor is she left going to a door that isn't on her list.
+    expect not is_going or holder_of("cruz") == "ana"
   })
 }

@@ -77,6 +77,23 @@ pub type Plan {
     }
   }
 
+  // **Going.** Whoever had it before, a door that someone is going to is theirs unless there's
+  // cause to take it. If two are, one of them has it, though a tried door may give way for either.
+  claim every at in 0..@offers.size {
+    if @offers[at].going_to is some(door) and door < @owners.size {
+      (@owners[door] is some(owner) and @offers[owner].going_to == door)
+        or @has_cause_to_take(at, door)
+        or (@needs[door] is :tried and has_rival(@offers, at))
+    }
+  }
+
+// Someone else is going to the same door.
+spec fn has_rival(offers: [Offer], at: Size) -> Bool {
+  any other in 0..offers.size {
+    other != at and offers[other].going_to == offers[at].going_to
+  }
+}
+
 fn has_one_offer_each(offers: [Offer]) -> Bool {
   every later in 0..offers.size {
     every earlier in 0..later { offers[earlier].volunteer != offers[later].volunteer }

@@ -1,7 +1,7 @@
 # Notes
 
 ## Open questions about the spec
-- **May a volunteer keep a tried door that they're going to, while an untried one that they can reach is uncovered?** Not here. `GOING` is to keep a door even if other doors turn up, but rule 10 must always hold, so the door gives way in just that case. If someone else has room for the untried door, it's kept. The alternative is to make `GOING` an exception to rule 10.
+- **Who keeps a door that two volunteers are going to?** It can pass to a second volunteer, who sends `GOING`, before the first has been sent a list without it. Here it stays with whoever has it, and the other is sent such a list. If neither has it, it goes to the first by name. The alternative is to give it back to the earlier `GOING`.
 
 ## Rules that must always hold
 1. Every household that a notice addresses is listed once: as sent directly, visited, assigned to one volunteer or uncovered. A miss never makes a household count as reached, or drops it from a listing.
@@ -13,8 +13,8 @@
 7. A notice, a visit, a miss, a retry or a closed path that the broker has confirmed isn't lost when the power fails.
 8. No map that the server accepts has one neighborhood under two spellings that differ only by case or by an accent's encoding.
 9. Nobody is sent to a door where no notice is due. A notice is due at a household that lacks it, unless it's resting there or has two misses or more.
-10. Nobody is assigned a tried door while an untried one that they can reach is uncovered. A door is untried if it lacks a notice that has no miss.
-11. Distance alone never takes from a volunteer the door that they're going to.
+10. Nobody is assigned a tried door while an untried one that they can reach is uncovered. A door is untried if it lacks a notice that has no miss. This comes before `GOING`, so a tried door that someone is going to gives way, unless someone else has room for the untried one.
+11. Distance alone never takes a door that, by all that its volunteer has been sent, they're still going to.
 12. A `PUBLISH` gets `OK` only if its notice is the newest live one in each neighborhood that it names.
 
 ## Other rules that a user would notice
@@ -26,9 +26,9 @@
 - Doors that volunteers are going to stay with them. Of the rest, untried doors are handed out first, and then the other due doors, in the room that's left. Of each kind, the shortest walks are handed out first, each measured from where the volunteer is. Ties go by the volunteer's name, and then by the order of the map.
 - A volunteer counts as 100 meters nearer to a door that they already have. Beyond that, a door that they aren't going to can move to someone nearer, or give way to a nearer door, and a tried one gives way to any untried one.
 - `GOING` names one door on the volunteer's list, as it stands after every earlier change, and replaces any that they named before. A refusal replaces nothing. It uses no door, doesn't move them and isn't saved.
-- A `GOING` lasts through new offers and reports, until the door leaves their list. If the door comes back, it's an ordinary one. It leaves when no notice is due there, no open path leads to it, their offer is used up or withdrawn, their connection ends, or rule 10 calls for it.
+- A `GOING` lasts through new offers and reports, until its volunteer is sent a list without the door, or their offer is withdrawn or their connection ends. If the door comes back after that, it's an ordinary one. It leaves the list when no notice is due there, no open path leads to it, their offer is used up, or rule 10 calls for it. That list is sent even if it's the same as their last.
 - Where rule 10 takes doors that volunteers are going to, it takes one for each untried door that would be uncovered, from whoever is nearest to that.
-- A door that stays on the list after a visit or a miss, for another notice, is still the one that they're going to. So is one that other people's changes take off and put back so quickly that no list is made without it.
+- A door that stays on the list after a visit or a miss, for another notice, is still the one that they're going to. So is one that other people's changes take off and put back before they're sent a list without it, even if it was on someone else's list meanwhile.
 - While a volunteer is going to a door, the reply to their `OFFER`, `VISITED` or `MISSED` waits for lists that allow for it.
 - `MISSED` counts one miss for each live notice named that the household has no receipt for, unless it's resting there. That notice then rests there for 30 minutes, or `--rest` seconds, from when the broker took up the report.
 - When a rest ends, lists change within a second, even if the disk is full. On the largest map that is one long road, it can take over a second.

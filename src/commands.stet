@@ -166,7 +166,6 @@ fn confirm(household: Household, id: NoticeId) -> Text {
 fn offer(seat: Seat, place: PlaceId, doors: Size) -> Text {
   going_to = seat.going_to()
   seat.set_pledge(Pledge { offer: Offer { volunteer: seat.person.name, place, doors, going_to } })
-  settle_going(seat)
   "OK"
 }
 
@@ -177,18 +176,11 @@ fn go_to(seat: Seat, door: HouseholdId) -> Text {
   "OK"
 }
 
-// Call this before replying to a request that may have taken away the door that they're going to.
-// Boards skip ahead, so otherwise a later request could bring it back before any had seen it leave.
-fn settle_going(seat: Seat) {
-  if seat.going_to() is not none { _ = latest.fresh_board() }
-}
-
 fn report_visit(seat: Seat, household: Household, notices: [NoticeId]) -> Text {
   begin_report(seat, household, notices)
   report = Report { volunteer: seat.person.name, household, notices }
   seat.note_report(:visit(report), database.state())
   save(records => records.add_report(report))
-  settle_going(seat)
   reply_to_report(seat)
 }
 
@@ -209,7 +201,6 @@ fn report_miss(seat: Seat, household: Household, notices: [NoticeId]) -> Text {
     records.add_reading(reading)
   })
 
-  settle_going(seat)
   reply_to_report(seat)
 }
 

@@ -1,7 +1,6 @@
 // Works out what a client hasn't been told yet. A feed compares the present with what it last sent,
 // so a slow client skips ahead, and nothing queues up for it.
 import ./board { Board, Errand }
-import ./people { Person }
 import ./records { Notice, NoticeId, Receipt }
 import ./village { HouseholdId, Village }
 
@@ -14,19 +13,6 @@ pub type Feed {
 }
 
 pub fn Feed.new() -> Feed { Feed {} }
-
-// Returns the news for a volunteer or a member of the committee. The notices come first, since the
-// other lines refer to them.
-pub fn Feed.tell_board(edit self, board: Board, person: Person, now: MonotonicTime) -> Text {
-  var lines = @tell_notices(board.notices, now) + @tell_paths(board.plan.terrain.closed)
-  if person.role is :committee {
-    lines.add(@tell_unreached(board))
-  } else {
-    lines.add(@tell_errands(board.village(), board.errands(person.name)))
-  }
-
-  lines
-}
 
 // `live` is all the notices that this client should have.
 pub fn Feed.tell_notices(
@@ -50,7 +36,7 @@ pub fn Feed.tell_notices(
   lines
 }
 
-fn Feed.tell_paths(edit self, closed: Set<Text>) -> Text {
+pub fn Feed.tell_paths(edit self, closed: Set<Text>) -> Text {
   var lines = ""
   for path in closed.difference(@closed) { lines.add("CLOSED {path}\n") }
   for path in @closed.difference(closed) { lines.add("OPENED {path}\n") }
@@ -58,7 +44,7 @@ fn Feed.tell_paths(edit self, closed: Set<Text>) -> Text {
   lines
 }
 
-fn Feed.tell_unreached(edit self, board: Board) -> Text {
+pub fn Feed.tell_unreached(edit self, board: Board) -> Text {
   var lines = ""
   @uncovered.retain((id, _) => board.notices.has(id))
   @unanswered.retain((id, _) => board.notices.has(id))
@@ -87,7 +73,7 @@ fn roll_call(verb: Str, id: NoticeId, village: Village, households: [HouseholdId
   line
 }
 
-fn Feed.tell_errands(edit self, village: Village, take errands: List<Errand>) -> Text {
+pub fn Feed.tell_errands(edit self, village: Village, take errands: List<Errand>) -> Text {
   if @errands == errands { return "" }
   var lines = "DOORS {errands.size}\n"
   for errand in errands {
@@ -101,6 +87,9 @@ fn Feed.tell_errands(edit self, village: Village, take errands: List<Errand>) ->
   @errands = errands
   lines
 }
+
+// The next list is then sent even if it's the same as the last.
+pub fn Feed.forget_errands(edit self) { @errands = none }
 
 // Returns when the oldest notice that has no receipt was sent.
 pub fn Feed.unconfirmed_since(self, receipts: [Receipt]) -> MonotonicTime? {

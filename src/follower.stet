@@ -1,4 +1,5 @@
 // Keeps one client up to date. A household follows its own notices, and everyone else the board.
+import ./board { Errand }
 import ./commands
 import ./feed { Feed }
 import ./latest { Edition, Version }
@@ -27,6 +28,13 @@ pub fn Follower.run(edit self, village: Village, seat: Seat, request: Request) -
   // A board from before a change might have more doors than a new offer. To skip boards after
   // every request would leave a client that asks often with no news for as long as others are busy.
   if request.is_change() { @oldest_board = latest.version() }
+
+  // These may take away the door that they're going to. That list has to follow the reply, or their
+  // next request could bring the door back before they had been sent one without it.
+  if request is :offer(_, _) | :visited(_, _) | :missed(_, _) and seat.going_to() is not none {
+    _ = latest.fresh_board()
+  }
+
   reply
 }
 
@@ -39,11 +47,27 @@ pub fn Follower.has_news(self) -> Bool {
 }
 
 // Returns the lines to send, if there are any.
-pub fn Follower.take_news(edit self, village: Village) -> Text {
+pub fn Follower.take_news(edit self, village: Village, seat: Seat) -> Text {
   if @person.role is :household { return @take_notices(village) }
   edition = @untold_edition() else return ""
   @board_told = edition.version
-  @feed.tell_board(edition.board, @person, Clock.monotonic())
+
+  // The notices come first, since the other lines refer to them.
+  board = edition.board
+  lines = @feed.tell_notices(board.notices, Clock.monotonic())
+    + @feed.tell_paths(board.plan.terrain.closed)
+  if @person.role is :committee { return lines + @feed.tell_unreached(board) }
+  lines + @take_list(village, seat, board.errands(@person.name))
+}
+
+// A GOING ends as its volunteer is sent a list without the door, and not on a skipped board.
+fn Follower.take_list(edit self, village: Village, seat: Seat, take errands: List<Errand>) -> Text {
+  if seat.going_to() is some(door) and not errands.any(errand => errand.household == door) {
+    _ = seat.go_to(none)
+    @feed.forget_errands()  // Their last list may be the same one, from before the GOING.
+  }
+
+  @feed.tell_errands(village, errands)
 }
 
 fn Follower.untold_edition(self) -> Edition? {

@@ -118,7 +118,6 @@ fn release(edition: Edition) {
   // it. Each GOING waits for a fresh board, so they can't keep on holding boards back.
   if presence.is_going_overlooked_by(edition.board.plan) { return }
 
-  presence.forget_doors_taken_by(edition.board.plan)
   shared_state.change(Latest, (kept, tx) => {
     kept = edition
     tx.wake_all(presence.new_board)

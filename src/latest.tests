@@ -45,8 +45,8 @@ fn ask_on_bad_disk(seat: Seat, line: Str) {
 
 fn begin_board() -> Edition { make_edition() else panic("nothing cancels a test") }
 
-fn Follower.hear(edit self) -> List<Text> {
-  @take_news(demo_village()).lines().map(line => copy line)
+fn Follower.hear(edit self, seat: Seat) -> List<Text> {
+  @take_news(demo_village(), seat).lines().map(line => copy line)
 }
 
 test "a list that was planned before a bridge closed isn't sent after it" {
@@ -59,10 +59,10 @@ test "a list that was planned before a bridge closed isn't sent after it" {
 
     ask(kapitan, "CLOSE bamboo-bridge")
     release(over_the_bridge)
-    expect not follower.has_news() and follower.hear() == []
+    expect not follower.has_news() and follower.hear(ana) == []
 
     release(begin_board())
-    expect follower.hear().last() == "DOOR peña 1 fishpond 450 chapel-road steel-bridge"
+    expect follower.hear(ana).last() == "DOOR peña 1 fishpond 450 chapel-road steel-bridge"
   })
 }
 
@@ -74,9 +74,9 @@ test "a new connection isn't sent the list of the one that it replaced" {
 
     newer = presence.join(volunteer_named("ana"), 2)
     var follower = Follower(newer.person)
-    expect follower.hear() == []
+    expect follower.hear(newer) == []
     release(begin_board())
-    expect follower.hear() == ["NOTICE 1 riverside Go", "DOORS 0"]
+    expect follower.hear(newer) == ["NOTICE 1 riverside Go", "DOORS 0"]
   })
 }
 
@@ -85,7 +85,7 @@ test "whoever ends a notice isn't then told that it's live" {
     var follower = Follower(kapitan.person)
     release(begin_board())
     follower.ask(kapitan, "END 1")
-    expect follower.hear() == []
+    expect follower.hear(kapitan) == []
   })
 }
 
@@ -135,8 +135,8 @@ test "a PING or a STATUS doesn't hold back the news in a busy hour" {
     )
 
     volunteer.ask(ana, "PING")
-    expect volunteer.hear().last() == "DOOR peña 1 fishpond 450 chapel-road steel-bridge"
-    expect committee.hear().last() == "UNCOVERED 1 3 cruz bautista ramos"
+    expect volunteer.hear(ana).last() == "DOOR peña 1 fishpond 450 chapel-road steel-bridge"
+    expect committee.hear(kapitan).last() == "UNCOVERED 1 3 cruz bautista ramos"
   })
 }
 
@@ -150,10 +150,10 @@ test "a rest that ends while a board is being made calls for another" {
     during_rest = begin_board()
     _ = tasks.sleep(20s)
     release(during_rest)
-    expect follower.hear().has("DOORS 2") and wait_for_change()
+    expect follower.hear(ana).has("DOORS 2") and wait_for_change()
 
     release(begin_board())
-    expect follower.hear().has("DOORS 3") and last_made().version == version()
+    expect follower.hear(ana).has("DOORS 3") and last_made().version == version()
   })
 }
 
@@ -210,20 +210,23 @@ test "a board that was begun before a GOING doesn't give that door away" {
   })
 }
 
-test "a GOING is over by the reply to the volunteer's own request that takes the door away" {
+test "a volunteer's own request that takes their door away ends the GOING before their next" {
   request = each("OFFER 0 school", "OFFER 2 islet", "VISITED cruz 1", "MISSED cruz 1")
   with_notice(_ => {
     ana = ana_at_the_school()
+    var follower = Follower(ana.person)
     ask(ana, "GOING cruz")
     release(begin_board())
     _ = tasks.all(
       () => {
-        ask(ana, request)
-        expect ana.going_to() is none
+        follower.ask(ana, request)
+        expect follower.hear(ana).any(line => line.starts_with("DOORS ")) and ana.going_to() is none
       },
       () => {
         _ = tasks.sleep(1s)
-        release(begin_board())
+        next = begin_board()
+        _ = presence.join(volunteer_named("ben"), 2)  // Her list doesn't wait for this too.
+        release(next)
       },
     )
   })
@@ -234,7 +237,7 @@ test "a closure that's undone before the volunteer is sent a list doesn't end a 
     ask(kapitan, "CLOSE steel-bridge")
     ana = ana_at_the_school()
     var follower = Follower(ana.person)
-    _ = follower.hear()
+    _ = follower.hear(ana)
     follower.ask(ana, "GOING cruz")
 
     ask(kapitan, "CLOSE bamboo-bridge")
@@ -242,12 +245,49 @@ test "a closure that's undone before the volunteer is sent a list doesn't end a 
     ask(kapitan, "OPEN bamboo-bridge")
     release(cut_off)
     release(begin_board())
-    expect follower.hear() == []
+    expect follower.hear(ana) == []
 
     ben = presence.join(volunteer_named("ben"), 2)
     ask(ben, "OFFER 2 landing")
     release(begin_board())
     expect holder_of("cruz") == "ana"
+  })
+}
+
+test "a GOING that ends is followed by a list, even if that's the same as the last" {
+  with_notice(kapitan => {
+    ana = presence.join(volunteer_named("ana"), 2)
+    var follower = Follower(ana.person)
+    release(begin_board())
+    expect follower.hear(ana).last() == "DOORS 0"
+    follower.ask(ana, "OFFER 2 school")
+    release(begin_board())
+    follower.ask(ana, "GOING cruz")
+
+    ask(kapitan, "END 1")
+    release(begin_board())
+    expect follower.hear(ana) == ["ENDED 1", "DOORS 0"] and ana.going_to() is none
+  })
+}
+
+test "a door that was lent to another comes back, unless they're going to it by then" {
+  is_ben_going = each(false, true)
+  with_notice(kapitan => {
+    ana = ana_at_the_school()
+    var follower = Follower(ana.person)
+    follower.ask(ana, "GOING cruz")
+    ben = presence.join(volunteer_named("ben"), 2)
+    ask(ben, "OFFER 2 landing")
+    ask(kapitan, "CLOSE school-road")
+    release(begin_board())
+    expect holder_of("cruz") == "ben"
+
+    if is_ben_going { ask(ben, "GOING cruz") }
+    ask(kapitan, "OPEN school-road")
+    release(begin_board())
+    expect holder_of("cruz") == if is_ben_going { "ben" } else { "ana" }
+    expect follower.hear(ana).any(line => line.starts_with("DOOR cruz ")) == not is_ben_going
+    expect (ana.going_to() is none) == is_ben_going
   })
 }
 
@@ -314,7 +354,7 @@ test "no late list has a closed path or a door too many, and no good board is he
         :ping => follower.ask(ana, "PING")
         :come_and_go => _ = presence.join(volunteer_named("ben"), 2)
         :hear => {
-          doors = follower.hear().filter(line => line.starts_with("DOOR "))
+          doors = follower.hear(ana).filter(line => line.starts_with("DOOR "))
           expect doors.size <= room
           for path in closed { expect not doors.any(door => door.contains(path)) }
           if is_released_good { expect follower.board_told == last_made().version }
@@ -367,7 +407,7 @@ test "a volunteer is going to a door until they're sent a list without it, and n
         }
         :release => release(begun)
         :hear => {
-          news = follower.hear()
+          news = follower.hear(ana)
           has_list = news.any(line => line.starts_with("DOORS "))
           if has_list and not news.any(line => line.starts_with("DOOR cruz ")) { is_going = false }
         }

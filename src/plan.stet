@@ -112,7 +112,7 @@ pub fn Plan.new(
   claim identical(result.terrain, terrain)
   claim result.offers == offers and result.needs == needs
 
-  // **Going.** Distance alone never takes from a volunteer the door that they're going to.
+  // Someone who had the door that they're going to doesn't lose it to another who's going there.
   claim every at in 0..offers.size {
     if offers[at].going_to is some(door) and holders.get(door) == some(some(offers[at].volunteer)) {
       result.owners[door] == at or result.has_cause_to_take(at, door)
@@ -122,23 +122,32 @@ pub fn Plan.new(
   walks = offers.map(offer => terrain.walks_from(offer.place))
   candidates = list_candidates(terrain, offers, walks, needs, holders)
   is_tried = needs.map(need => need is :tried)
-  kept =
-    List.filled_by(offers.size, at => door_to_keep(terrain, offers[at], walks[at], needs, holders))
+  wanted = List.filled_by(offers.size, at => door_to_keep(terrain, offers[at], walks[at], needs))
+  kept = List.filled_by(offers.size, at => {
+    door = try wanted[at]
+    if keeper_of(door, offers, wanted, holders[door]) == at { door } else { none }
+  })
+
   owners = matching.assign(candidates, offers.map(offer => offer.doors), is_tried, kept)
   Plan { terrain, offers, needs, owners, walks }
 }
 
-// Returns the door that a volunteer is going to, if it's theirs and they can still be sent there.
-fn door_to_keep(
-  terrain: Terrain,
-  offer: Offer,
-  walks: Walks,
-  needs: [Need],
-  holders: [Name?],
-) -> HouseholdId? {
+// Returns the door that a volunteer is going to, if they can still be sent there. It needn't have
+// been theirs on the last plan, which they may never have been sent.
+fn door_to_keep(terrain: Terrain, offer: Offer, walks: Walks, needs: [Need]) -> HouseholdId? {
   door = try offer.going_to
   is_in_reach = walks.meters_to(terrain.village.households[door].place) is not none
-  if holders[door] == offer.volunteer and needs[door].is_due and is_in_reach { door } else { none }
+  if offer.doors > 0 and needs[door].is_due and is_in_reach { door } else { none }
+}
+
+// Two can be going to one door, if it passed to the second before the first was sent a list. It
+// then stays with its holder, or else goes to the first by name.
+fn keeper_of(door: HouseholdId, offers: [Offer], wanted: [HouseholdId?], holder: Name?) -> Size? {
+  if offers.find_where(offer => offer.volunteer == holder) is some(at) and wanted[at] == door {
+    return at
+  }
+
+  wanted.find_where(each => each == door)
 }
 
 // Pairs each volunteer with each door that's due and that they can reach.
@@ -231,14 +240,11 @@ pub fn Plan.holder(self, household: HouseholdId) -> Name? {
   @offers[try @owners[household]].volunteer
 }
 
-// Returns true if the volunteer is going to a door that isn't on their list here.
-pub fn Plan.takes_door_from(self, offer: Offer) -> Bool {
-  offer.going_to is some(door) and @holder(door) != offer.volunteer
-}
-
-// Returns true if this plan does that, and was made without knowing where they were going.
+// Returns true if the volunteer is going to a door that isn't on their list here, and this plan was
+// made without knowing that.
 pub fn Plan.overlooks(self, offer: Offer) -> Bool {
-  @takes_door_from(offer)
+  offer.going_to is some(door)
+    and @holder(door) != offer.volunteer
     and not @offers.any(
       known => known.volunteer == offer.volunteer and known.going_to == offer.going_to
     )

@@ -60,11 +60,11 @@ test "a tried door gives way to an untried one, even for the volunteer who has i
   expect plan_for([("ana", "west", 1)], holders, ["bridge"], needs).summary() == "ana - -"
 }
 
-test "a volunteer keeps the door that they're going to, while it's theirs, due and in reach" {
+test "a volunteer keeps the door that they're going to, while it's due and in reach" {
   offers: List<(Name, Str, Size)> = [("ana", "west", 1), ("ben", "east", 1)]
   holders: List<Name?> = [none, none, "ana"]
   expect plan_for(offers, holders, ana_is_going_to: 2).summary() == "- ben ana"
-  expect plan_for(offers, nobody, ana_is_going_to: 2).summary() == "ana - ben"
+  expect plan_for(offers, nobody, ana_is_going_to: 2).summary() == "- ben ana"
   expect plan_for(offers, holders, ["bridge"], ana_is_going_to: 2).summary() == "ana - ben"
 
   needs: List<Need> = [:untried, :untried, :no_knock]

@@ -196,8 +196,8 @@ pub fn Seat.going_to(self) -> HouseholdId? {
   shared_state.read(Online, presence => presence.sessions.get(@person.name)?.pledge?.offer.going_to)
 }
 
-// Returns false if the session has been replaced, or has no offer.
-pub fn Seat.go_to(self, door: HouseholdId) -> Bool {
+// To end a GOING, pass none. Returns false if the session has been replaced, or has no offer.
+pub fn Seat.go_to(self, door: HouseholdId?) -> Bool {
   shared_state.change(Online, (presence, tx) => {
     pledge = presence.sessions.get(@person.name)?.pledge else return false
     tx.wake_all(facts_changed)
@@ -210,24 +210,6 @@ pub fn is_going_overlooked_by(plan: Plan) -> Bool {
     Online,
     presence => presence.pledges().any(pledge => plan.overlooks(pledge.offer)),
   )
-}
-
-// Call this with each plan as it's released, so that a door which leaves a list comes back as an
-// ordinary one.
-pub fn forget_doors_taken_by(plan: Plan) {
-  shared_state.change(Online, (presence, _) => {
-    for pledge in presence.pledges() {
-      if plan.takes_door_from(pledge.offer) { presence.forget_door(pledge.offer.volunteer) }
-    }
-  })
-}
-
-fn Presence.forget_door(edit self, name: Str) {
-  claim @differs_only_for(old self, name)
-
-  @revision += 1
-  earlier = @sessions.at(name)
-  @sessions.put(name, Session { ..earlier, pledge: earlier.pledge?.with_going_to(none) })
 }
 
 // ## Waking tasks

@@ -40,7 +40,7 @@ fn serve(edit connection: listener.Connection, village: Village, seat: Seat) {
   var follower = Follower(seat.person), last_heard = Clock.monotonic()
   loop {
     if seat.is_replaced() { return connection.send("BYE replaced\n") }
-    connection.send(follower.take_news(village))
+    connection.send(follower.take_news(village, seat))
 
     line = next_line(
       edit connection,

@@ -66,6 +66,25 @@ test "a list that was planned before a bridge closed isn't sent after it" {
   })
 }
 
+test "a volunteer is told of a detour though another path closes while it's being planned" {
+  with_notice(kapitan => {
+    ana = presence.join(volunteer_named("ana"), 2)
+    var follower = Follower(ana.person)
+    ask(ana, "OFFER 1 plaza")
+    ask(kapitan, "CLOSE bamboo-bridge")
+    detour = begin_board()
+    ask(kapitan, "CLOSE school-road")
+    release(detour)
+    expect follower.hear(ana) == [
+      "NOTICE 1 riverside Go",
+      "CLOSED bamboo-bridge",
+      "CLOSED school-road",
+      "DOORS 1",
+      "DOOR peña 1 fishpond 450 chapel-road steel-bridge",
+    ]
+  })
+}
+
 test "a new connection isn't sent the list of the one that it replaced" {
   with_notice(_ => {
     older = presence.join(volunteer_named("ana"), 2)
@@ -113,6 +132,29 @@ test "a listing or a report waits for a board that has every change so far" {
     expect reply_before_board(kapitan, "STATUS 1").contains("assigned cruz ana")
     _ = take ana
     expect reply_before_board(kapitan, "STATUS 1").contains("uncovered cruz")
+  })
+}
+
+test "a listing or a report waits for an earlier change to a path, but not for a later one" {
+  (is_report, expected) = each((false, "uncovered cruz"), (true, "OK offer_again"))
+  with_notice(kapitan => {
+    ana = ana_at_the_school()
+    ask_on_bad_disk(kapitan, "CLOSE school-road")
+    (reply, _) = tasks.all(
+      () => tasks.limit_waits(5s, () => if is_report {
+        commands.run(demo_village(), ana, protocol.parse("VISITED cruz 1"))
+      } else {
+        commands.run(demo_village(), kapitan, protocol.parse("STATUS 1"))
+      }),
+      () => {
+        _ = tasks.sleep(1s)
+        next = begin_board()
+        ask(kapitan, "CLOSE river-walk")
+        release(next)
+      },
+    )
+
+    expect reply.contains(expected)
   })
 }
 

@@ -364,9 +364,31 @@ fn Bridge.path(self) -> Text { "{@name}-bridge" }
 // Ana begins with an offer of three doors. She offers from the plaza, and visits in this order.
 const riverside = ["cruz", "bautista", "peña"]
 
-// A board is good if it was begun after her last offer or visit, and the last change to a path.
-// A request that can't be saved is a change only if it closes an open path, or else someone who
-// kept trying it would leave everyone with no news.
+data Told { closed: Set<Text> = Set(), doors: List<Text> = [] }
+
+fn Told.note(edit self, news: [Text]) {
+  for line in news {
+    match line.words().list() {
+      ["CLOSED", path] => expect @closed.add(path)
+      ["OPENED", path] => expect @closed.swap_remove(path)
+      ["DOORS", _] => @doors.clear()
+      ["DOOR", ..] => @doors.push(line)
+      else => {}
+    }
+  }
+}
+
+// Every door is across the river from the plaza, and on Ana's side once she has visited one.
+fn Told.check(self, board: Board, closed: Set<Text>) {
+  expect @closed == board.plan.terrain.closed.union(closed)
+  for path in @closed { expect not @doors.any(door => door.contains(path)) }
+  is_cut_off = @closed.size == 2 and board.plan.offers[0].place == demo_village().place_id("plaza")
+  expect @doors.size == if is_cut_off { 0 } else { board.errands("ana").size }
+}
+
+// A board is good if it was begun after her last offer or visit, whatever has happened to the
+// paths. Once she has heard of it, she knows of every closure, and has each of its doors that's in
+// reach.
 test "no late list has a closed path or a door too many, and no good board is held back" (
   steps: Steps,
 ) {
@@ -375,11 +397,10 @@ test "no late list has a closed path or a door too many, and no good board is he
     ask(ana, "OFFER 3 plaza")
     var follower = Follower(ana.person), begun = begin_board()
     var closed = Set<Text>(), room = 3, visits = 0
-    var is_begun_good = true, is_released_good = true
+    var is_begun_good = true, is_released_good = true, told = Told {}
     release(begun)
     for step in steps + [:hear] {
-      is_closing = step is :close_unsaved(named) and not closed.has(named.path())
-      if is_closing or step is :toggle(_) | :offer(_) | :visit {
+      if step is :offer(_) | :visit {
         is_begun_good = false
         is_released_good = false
       }
@@ -396,10 +417,14 @@ test "no late list has a closed path or a door too many, and no good board is he
         :ping => follower.ask(ana, "PING")
         :come_and_go => _ = presence.join(volunteer_named("ben"), 2)
         :hear => {
-          doors = follower.hear(ana).filter(line => line.starts_with("DOOR "))
+          is_new = follower.board_told != last_made().version
+          news = follower.hear(ana)
+          told.note(news)
+          doors = news.filter(line => line.starts_with("DOOR "))
           expect doors.size <= room
           for path in closed { expect not doors.any(door => door.contains(path)) }
           if is_released_good { expect follower.board_told == last_made().version }
+          if is_released_good and is_new { told.check(last_made().board, closed) }
         }
         :toggle(bridge) => {
           path = bridge.path()

@@ -5,7 +5,7 @@
 
 ## Rules that must always hold
 1. Every household that a notice addresses is listed once: as sent directly, visited, assigned to one volunteer or uncovered. A miss never makes a household count as reached, or drops it from a listing.
-2. Nobody is assigned a route over a closed path. A path is closed from when the broker takes up a `CLOSE`, whatever the disk does, until a later `OPEN` is saved. Only a restart can lose a closure, and never one that got `OK`.
+2. Nobody is assigned a route over a closed path, or left with an old one because other paths keep changing. A path is closed from when the broker takes up a `CLOSE`, whatever the disk does, until a later `OPEN` is saved. Only a restart can lose a closure, and never one that got `OK`.
 3. Nobody is assigned more doors than they offered, misses included, so a report that brings any new notice or counts any miss uses a door.
 4. A departed volunteer's unvisited doors are reconsidered immediately, and no door where a notice is due is uncovered while a volunteer who can reach it has room.
 5. A connected household gets its copy immediately, and a household whose phone is dead doesn't stay listed as sent.
@@ -52,6 +52,7 @@
 - While the disk is full, nothing can be published, confirmed, reported or retried. Offers, `GOING`, departures and closures still take effect.
 - A closure may wait for its connection's own request. A `CLOSE` that's sent behind a request that is still being saved isn't taken up until that one is answered, and a volunteer whose report is being saved hears of a closure only after its reply. So it is with the end of a rest.
 - A closure may wait for the store's upkeep, as may everything else. The store rewrites its files a minute after the start, and then at least every eight hours if anything was saved. The whole server waits for those syncs, which came to 16 seconds on a disk where each took two.
+- Other people's changes to paths, however many and however fast, hold back no news or reply for more than about twice the time that lists take to settle.
 - A closure stays if its sender hangs up or is replaced, saved or not.
 - Overlapping requests to close or open one path are saved in the order that the broker took them up. An `OPEN` that a `CLOSE` has overtaken still gets `OK`, and opens nothing.
 - Case goes by Unicode's default rules when neighborhoods are checked. So `ß` matches `SS`, and Turkish `ı` doesn't match `I`.

@@ -413,6 +413,68 @@ pub fn Board.errands(self, volunteer: Str) -> List<Errand> {
   })
 }
 
+// Returns the list to send once these paths are closed, which may be more than the plan allowed
+// for. Its doors are shared out afresh only on the next board.
+pub fn Board.errands_avoiding(self, volunteer: Str, closed: Set<Text>) -> List<Errand> {
+  claim every errand in result {
+    every path in errand.route.paths { is_open(@village(), closed, path) }
+  }
+
+  claim if identical(closed, @plan.terrain.closed) { result == @errands(volunteer) }
+  claim is_part_of(result, @errands(volunteer))
+
+  planned = @errands(volunteer)
+  is_passable = closed == @plan.terrain.closed
+    or planned.all(
+      errand => errand.route.paths.all(id => not closed.has(@village().paths[id].name))
+    )
+  if is_passable { return planned }
+
+  at = @plan.find_offer(volunteer) else panic("only someone with an offer has a route")
+  reroute(planned, @plan.offers[at].place, Terrain(@plan.terrain.village, closed))
+}
+
+// The list is no longer, and each of its doors is a planned one, with the same notices.
+spec fn is_part_of(errands: [Errand], planned: [Errand]) -> Bool {
+  errands.size <= planned.size and every errand in errands {
+    any door in planned {
+      door.household == errand.household and door.notices == errand.notices
+    }
+  }
+}
+
+fn reroute(planned: [Errand], start: PlaceId, terrain: Terrain) -> List<Errand> {
+  claim is_part_of(result, planned)
+  claim every errand in result {
+    every path in errand.route.paths { is_open(terrain.village, terrain.closed, path) }
+  }
+
+  claim every errand in result {
+    terrain.is_best_route(start, errand.route, terrain.village.households[errand.household].place)
+  }
+
+  claim every next in 1..result.size { result[next - 1].route.meters <= result[next].route.meters }
+
+  // A door is left out only if it's cut off.
+  claim every door in planned {
+    if terrain.connects(start, terrain.village.households[door.household].place) {
+      any errand in result { errand.household == door.household }
+    }
+  }
+
+  walks = terrain.walks_from(start)
+  var errands = List<Errand>()
+  for door in planned {
+    place = terrain.village.households[door.household].place
+    if walks.meters_to(place) is not none {
+      errands.push(Errand { ..door, route: terrain.route(walks, place) })
+    }
+  }
+
+  errands.sort_by(errand => (errand.route.meters, errand.household))
+  errands
+}
+
 fn Board.awaited_by(self, household: HouseholdId) -> List<NoticeId> {
   require household < @contacts.size
   claim every id: NoticeId { result.has(id) == @lacks(household, id) }

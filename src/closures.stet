@@ -99,8 +99,8 @@ fn Closures.open_path(edit self, path: Str, turn: Int) {
   }
 }
 
-// No other path has changed, and the revision shows whether this one has. A repeated CLOSE mustn't
-// count, or someone who kept trying on a bad disk would make every board too old to send.
+// No other path has changed, and the revision shows whether this one has. A repeated CLOSE
+// doesn't count, so someone who keeps trying on a bad disk calls for no new board.
 spec fn Closures.differs_only_for(self, before: Closures, path: Text) -> Bool {
   @revision
       == before.revision + (if @closed_by.has(path) == before.closed_by.has(path) { 0 } else { 1 })

@@ -51,13 +51,13 @@ pub fn Follower.take_news(edit self, village: Village, seat: Seat) -> Text {
   if @person.role is :household { return @take_notices(village) }
   edition = @untold_edition() else return ""
   @board_told = edition.version
+  board = edition.board
+  closed = edition.paths_to_avoid()
 
   // The notices come first, since the other lines refer to them.
-  board = edition.board
-  lines = @feed.tell_notices(board.notices, Clock.monotonic())
-    + @feed.tell_paths(board.plan.terrain.closed)
+  lines = @feed.tell_notices(board.notices, Clock.monotonic()) + @feed.tell_paths(closed)
   if @person.role is :committee { return lines + @feed.tell_unreached(board) }
-  lines + @take_list(village, seat, board.errands(@person.name))
+  lines + @take_list(village, seat, board.errands_avoiding(@person.name, closed))
 }
 
 // A GOING ends as its volunteer is sent a list without the door, and not on a skipped board.

@@ -45,25 +45,42 @@ fn Edition.time_left(self) -> Duration {
 
 // ## Reading
 
-// Returns none while the board is older than `oldest`, or than the last change to a path, in which
-// case a newer one is on its way. So nobody is handed a route over a path that has just closed.
+// Returns none while the board is older than `oldest`, in which case a newer one is on its way.
+// Later changes don't hold it back, since they may come faster than boards do.
 pub fn since(oldest: Version) -> Edition? {
   claim if result is some(edition) {
     edition.version.presence >= oldest.presence
       and edition.version.records >= oldest.records
-      and last saved_state.Database<Records>.state returned saved
-      and edition.version.records > saved.revision_before_path_change
-      and last closures.revision returned current
-      and edition.version.closures == current
+      and edition.version.closures >= oldest.closures
   }
 
   edition = last_made()
   is_recent = edition.version.presence >= oldest.presence
     and edition.version.records >= oldest.records
-    and edition.version.records > database.state().revision_before_path_change
-    and edition.version.closures == closures.revision()
+    and edition.version.closures >= oldest.closures
   if is_recent { edition } else { none }
 }
+
+// Returns the paths that are closed on this board, and any that have closed since it was begun.
+pub fn Edition.paths_to_avoid(self) -> Set<Text> {
+  claim every path in @board.plan.terrain.closed { result.has(path) }
+
+  // It has all that are closed now, unless no path has changed, saved or not.
+  claim (last closed_paths returned closed and every path in closed { result.has(path) })
+    or (last saved_state.Database<Records>.state returned saved
+      and @version.records > saved.revision_before_path_change
+      and last closures.revision returned current
+      and @version.closures == current)
+
+  planned = @board.plan.terrain.closed
+  is_current = @version.records > database.state().revision_before_path_change
+    and @version.closures == closures.revision()
+  if is_current { return planned }
+  planned.union(Set.of(closed_paths().filter(path => not planned.has(path)).sorted()))
+}
+
+// A path may be listed twice.
+fn closed_paths() -> List<Text> { database.state().closed_path_names() + closures.path_names() }
 
 // Waits for a board that has every change so far. Returns none if the task is canceled.
 pub fn fresh_board() -> Frozen<Board>? {
@@ -126,7 +143,7 @@ fn release(edition: Edition) {
 
 fn gather_facts(village: Village) -> Facts {
   saved = database.state()
-  closed = saved.closed_path_names() + closures.path_names()
+  closed = closed_paths()
   timing = stopwatch.timing()
   shared_state.read(Online, online => Facts {
     notices: saved.live_notices(),

@@ -49,7 +49,7 @@ fn Follower.hear(edit self, seat: Seat) -> List<Text> {
   @take_news(demo_village(), seat).lines().map(line => copy line)
 }
 
-test "a list that was planned before a bridge closed isn't sent after it" {
+test "a list that was planned before a bridge closed goes around it, until the next is ready" {
   with_notice(kapitan => {
     ana = presence.join(volunteer_named("ana"), 2)
     var follower = Follower(ana.person)
@@ -59,10 +59,37 @@ test "a list that was planned before a bridge closed isn't sent after it" {
 
     ask(kapitan, "CLOSE bamboo-bridge")
     release(over_the_bridge)
-    expect not follower.has_news() and follower.hear(ana) == []
+    expect follower.hear(ana) == [
+      "NOTICE 1 riverside Go",
+      "CLOSED bamboo-bridge",
+      "DOORS 1",
+      "DOOR cruz 1 landing 700 chapel-road steel-bridge river-walk",
+    ]
 
     release(begin_board())
     expect follower.hear(ana).last() == "DOOR peña 1 fishpond 450 chapel-road steel-bridge"
+  })
+}
+
+test "a list that goes around a new closure has the nearest door first, and none that's cut off" {
+  with_notice(kapitan => {
+    ana = presence.join(volunteer_named("ana"), 2)
+    var follower = Follower(ana.person)
+    ask(ana, "OFFER 3 plaza")
+    first = begin_board()
+    ask(kapitan, "CLOSE bamboo-bridge")
+    release(first)
+    expect follower.hear(ana).last_items(3) == [
+      "DOOR peña 1 fishpond 450 chapel-road steel-bridge",
+      "DOOR cruz 1 landing 700 chapel-road steel-bridge river-walk",
+      "DOOR bautista 1 landing 700 chapel-road steel-bridge river-walk",
+    ]
+
+    second = begin_board()
+    ask_on_bad_disk(kapitan, "CLOSE river-walk")
+    release(second)
+    expect follower.hear(ana)
+      == ["CLOSED river-walk", "DOORS 1", "DOOR peña 1 fishpond 450 chapel-road steel-bridge"]
   })
 }
 

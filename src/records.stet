@@ -117,7 +117,7 @@ pub Records is saved_state.Stored {
     kept_absences = tx.keeps_rule("an absence that used a door is never forgotten", absences_last)
     proved require kept_absences
 
-    // `latest.since` relies on this to tell that a board is out of date.
+    // `Edition.paths_to_avoid` relies on this to tell that a board is out of date.
     is_marked = after.revision_before_path_change == before.revision
     changes_show = after.revision > before.revision
       and (is_marked or after.revision_before_path_change == before.revision_before_path_change)

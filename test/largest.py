@@ -130,6 +130,20 @@ async def before_the_kill():
         await kapitan.ask(f"CLOSE {busiest}")
         await until(lambda: not any(busiest in door for w in walkers for door in w.doors))
         await until(lambda: listed() == sorted(households))
+
+    async def change_paths(verb, names):
+        for name in names:
+            await kapitan.ask(f"{verb} {name}")
+
+    with timed("1,000 more close, one after another, and open again"):
+        others = [path for path in paths[2::5] if path != busiest]
+        await change_paths("CLOSE", others)
+        await until(lambda: all(set(others).isdisjoint(d) for w in walkers for d in w.doors))
+        await change_paths("OPEN", others)
+        assert await kapitan.tally(NOTICES) == {"assigned": HOUSEHOLDS}
+        for _ in range(2):  # The list from that board comes before the second reply, at the latest.
+            await asyncio.gather(*(walker.ask("PING") for walker in walkers))
+        assert listed() == sorted(households)
     with timed("everyone with a list reports a visit"):
         busy = [walker for walker in walkers if walker.doors]
         await asyncio.gather(*(w.ask(f"VISITED {w.doors[0][0]} {w.doors[0][1]}") for w in busy))

@@ -1510,6 +1510,40 @@ test "a volunteer who sends some lines and closes their side gets every reply, a
   })
 }
 
+// Sends the lines in one write, and closes the connection without reading.
+fn send_and_hang_up(name: Str, lines: [Str]) {
+  _ = write_bytes(name, lines.map(line => "{line}\n").join(""), 0s)
+  close(name)
+}
+
+test "closures that are sent together all count, though their sender hangs up" {
+  fault = each(DiskFault.ok, DiskFault.slow(1s))
+  with_server(() => {
+    send_ana_over_the_bridge()
+    set_disk_fault(fault)
+    send_and_hang_up("kapitan", ["CLOSE steel-bridge", "CLOSE river-walk", "CLOSE bamboo-bridge"])
+    wait(5s)
+    news = receive("ana")
+    expect news.count(line => line.starts_with("CLOSED ")) == 3 and news.last() == "DOORS 0"
+    restart(["ana"])
+    expect paths_closed_at_sign_in("ana") == ["bamboo-bridge", "river-walk", "steel-bridge"]
+  })
+}
+
+test "reports that are sent together all count, and no offer outlasts their sender" {
+  with_server(() => {
+    warn_riverside()
+    expect reply_to("kapitan", "PUBLISH poblacion Stay") == "OK 2"
+    send_and_hang_up("ana", [
+      "VISITED cruz 1", "VISITED bautista 1", "MISSED peña 1", "OFFER 5 school",
+    ])
+    wait(1s)
+    expect status(1)
+      == ["visited cruz ana", "visited bautista ana", "uncovered peña missed 1", "uncovered ramos"]
+    expect status(2) == ["uncovered santos", "uncovered reyes", "uncovered garcia"]
+  })
+}
+
 test "a replaced connection's waiting requests don't run" {
   with_server(() => {
     warn_riverside()

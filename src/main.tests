@@ -1544,6 +1544,54 @@ test "reports that are sent together all count, and no offer outlasts their send
   })
 }
 
+type Batched = publish | ping | status | forbidden | malformed | nonsense | too_long
+type Batch = List<Batched> where it.size <= 8
+type Parting = closes | closes_their_side | closes_with_news_unread
+
+// Each request that counts leaves a notice, so the notices show which were carried out, and in what
+// order. The first waits for the disk, and the others arrive with it or while it does.
+test "every whole request is carried out in order, however its sender hangs up" (
+  batch: Batch,
+  parting: Parting,
+  is_in_one_write: Bool,
+) {
+  var lines = "", expected: List<Text> = ["NOTICE 1 riverside First"], has_ended = false
+  for at, request in batch {
+    lines.add(match request {
+      :publish => "PUBLISH riverside Bulletin {at}\r\n"
+      :ping => "PING\n"
+      :status => "STATUS 1\n"
+      :forbidden => "OFFER 1 plaza\n"
+      :malformed => "END\n"
+      :nonsense => "HI\n"
+      :too_long => "{"PING".pad_end(8_193)}\n"
+    })
+
+    has_ended = has_ended or request is :nonsense | :too_long
+    if request is :publish and not has_ended {
+      expected.push("NOTICE {expected.size + 1} riverside Bulletin {at}")
+    }
+  }
+
+  lines.add("PUBLISH riverside Cut o")
+  with_server(() => {
+    set_disk_fault(:slow(100ms))
+    :ok(socket) = Net.connect("127.0.0.1", scenarios.port) else panic("the server is listening")
+    _ = Net.write(socket, "HELLO {token_of("kapitan")}\n")
+    wait(10ms)
+    var greeting = List<u8>()
+    if parting is not :closes_with_news_unread { _ = Net.read(socket, edit greeting, 100) }
+
+    _ = Net.write(socket, "PUBLISH riverside First\n{if is_in_one_write { lines } else { "" }}")
+    wait(10ms)
+    if not is_in_one_write { _ = Net.write(socket, lines) }
+    wait(10ms)
+    if parting is :closes_their_side { Net.shutdown(socket) } else { Net.close(socket) }
+    wait(2s)
+    expect hello("cruz") == expected
+  })
+}
+
 test "a replaced connection's waiting requests don't run" {
   with_server(() => {
     warn_riverside()

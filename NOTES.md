@@ -47,7 +47,8 @@
 - The broker knows where a volunteer is only from `OFFER`, `VISITED` and `MISSED`. If they report a door that no open path joins to that place, their offer is withdrawn, since they could be on either side. That holds even if the report can't be saved, and each report that's accepted gets `OK offer_again` until they do.
 - A volunteer or a member of the committee may have the name of a household that has no token. Their connection doesn't count as its phone.
 - A newer connection under the same name replaces the older one. A report that the older one had already begun is still saved, and leaves the newer one's offer as it is.
-- Someone who hangs up has left at once, even if a request of theirs is still being saved. Silence is noticed only between requests.
+- Someone who hangs up has left at once, even if requests of theirs are still being carried out. Silence is noticed only between requests.
+- A client that's dropped for not reading its replies counts as having hung up, so the requests that have arrived from it are still carried out.
 - After a request other than `PING` or `STATUS`, a volunteer's or the committee's news waits for lists that allow for it. So sending such requests without a pause delays one's own news.
 - While the disk is full, nothing can be published, confirmed, reported or retried. Offers, `GOING`, departures and closures still take effect.
 - A closure may wait for its connection's own request. A `CLOSE` that's sent behind a request that is still being saved isn't taken up until that one is answered, and a volunteer whose report is being saved hears of a closure only after its reply. So it is with the end of a rest.

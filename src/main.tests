@@ -1511,7 +1511,7 @@ test "a volunteer who sends some lines and closes their side gets every reply, a
 }
 
 // Sends the lines in one write, and closes the connection without reading.
-fn send_and_hang_up(name: Str, lines: [Str]) {
+fn send_and_hang_up(name: Str, lines: [Text]) {
   _ = write_bytes(name, lines.map(line => "{line}\n").join(""), 0s)
   close(name)
 }
@@ -1553,8 +1553,11 @@ type Parting = closes | closes_their_side | closes_with_news_unread
 test "every whole request is carried out in order, however its sender hangs up" (
   batch: Batch,
   parting: Parting,
-  is_in_one_write: Bool,
+  is_late: Bool,
 ) {
+  // Closing with news unread is a reset, which here loses whatever the server has yet to read. A
+  // real system keeps that, so test/hang_up.py has the case.
+  is_in_one_write = not is_late or parting is :closes_with_news_unread
   var lines = "", expected: List<Text> = ["NOTICE 1 riverside First"], has_ended = false
   for at, request in batch {
     lines.add(match request {
@@ -1589,6 +1592,33 @@ test "every whole request is carried out in order, however its sender hangs up" 
     if parting is :closes_their_side { Net.shutdown(socket) } else { Net.close(socket) }
     wait(2s)
     expect hello("cruz") == expected
+  })
+}
+
+test "a newer sign-in drops what was waiting when an older connection hung up" {
+  with_server(() => {
+    warn_riverside()
+    set_disk_fault(:slow(2s))
+    send_and_hang_up("ana", ["cruz", "bautista", "peña", "ramos"].map(name => "VISITED {name} 1"))
+    wait(5s)
+    sign_in(["ana"])
+    wait(10s)
+    expect status(1)
+      == ["visited cruz ana", "visited bautista ana", "visited peña ana", "uncovered ramos"]
+  })
+}
+
+test "an offer that's waiting when its sender hangs up takes nobody's door, even for a moment" {
+  with_server(() => {
+    warn_riverside()
+    _ = send("ben", "OFFER 1 school")
+    set_disk_fault(:slow(2s))
+    send_and_hang_up("ana", [
+      "MISSED ramos 1", "MISSED ramos 1", "PING", "OFFER 5 landing", "VISITED peña 1",
+    ])
+    wait(10s)
+    expect receive("ben") == []
+    expect status(1)[..3] == ["assigned cruz ben", "uncovered bautista", "visited peña ana"]
   })
 }
 

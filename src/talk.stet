@@ -2,6 +2,7 @@
 import net
 import tasks
 import server/listener
+import ./commands
 import ./follower { Follower }
 import ./people { People }
 import ./presence { Seat }
@@ -31,15 +32,23 @@ pub fn handle_connection(edit connection: listener.Connection, village: Village,
     return connection.send("{refusal.reply()}\n")
   }
 
-  connection.send("OK {person.role.name} {person.name}\n")
   connection.idle_timeout = forever  // `deadline` says how long each role may be silent.
-  serve(edit connection, village, presence.join(person, database.state().next_notice))
+  seat = presence.join(person, database.state().next_notice)
+  last_line = serve(edit connection, village, seat) catch :aborted {
+    run_remaining_requests(connection, village, seat)
+    fail listener.EndReason.aborted
+  }
+
+  _ = take seat
+  connection.send("{last_line}\n")
 }
 
-fn serve(edit connection: listener.Connection, village: Village, seat: Seat) {
+// Returns the line that ends the connection.
+fn serve(edit connection: listener.Connection, village: Village, seat: Seat) -> Text {
+  connection.send("OK {seat.person.role.name} {seat.person.name}\n")
   var follower = Follower(seat.person), last_heard = Clock.monotonic()
   loop {
-    if seat.is_replaced() { return connection.send("BYE replaced\n") }
+    if seat.is_replaced() { return "BYE replaced" }
     connection.send(follower.take_news(village, seat))
 
     line = next_line(
@@ -49,18 +58,45 @@ fn serve(edit connection: listener.Connection, village: Village, seat: Seat) {
       () => seat.is_replaced() or follower.has_news(),
     ) else continue
 
-    connection.flush()  // Earlier replies shouldn't wait while this request is saved.
     reply = watch_for_hang_up(connection.socket, seat, () => {
       follower.run(village, seat, protocol.parse(line))
     }) catch refusal {
       // The client may be speaking another protocol, so its later lines mustn't run as commands.
-      if refusal is :unknown { return connection.send("{refusal.reply()}\n") }
+      if refusal is :unknown { return refusal.reply() }
       refusal.reply()
     }
 
     connection.send("{reply}\n")
     last_heard = Clock.monotonic()
   }
+}
+
+// Nothing more can be sent to this client, but the whole requests that have arrived still count.
+fn run_remaining_requests(connection: listener.Connection, village: Village, seat: Seat) {
+  seat.hang_up()
+  var input = copy connection.buffered()
+
+  // Sleeping lets other tasks run between requests that don't wait.
+  while tasks.sleep(0s) is :woke and not seat.is_replaced() {
+    line = take_arrived_line(connection.socket, edit input) else return
+    _ = commands.run(village, seat, protocol.parse(line)) catch refusal {
+      if refusal is :unknown { return }
+    }
+  }
+}
+
+// A Connection won't read once a write has failed, so this goes on from its buffer to the socket.
+// Returns none if no whole line has arrived, or the next is too long.
+fn take_arrived_line(socket: net.Conn, edit input: List<u8>) -> List<u8>? {
+  while not input.has('\n') and input.size <= max_line_size + 1 {
+    :ok(count) = Net.read_some(socket, edit input, max_line_size) else return none
+    if count == 0 { return none }
+  }
+
+  end = try input.find('\n')
+  line = copy (input[..end].strip_suffix("\r") else input[..end])
+  input.remove_range(0, end + 1)
+  if line.size <= max_line_size { line } else { none }
 }
 
 // A request may wait a long time for the disk, and a departure mustn't wait with it.
@@ -100,6 +136,7 @@ fn next_line(
         // One byte more than the limit may be a CR. Past that, read_line fails without waiting.
         is_too_long = connection.buffered_size() > max_line_size + 1
         if connection.buffered().has('\n') or is_too_long {
+          connection.flush()  // Earlier replies shouldn't wait while this request is saved.
           return connection.read_line(max_line_size)
         }
       }

@@ -1230,6 +1230,18 @@ test "however else the door leaves the list, it comes back as an ordinary one" {
   })
 }
 
+test "a stray Enter costs a volunteer nothing, but a line that isn't a command still does" {
+  with_ana_going_to("cruz", () => {
+    for line in ["\n", "\r\n", "  \n"] { expect exchange("ana", line) == ["ERR bad"] }
+    expect_ana_to_keep_cruz()
+
+    for (name, line) in [("ana", "visited cruz 1\n"), ("stranger", "\n")] {
+      reply = write_bytes(name, line, 1s)
+      expect reply.bytes() == "ERR unknown\n" and reply.is_closed()
+    }
+  })
+}
+
 test "a GOING doesn't outlast its connection" {
   with_ana_going_to("cruz", () => {
     _ = send("new", "HELLO {token_of("ana")}\nOFFER 2 school")

@@ -1556,7 +1556,7 @@ test "reports that are sent together all count, and no offer outlasts their send
   })
 }
 
-type Batched = publish | ping | status | forbidden | malformed | nonsense | too_long
+type Batched = publish | ping | status | forbidden | blank | nonsense | too_long
 type Batch = List<Batched> where it.size <= 8
 type Parting = closes | closes_their_side | closes_with_news_unread
 
@@ -1577,7 +1577,7 @@ test "every whole request is carried out in order, however its sender hangs up" 
       :ping => "PING\n"
       :status => "STATUS 1\n"
       :forbidden => "OFFER 1 plaza\n"
-      :malformed => "END\n"
+      :blank => " \r\n"
       :nonsense => "HI\n"
       :too_long => "{"PING".pad_end(8_193)}\n"
     })

@@ -92,4 +92,17 @@ expect parse(each("VISITED cruz", "VISITED cruz 1,", "VISITED cruz 1 3")) fails 
 expect parse("MISSED cruz 1,3") == :missed("cruz", [1, 3])
 expect parse(each("MISSED", "MISSED cruz", "MISSED cruz 1,", "MISSED cruz 1 3")) fails :bad
 expect parse(each("RETRY", "RETRY cruz 1", "RETRY cruz,ramos")) fails :bad
-expect parse(each("", "publish a Go", "GET / HTTP/1.1")) fails :unknown
+expect parse(each("publish a Go", "GET / HTTP/1.1")) fails :unknown
+
+// Only `unknown` ends a connection.
+test "a line with no command is malformed if it has only spaces, and otherwise unknown" {
+  parts = ["", " ", "   ", "\t", "\r", "\u{a0}", "x"]
+  line = "{each(parts)}{each(parts)}{each(parts)}"
+  if line.replace(" ", "") == "" {
+    expect parse(line) fails :bad
+  } else {
+    expect parse(line) fails :unknown
+  }
+
+  expect parse_hello(line) fails :unknown
+}

@@ -45,6 +45,7 @@ pub fn parse_hello(line: [u8]) -> Text {
 }
 
 pub fn parse(line: [u8]) -> Request {
+  if line.all(byte => byte == ' ') { fail Refusal.bad }  // A stray Enter mustn't end a connection.
   text = line.utf8() else fail Refusal.unknown
   (verb, rest) = text.trim().cut(' ')
   arguments = (rest else "").trim_start()

@@ -4,7 +4,7 @@ pub type Refusal =
   | denied           // Nobody has that token.
   | try_later        // This address has sent too many wrong tokens.
   | forbidden        // The command is for another role.
-  | bad              // An argument is missing, malformed or out of range.
+  | bad              // The line is blank, or an argument is missing, malformed or out of range.
   | no_neighborhood  // No household on the map is in that neighborhood.
   | no_household     // The map has no such household.
   | no_place         // The map has no such place.

@@ -424,11 +424,10 @@ pub fn Board.errands_avoiding(self, volunteer: Str, closed: Set<Text>) -> List<E
   claim is_part_of(result, @errands(volunteer))
 
   planned = @errands(volunteer)
-  is_passable = closed == @plan.terrain.closed
-    or planned.all(
-      errand => errand.route.paths.all(id => not closed.has(@village().paths[id].name))
-    )
-  if is_passable { return planned }
+  if closed == @plan.terrain.closed { return planned }
+  is_blocked =
+    planned.any(errand => errand.route.paths.any(id => closed.has(@village().paths[id].name)))
+  if not is_blocked { return planned }
 
   at = @plan.find_offer(volunteer) else panic("only someone with an offer has a route")
   reroute(planned, @plan.offers[at].place, Terrain(@plan.terrain.village, closed))

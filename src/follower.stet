@@ -46,7 +46,7 @@ pub fn Follower.has_news(self) -> Bool {
   @untold_edition() is not none
 }
 
-// Returns the lines to send, if there are any.
+// Returns the lines to send, if there are any. They then count as sent, which may end a GOING.
 pub fn Follower.take_news(edit self, village: Village, seat: Seat) -> Text {
   if @person.role is :household { return @take_notices(village) }
   edition = @untold_edition() else return ""

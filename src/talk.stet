@@ -39,7 +39,6 @@ pub fn handle_connection(edit connection: listener.Connection, village: Village,
     fail listener.EndReason.aborted
   }
 
-  _ = take seat
   connection.send("{last_line}\n")
 }
 

@@ -1,6 +1,7 @@
 #!/usr/bin/env python3
 # Hangs up on the built server with requests waiting. What's left of them after a reset depends on
-# the system's buffers, which a simulated network doesn't have. The test runner sets PROGRAM and PORT.
+# the system's buffers, which a simulated network doesn't have. The test runner sets PROGRAM and
+# PORT.
 import os
 import socket
 import struct

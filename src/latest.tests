@@ -409,7 +409,8 @@ fn Told.note(edit self, news: [Text]) {
 fn Told.check(self, board: Board, closed: Set<Text>) {
   expect @closed == board.plan.terrain.closed.union(closed)
   for path in @closed { expect not @doors.any(door => door.contains(path)) }
-  is_cut_off = @closed.size == 2 and board.plan.offers[0].place == demo_village().place_id("plaza")
+  is_at_plaza = board.plan.offers.any(offer => offer.place == demo_village().place_id("plaza"))
+  is_cut_off = is_at_plaza and @closed.size == 2
   expect @doors.size == if is_cut_off { 0 } else { board.errands("ana").size }
 }
 

@@ -1473,6 +1473,22 @@ test "a reply doesn't wait for a later request to be saved" {
   })
 }
 
+test "requests that arrive during slow saves are all answered, however long that takes" {
+  with_server(() => {
+    sign_in(["kapitan"])
+    set_disk_fault(:slow(10s))
+    for text in ["RETRY cruz\n", "RETRY cruz\nRET", "RY cruz\n", "RETRY cruz\nRETRY cruz\nPI"] {
+      expect exchange("kapitan", text) == []
+    }
+
+    wait(55s)
+    expect send("kapitan", "NG") == ["OK", "OK", "OK", "OK", "OK", "OK"]
+    expect send("kapitan", "RETRY cruz") + send("kapitan", "HI") == []
+    wait(11s)
+    expect receive("kapitan") == ["OK", "ERR unknown"]
+  })
+}
+
 test "a report that's being saved holds up no listing, and uses no door until it's saved" {
   with_server(() => {
     warn_riverside()
@@ -1565,11 +1581,8 @@ type Parting = closes | closes_their_side | closes_with_news_unread
 test "every whole request is carried out in order, however its sender hangs up" (
   batch: Batch,
   parting: Parting,
-  is_late: Bool,
+  is_in_one_write: Bool,
 ) {
-  // Closing with news unread is a reset, which here loses whatever the server has yet to read. A
-  // real system keeps that, so test/hang_up.py has the case.
-  is_in_one_write = not is_late or parting is :closes_with_news_unread
   var lines = "", expected: List<Text> = ["NOTICE 1 riverside First"], has_ended = false
   for at, request in batch {
     lines.add(match request {

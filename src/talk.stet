@@ -57,7 +57,7 @@ fn serve(edit connection: listener.Connection, village: Village, seat: Seat) -> 
       () => seat.is_replaced() or follower.has_news(),
     ) else continue
 
-    reply = watch_for_hang_up(connection.socket, seat, () => {
+    reply = watch_for_hang_up(edit connection, seat, () => {
       follower.run(village, seat, protocol.parse(line))
     }) catch refusal {
       // The client may be speaking another protocol, so its later lines mustn't run as commands.
@@ -98,13 +98,24 @@ fn take_arrived_line(socket: net.Conn, edit input: List<u8>) -> List<u8>? {
   if line.size <= max_line_size { line } else { none }
 }
 
-// A request may wait a long time for the disk, and a departure mustn't wait with it.
-fn watch_for_hang_up(socket: net.Conn, seat: Seat, request: fn() -> Text fails Refusal) -> Text {
-  tasks.cancel_when(request, () => {
-    if Net.wait_for_close(socket) is :closed { seat.hang_up() }
+// A request may wait a long time for the disk, and a departure mustn't wait with it. Later requests
+// are read in meanwhile, since a reset may discard any that are still in the socket.
+fn watch_for_hang_up(
+  edit connection: listener.Connection,
+  seat: Seat,
+  request: fn() -> Text fails Refusal,
+) -> Text {
+  tasks.cancel_when_with(edit connection, request, watched => {
+    has_left = (watched.wait_for(never_woken, forever, () => false) is :peer_closed) catch reason {
+      reason is :aborted and not tasks.is_canceled()
+    }
+
+    if has_left { seat.hang_up() }
     _ = tasks.sleep(forever)  // To return would cancel the request.
   })
 }
+
+const never_woken = tasks.Notify.new()
 
 // Returns the time by which a client has to be heard from.
 fn deadline(follower: Follower, last_heard: MonotonicTime) -> MonotonicTime? {

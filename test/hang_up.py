@@ -2,14 +2,16 @@
 # Hangs up on the built server with requests waiting. What's left of them after a reset depends on
 # the system's buffers, which a simulated network doesn't have. The test runner sets PROGRAM and
 # PORT.
+import fcntl
 import os
 import socket
 import struct
 import subprocess
+import termios
 import time
 
 PORT = int(os.environ["PORT"])
-paths = [f"path{n}".ljust(40, "_") for n in range(1000)]
+paths = [f"path{n}".ljust(40, "_") for n in range(2500)]
 
 
 def write_files():
@@ -39,10 +41,10 @@ def scene():
             if is_reset:
                 kapitan.setsockopt(socket.SOL_SOCKET, socket.SO_LINGER, struct.pack("ii", 1, 0))
 
-            # The server has read only the first of these writes when it finds that he has gone.
-            for batch in [paths[:100], paths[100:]]:
-                kapitan.sendall("".join(f"{verb} {name}\n" for name in batch).encode())
-                time.sleep(0.002)
+            # This is more than the server reads ahead. Closing would discard any that's unsent.
+            kapitan.sendall("".join(f"{verb} {name}\n" for name in paths).encode())
+            while fcntl.ioctl(kapitan, termios.TIOCOUTQ, bytes(4)) != bytes(4):
+                time.sleep(0.001)
             kapitan.close()
             assert sorted(news.readline() for _ in paths) == sorted(f"{word} {n}\n" for n in paths)
 

@@ -227,6 +227,21 @@ test "a shutdown doesn't wait for an idle client" {
   })
 }
 
+test "a shutdown waits for a request that's being saved" {
+  with_server(() => {
+    sign_in(["kapitan"])
+    set_disk_fault(:slow(2s))
+    since = checkpoint()
+    expect write_bytes("kapitan", "PUBLISH riverside Go\n", 500ms).bytes().is_empty()
+    send_sigterm()
+    expect receive("kapitan") == ["OK 1", "BYE shutdown"] and since.exit_codes() == [0]
+
+    set_disk_fault(:ok)
+    start([])
+    expect hello("cruz") == ["NOTICE 1 riverside Go"]
+  })
+}
+
 // ## Publishing
 
 test "a notice keeps its number through a power failure, and publishing it again adds nothing" {
@@ -340,6 +355,19 @@ test "a 33rd live notice is refused until another has ended" {
   })
 }
 
+test "a repeat is answered as usual while 32 notices are live" {
+  with_server(() => {
+    sign_in(["kapitan"])
+    for i in 1..=32 {
+      expect reply_to("kapitan", "PUBLISH riverside Bulletin {i}") == "OK {i}"
+    }
+
+    expect send("kapitan", "PUBLISH riverside Bulletin 32") == ["OK 32"]
+    expect send("kapitan", "PUBLISH riverside Bulletin 1") == ["ERR overtaken"]
+    expect send("kapitan", "PUBLISH riverside Bulletin 33") == ["ERR full"]
+  })
+}
+
 // ## Sending directly
 
 test "a household stays listed as sent after it hangs up only if it has confirmed" {
@@ -446,6 +474,16 @@ test "a volunteer who is silent for 90 seconds is dropped" {
     wait(88s)
     expect send("ana", "PING") == ["OK"] and receive("ben") == []
     wait(2s)
+    expect send("ana", "PING") == ["OK"] and receive("ben") == ["BYE silent"]
+  })
+}
+
+test "an empty line breaks a volunteer's silence" {
+  with_server(() => {
+    sign_in(["ana", "ben"])
+    wait(60s)
+    expect send("ana", "") == ["ERR bad"]
+    wait(40s)
     expect send("ana", "PING") == ["OK"] and receive("ben") == ["BYE silent"]
   })
 }
@@ -1160,6 +1198,24 @@ test "a volunteer keeps the door that they're going to when another comes nearer
   })
 }
 
+test "a door that's kept is on the list once, however much room is left" {
+  doors = each(50, 5)
+  with_server(() => {
+    warn_riverside()
+    expect reply_to("ana", "OFFER {doors} school") == "OK" and send("ana", "GOING peña") == ["OK"]
+    expect reply_to("ben", "OFFER 3 landing") == "OK"
+    expect send("kapitan", "STATUS 1").last_items(5) == [
+      "OK 4",
+      "assigned cruz ben",
+      "assigned bautista ben",
+      "assigned peña ana",
+      "uncovered ramos",
+    ]
+    expect receive("ana")
+      == ["DOORS 1", "DOOR peña 1 fishpond 570 school-road bamboo-bridge river-walk"]
+  })
+}
+
 test "naming another door replaces the first, and a refusal replaces nothing" {
   with_ana_going_to("cruz", () => {
     expect send("ana", "GOING bautista\nGOING bautista\nGOING peña")
@@ -1569,6 +1625,66 @@ test "reports that are sent together all count, and no offer outlasts their send
     expect status(1)
       == ["visited cruz ana", "visited bautista ana", "uncovered peña missed 1", "uncovered ramos"]
     expect status(2) == ["uncovered santos", "uncovered reyes", "uncovered garcia"]
+  })
+}
+
+// The simulated network takes a millisecond, and loses what the server hasn't read at a reset. So
+// the reset comes a few turns after the requests do. At one of those turns no request is running,
+// and only a failed write shows that she has gone.
+test "someone whose connection is reset has left before the rest of their requests are saved" {
+  turns = each(1..=8)
+  with_server(() => {
+    sign_in(["kapitan", "ben"])
+    expect reply_to("kapitan", "PUBLISH riverside Go") == "OK 1"
+    :ok(ana) = Net.connect("127.0.0.1", scenarios.port) else panic("the server is listening")
+    _ = Net.write(ana, "HELLO {token_of("ana")}\nOFFER 3 landing\n")
+    expect receive("ben") == ["NOTICE 1 riverside Go"] and send("ben", "OFFER 1 school") == ["OK"]
+    set_disk_fault(:slow(2s))
+
+    // To close with a reply unread resets the connection.
+    _ = Net.write(ana, "PING\n")
+    wait(10ms)
+    _ = Net.write(ana, "PING\nVISITED peña 1\nVISITED bautista 1\n")
+    _ = tasks.sleep(1ms)
+    for _ in 0..turns { _ = tasks.sleep(0s) }
+    Net.close(ana)
+    wait(1s)
+    expect receive("ben") == ["DOORS 1", "DOOR cruz 1 landing 320 school-road bamboo-bridge"]
+    expect send("kapitan", "STATUS 1").last_items(5)
+      == ["OK 4", "assigned cruz ben", "uncovered bautista", "uncovered peña", "uncovered ramos"]
+
+    wait(5s)
+    expect status(1)
+      == ["assigned cruz ben", "visited bautista ana", "visited peña ana", "uncovered ramos"]
+  })
+}
+
+test "confirmations that are sent together all count, even behind one that's refused" {
+  with_server(() => {
+    sign_in(["kapitan"])
+    _ = send("kapitan", "PUBLISH riverside Go\nPUBLISH riverside Now\nPUBLISH riverside Stay")
+    sign_in(["cruz"])
+    send_and_hang_up("cruz", ["GOT 1", "GOT 9", "GOT 2", "GOT 3"])
+    wait(1s)
+    for id in 1..=3 { expect status(id)[0] == "sent cruz confirmed" }
+
+    restart(["kapitan"])
+    sign_in(["kapitan"])
+    for id in 1..=3 { expect status(id)[0] == "sent cruz confirmed" }
+  })
+}
+
+test "a closure that has arrived counts when its sender is dropped for not reading" {
+  upland = List.filled_by(4_900, i => "household h{i} upland islet\n").join("")
+  with_server_on(demo_map.utf8_lossy() + upland, () => {
+    sign_in(["kapitan"])
+    expect reply_to("kapitan", "PUBLISH upland Go") == "OK 1"
+    sign_in(["ana"])
+    _ = write_bytes("kapitan", "STATUS 1\n".repeat(400) + "CLOSE bamboo-bridge\n", 0s)
+    wait(29s)
+    expect receive("ana") == []
+    wait(2s)
+    expect receive("ana") == ["CLOSED bamboo-bridge"]
   })
 }
 

@@ -20,12 +20,13 @@ fn plan_for(
   closed: List<Text> = [],
   needs: List<Need> = [:untried, :untried, :untried],
   ana_is_going_to: HouseholdId? = none,
+  ben_is_going_to: HouseholdId? = none,
 ) -> Plan {
   map = maps.parse(road)
   Plan(
     Terrain(Frozen.of(map), Set.of(closed)),
     offers.map(((volunteer, place, doors)) => {
-      going_to = if volunteer == "ana" { ana_is_going_to } else { none }
+      going_to = if volunteer == "ana" { ana_is_going_to } else { ben_is_going_to }
       Offer { volunteer, place: map.place_id(place) else panic("no such place"), doors, going_to }
     }),
     needs,
@@ -69,6 +70,13 @@ test "a volunteer keeps the door that they're going to, while it's due and in re
 
   needs: List<Need> = [:untried, :untried, :no_knock]
   expect plan_for(offers, holders, needs: needs, ana_is_going_to: 2).summary() == "ana ben -"
+}
+
+test "a door that two are going to stays with whoever has it, or else goes to the first by name" {
+  offers: List<(Name, Str, Size)> = [("ana", "west", 1), ("ben", "east", 1)]
+  expect plan_for(offers, nobody, ana_is_going_to: 2, ben_is_going_to: 2).summary() == "- ben ana"
+  expect plan_for(offers, [none, none, "ben"], ana_is_going_to: 2, ben_is_going_to: 2).summary()
+    == "ana - ben"
 }
 
 test "a list has the nearest door first" {

@@ -2,6 +2,7 @@
 import server/saved_state
 import ./board { Board, Listing }
 import ./closures { Turn }
+import ./going
 import ./latest
 import ./plan { Offer }
 import ./pledge { Pledge }
@@ -164,15 +165,13 @@ fn confirm(household: Household, id: NoticeId) -> Text {
 }
 
 fn offer(seat: Seat, place: PlaceId, doors: Size) -> Text {
-  going_to = seat.going_to()
-  seat.set_pledge(Pledge { offer: Offer { volunteer: seat.person.name, place, doors, going_to } })
+  offered = Offer { volunteer: seat.person.name, place, doors }
+  seat.set_pledge(Pledge { offer: going.carry_into(seat, offered) })
   "OK"
 }
 
 fn go_to(seat: Seat, door: HouseholdId) -> Text {
-  // There's no wait between these two, so the door is still theirs on the latest board.
-  if fresh_board().plan.holder(door) != seat.person.name { fail Refusal.not_yours }
-  if not seat.go_to(door) { fail Refusal.not_yours }
+  going.begin(seat, door, fresh_board().plan)
   "OK"
 }
 

@@ -73,8 +73,13 @@ fn roll_call(verb: Str, id: NoticeId, village: Village, households: [HouseholdId
   line
 }
 
-pub fn Feed.tell_errands(edit self, village: Village, take errands: List<Errand>) -> Text {
-  if @errands == errands { return "" }
+pub fn Feed.tell_errands(
+  edit self,
+  village: Village,
+  take errands: List<Errand>,
+  even_if_unchanged: Bool,
+) -> Text {
+  if @errands == errands and not even_if_unchanged { return "" }
   var lines = "DOORS {errands.size}\n"
   for errand in errands {
     home = village.households[errand.household]
@@ -87,9 +92,6 @@ pub fn Feed.tell_errands(edit self, village: Village, take errands: List<Errand>
   @errands = errands
   lines
 }
-
-// The next list is then sent even if it's the same as the last.
-pub fn Feed.forget_errands(edit self) { @errands = none }
 
 // Returns when the oldest notice that has no receipt was sent.
 pub fn Feed.unconfirmed_since(self, receipts: [Receipt]) -> MonotonicTime? {

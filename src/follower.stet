@@ -1,7 +1,7 @@
 // Keeps one client up to date. A household follows its own notices, and everyone else the board.
-import ./board { Errand }
 import ./commands
 import ./feed { Feed }
+import ./going
 import ./latest { Edition, Version }
 import ./people { Person }
 import ./presence { Seat }
@@ -28,13 +28,7 @@ pub fn Follower.run(edit self, village: Village, seat: Seat, request: Request) -
   // A board from before a change might have more doors than a new offer. To skip boards after
   // every request would leave a client that asks often with no news for as long as others are busy.
   if request.is_change() { @oldest_board = latest.version() }
-
-  // These may take away the door that they're going to. That list has to follow the reply, or their
-  // next request could bring the door back before they had been sent one without it.
-  if request is :offer(_, _) | :visited(_, _) | :missed(_, _) and seat.going_to() is not none {
-    _ = latest.fresh_board()
-  }
-
+  if going.may_be_ended_by(seat, request) { _ = latest.fresh_board() }
   reply
 }
 
@@ -57,17 +51,10 @@ pub fn Follower.take_news(edit self, village: Village, seat: Seat) -> Text {
   // The notices come first, since the other lines refer to them.
   lines = @feed.tell_notices(board.notices, Clock.monotonic()) + @feed.tell_paths(closed)
   if @person.role is :committee { return lines + @feed.tell_unreached(board) }
-  lines + @take_list(village, seat, board.errands_avoiding(@person.name, closed))
-}
 
-// A GOING ends as its volunteer is sent a list without the door, and not on a skipped board.
-fn Follower.take_list(edit self, village: Village, seat: Seat, take errands: List<Errand>) -> Text {
-  if seat.going_to() is some(door) and not errands.any(errand => errand.household == door) {
-    _ = seat.go_to(none)
-    @feed.forget_errands()  // Their last list may be the same one, from before the GOING.
-  }
-
-  @feed.tell_errands(village, errands)
+  errands = board.errands_avoiding(@person.name, closed)
+  has_ended_going = going.end_unless_on(seat, errands)
+  lines + @feed.tell_errands(village, errands, even_if_unchanged: has_ended_going)
 }
 
 fn Follower.untold_edition(self) -> Edition? {

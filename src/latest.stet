@@ -6,6 +6,7 @@ import tasks
 import server/saved_state
 import ./board { Board, Contact, Facts }
 import ./closures
+import ./going
 import ./misses { Elapsed }
 import ./presence { Online }
 import ./records { database, Records }
@@ -130,10 +131,9 @@ fn make_edition() -> Edition? {
   })
 }
 
+// Hands a board out to its readers, or drops it if a GOING has overtaken it.
 fn release(edition: Edition) {
-  // A GOING that got OK while this board was being made comes first, and the next will allow for
-  // it. Each GOING waits for a fresh board, so they can't keep on holding boards back.
-  if presence.is_going_overlooked_by(edition.board.plan) { return }
+  if going.is_overlooked_by(edition.board.plan) { return }
 
   shared_state.change(Latest, (kept, tx) => {
     kept = edition

@@ -122,32 +122,53 @@ pub fn Plan.new(
   walks = offers.map(offer => terrain.walks_from(offer.place))
   candidates = list_candidates(terrain, offers, walks, needs, holders)
   is_tried = needs.map(need => need is :tried)
-  wanted = List.filled_by(offers.size, at => door_to_keep(terrain, offers[at], walks[at], needs))
   kept = List.filled_by(offers.size, at => {
-    door = try wanted[at]
-    if keeper_of(door, offers, wanted, holders[door]) == at { door } else { none }
+    door = try offers[at].going_to
+    keeper = keeper_of(door, terrain, offers, walks, holders[door])
+    if needs[door].is_due and keeper == at { door } else { none }
   })
 
   owners = matching.assign(candidates, offers.map(offer => offer.doors), is_tried, kept)
   Plan { terrain, offers, needs, owners, walks }
 }
 
-// Returns the door that a volunteer is going to, if they can still be sent there. It needn't have
-// been theirs on the last plan, which they may never have been sent.
-fn door_to_keep(terrain: Terrain, offer: Offer, walks: Walks, needs: [Need]) -> HouseholdId? {
-  door = try offer.going_to
-  is_in_reach = walks.meters_to(terrain.village.households[door].place) is not none
-  if offer.doors > 0 and needs[door].is_due and is_in_reach { door } else { none }
-}
-
-// Two can be going to one door, if it passed to the second before the first was sent a list. It
-// then stays with its holder, or else goes to the first by name.
-fn keeper_of(door: HouseholdId, offers: [Offer], wanted: [HouseholdId?], holder: Name?) -> Size? {
-  if offers.find_where(offer => offer.volunteer == holder) is some(at) and wanted[at] == door {
-    return at
+// Returns who keeps a door, of those who are going to it and can still be sent there. They needn't
+// have had it on the last plan, which they may never have been sent. So there can be two, if it
+// passed to the second before the first was sent a list. It then stays with its holder, or else
+// goes to the first by name.
+fn keeper_of(
+  door: HouseholdId,
+  terrain: Terrain,
+  offers: [Offer],
+  walks: [Walks],
+  holder: Name?,
+) -> Size? {
+  require walks.size == offers.size
+  claim if result is some(at) {
+    at < offers.size and can_go(door, terrain, offers[at], walks[at])
   }
 
-  wanted.find_where(each => each == door)
+  claim every at in 0..offers.size {
+    if can_go(door, terrain, offers[at], walks[at]) {
+      result is some(keeper)
+        and (offers[at].volunteer != holder or offers[keeper].volunteer == holder)
+    }
+  }
+
+  var first: Size? = none
+  for at, offer in offers {
+    if not can_go(door, terrain, offer, walks[at]) { continue }
+    if offer.volunteer == holder { return at }
+    if first is none { first = at }
+  }
+
+  first
+}
+
+fn can_go(door: HouseholdId, terrain: Terrain, offer: Offer, walks: Walks) -> Bool {
+  offer.going_to == door
+    and offer.doors > 0
+    and walks.meters_to(terrain.village.households[door].place) is not none
 }
 
 // Pairs each volunteer with each door that's due and that they can reach.
@@ -238,16 +259,6 @@ spec fn is_priced(terrain: Terrain, walks: Walks, pair: Candidate) -> Bool {
 
 pub fn Plan.holder(self, household: HouseholdId) -> Name? {
   @offers[try @owners[household]].volunteer
-}
-
-// Returns true if the volunteer is going to a door that isn't on their list here, and this plan was
-// made without knowing that.
-pub fn Plan.overlooks(self, offer: Offer) -> Bool {
-  offer.going_to is some(door)
-    and @holder(door) != offer.volunteer
-    and not @offers.any(
-      known => known.volunteer == offer.volunteer and known.going_to == offer.going_to
-    )
 }
 
 pub fn Plan.find_offer(self, volunteer: Str) -> Size? {

@@ -2,7 +2,6 @@
 import shared_state { SharedState, Table, Visitor }
 import tasks
 import ./people { Person, Role }
-import ./plan { Plan }
 import ./pledge { Pledge }
 import ./records { Knock, NoticeId, Records }
 import ./village { HouseholdId }
@@ -192,6 +191,7 @@ pub fn Seat.must_offer_again(self) -> Bool {
 
 // ## Going to a door
 
+// These two only hold the door. src/going.stet says when it changes, and why.
 pub fn Seat.going_to(self) -> HouseholdId? {
   shared_state.read(Online, presence => presence.sessions.get(@person.name)?.pledge?.offer.going_to)
 }
@@ -203,13 +203,6 @@ pub fn Seat.go_to(self, door: HouseholdId?) -> Bool {
     tx.wake_all(facts_changed)
     presence.set_pledge(@person, @session, pledge.with_going_to(door))
   })
-}
-
-pub fn is_going_overlooked_by(plan: Plan) -> Bool {
-  shared_state.read(
-    Online,
-    presence => presence.pledges().any(pledge => plan.overlooks(pledge.offer)),
-  )
 }
 
 // ## Waking tasks

@@ -10,7 +10,7 @@ import ./records { database }
 import ./village { Village }
 
 pub type Follower {
-  pub readonly person: Person,
+  person: Person,
   feed: Feed = Feed(),
   notice_changes_told: Int = 0,
   pub readonly board_told: Version? = none,
@@ -23,13 +23,21 @@ pub fn Follower.new(person: Person) -> Follower {
 
 // Runs a request of this client's, and returns the reply.
 pub fn Follower.run(edit self, village: Village, seat: Seat, request: Request) -> Text {
-  reply = commands.run(village, seat, request) catch refusal { refusal.reply() }
+  reply = commands.run(village, seat, request) catch refusal {
+    @allow_for(seat, request)  // A CLOSE that can't be saved still closes its path, for one.
+    fail refusal
+  }
 
+  @allow_for(seat, request)
+  reply
+}
+
+// Has the news that follows a reply be no older than its request.
+fn Follower.allow_for(edit self, seat: Seat, request: Request) {
   // A board from before a change might have more doors than a new offer. To skip boards after
   // every request would leave a client that asks often with no news for as long as others are busy.
   if request.is_change() { @oldest_board = latest.version() }
   if going.may_be_ended_by(seat, request) { _ = latest.fresh_board() }
-  reply
 }
 
 pub fn Follower.has_news(self) -> Bool {

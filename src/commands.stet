@@ -8,7 +8,7 @@ import ./plan { Offer }
 import ./pledge { Pledge }
 import ./presence { Seat }
 import ./protocol { Request }
-import ./records { Absence, database, Notice, NoticeId, Receipt, Records, Report, Serial }
+import ./records { database, MissReport, Notice, NoticeId, Receipt, Records, Serial, VisitReport }
 import ./refusal { Refusal }
 import ./saving { save }
 import ./stopwatch
@@ -46,12 +46,12 @@ pub fn run(village: Village, seat: Seat, request: Request) -> Text {
   }
 
   // Nor does anyone report a miss in another's name, and a miss never counts as a delivery.
-  claim before Records.add_absence(_, absence) {
-    seat.person.role is :volunteer and absence.volunteer == seat.person.name
+  claim before Records.add_miss_report(_, report) {
+    seat.person.role is :volunteer and report.volunteer == seat.person.name
   }
 
   claim if request is :missed(_, _) {
-    Records.add_receipt never called and Records.add_report never called
+    Records.add_receipt never called and Records.add_visit_report never called
   }
 
   // These are answered OK only once the store has said that they're on disk.
@@ -177,15 +177,15 @@ fn go_to(seat: Seat, door: HouseholdId) -> Text {
 
 fn report_visit(seat: Seat, household: Household, notices: [NoticeId]) -> Text {
   begin_report(seat, household, notices)
-  report = Report { volunteer: seat.person.name, household, notices }
+  report = VisitReport { volunteer: seat.person.name, household, notices }
   seat.note_report(:visit(report), database.state())
-  save(records => records.add_report(report))
+  save(records => records.add_visit_report(report))
   reply_to_report(seat)
 }
 
 fn report_miss(seat: Seat, household: Household, notices: [NoticeId]) -> Text {
   begin_report(seat, household, notices)
-  absence = Absence {
+  report = MissReport {
     volunteer: seat.person.name,
     household,
     notices,
@@ -194,9 +194,9 @@ fn report_miss(seat: Seat, household: Household, notices: [NoticeId]) -> Text {
   }
 
   reading = stopwatch.reading()
-  seat.note_report(:absence(absence), database.state())
+  seat.note_report(:miss(report), database.state())
   save(records => {
-    records.add_absence(absence)
+    records.add_miss_report(report)
     records.add_reading(reading)
   })
 

@@ -13,7 +13,8 @@ pub data Timing { now: Elapsed, rest: Rest }
 // Returns true if less than a rest's length has passed since then.
 pub fn Timing.is_recent(self, time: Elapsed) -> Bool { @now - time < @rest }
 
-// How often one notice has been missed at one household, and when it last was.
+// The misses that have counted for one notice at one household, whoever reported them, and when the
+// latest did.
 pub data Misses { count: Int, latest: Elapsed } where count > 0
 
 pub fn Misses.is_resting(self, timing: Timing) -> Bool { timing.is_recent(@latest) }

@@ -1,4 +1,4 @@
-import ./records { Report, empty_records, Notice, Receipt }
+import ./records { empty_records, Notice, Receipt, VisitReport }
 import ./village { Household }
 import ./words { Name }
 
@@ -9,8 +9,8 @@ type Ids = List<Id> where 1 <= it.size <= 3
 type Step = report(Ids) | report_by_ben(Ids) | confirm(Id) | end(Id)
 type Steps = List<Step> where it.size <= 12
 
-fn visit_by(volunteer: Name, ids: Ids) -> Report {
-  Report { volunteer, household: cruz, notices: ids.map(id => Int(id)) }
+fn visit_by(volunteer: Name, ids: Ids) -> VisitReport {
+  VisitReport { volunteer, household: cruz, notices: ids.map(id => Int(id)) }
 }
 
 // Three notices are live at first, and Ana has offered more doors than she can use up.
@@ -26,13 +26,13 @@ test "a report uses a door exactly when any of its notices is new" (steps: Steps
     match step {
       :report(ids) => {
         pledge = pledge.with_report(:visit(visit_by("ana", ids)), saved)
-        saved.add_report(visit_by("ana", ids))
+        saved.add_visit_report(visit_by("ana", ids))
         if ids.any(id => needed.has(id) or taken.all(earlier => earlier < id)) { doors -= 1 }
         for id in ids { taken.push(id) }
         needed.retain(id => not taken.has(id))
       }
       :report_by_ben(ids) => {
-        saved.add_report(visit_by("ben", ids))
+        saved.add_visit_report(visit_by("ben", ids))
         for id in ids { needed.swap_remove(id) }
       }
       :confirm(id) => {

@@ -3,7 +3,7 @@ import shared_state { SharedState, Table, Visitor }
 import tasks
 import ./people { Person, Role }
 import ./pledge { Pledge }
-import ./records { Knock, NoticeId, Records }
+import ./records { NoticeId, Records, Report }
 import ./village { HouseholdId }
 
 pub shared port Online = SharedState<Presence>
@@ -157,7 +157,7 @@ pub fn Seat.set_pledge(self, pledge: Pledge?) {
 }
 
 // Has a report count against this session's offer once it's saved, and against no later offer.
-pub fn Seat.note_report(self, report: Knock, saved: Records) {
+pub fn Seat.note_report(self, report: Report, saved: Records) {
   shared_state.change(Online, (presence, tx) => {
     pledge = presence.sessions.get(@person.name)?.pledge else return
     if presence.set_pledge(@person, @session, pledge.with_report(report, saved)) {

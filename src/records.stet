@@ -21,11 +21,18 @@ pub fn Notice.addresses(self, household: Household) -> Bool {
 // Word that a notice has reached a household, from a volunteer or else from its own phone.
 pub data Receipt { notice: NoticeId, visitor: Name? }
 
-// A volunteer's word that they took these notices to this household.
-pub data Report { volunteer: Name, household: Household, notices: List<NoticeId> }
+// A report is a VISITED or a MISSED, and leaves two things on disk. One is for the household, and
+// ends with the notice: a visit leaves receipts, and a miss adds to its `Misses`. The other is the
+// volunteer's history at that door, which outlasts the notice, and shows whether a report is a
+// repeat or has used a door. The report itself isn't saved.
+pub type Report = visit(VisitReport) | miss(MissReport)
 
-// A volunteer's word that nobody answered when they brought these notices.
-pub data Absence {
+// A volunteer's word that they took these notices to this household.
+pub data VisitReport { volunteer: Name, household: Household, notices: List<NoticeId> }
+
+// A volunteer's word that nobody answered when they brought these notices. It may count a miss for
+// each of them, or for none.
+pub data MissReport {
   volunteer: Name,
   household: Household,
   notices: List<NoticeId>,
@@ -33,17 +40,14 @@ pub data Absence {
   serial: Serial,
 }
 
-// Either kind of report.
-pub type Knock = visit(Report) | absence(Absence)
-
-// The records' revision when an absence was taken up, and the session that sent it. Once one of a
-// volunteer's absences is saved, their later ones have higher serials, even after a restart.
+// The records' revision when a MISSED was taken up, and the session that sent it. Once one of a
+// volunteer's MISSEDs is saved, their later ones have higher serials, even after a restart.
 pub data Serial { revision: Int, session: Int }
 
 pub Serial is Ordered
 
-// The absences that one volunteer has reported at one household.
-data Calls {
+// What one volunteer has reported missing at one household, whether or not it counted any miss.
+data MissHistory {
   last_reported: Map<NoticeId, Elapsed>,  // One that's a rest old may have been dropped.
   last_counted: Serial?,                  // the latest that wasn't a repeat
 }
@@ -56,17 +60,26 @@ pub type Records {
   pub readonly next_notice: NoticeId = 1,
   notices: store.Table<NoticeId, Frozen<Notice>> = store.Table(),
   receipts: store.Table<Text, List<Receipt>> = store.Table(),  // by household, for live notices
+  misses: store.Table<Text, Map<NoticeId, Misses>> = store.Table(),  // likewise
   closed_paths: store.Table<Text, Closure> = store.Table(),
 
-  // The latest notice that a volunteer has reported taking to a household, by their two names.
-  reported: store.Table<(Text, Text), NoticeId> = store.Table(),
+  // These two are by a volunteer's name and a household's. A visit's history is just the latest
+  // notice that they've reported taking there.
+  visit_history: store.Table<(Text, Text), NoticeId> = store.Table(),
+  miss_history: store.Table<(Text, Text), MissHistory> = store.Table(),
 
-  misses: store.Table<Text, Map<NoticeId, Misses>> = store.Table(),  // as `receipts` is
-  calls: store.Table<(Text, Text), Calls> = store.Table(),           // as `reported` is
   pub readonly last_reading: Reading? = none,
 }
 
-pub Records is store.Tables { removed = ["rounds"] }
+pub Records is store.Tables {
+  // The first release counted each volunteer's visits in this table, as a pledge does now. Data
+  // from then may still have it, and this line has the store skip it.
+  removed = ["rounds"]
+
+  // These are the names that they were first saved under.
+  visit_history as "reported"
+  miss_history as "calls"
+}
 
 pub const database = saved_state.Database<Records>.new()
 
@@ -103,19 +116,19 @@ pub Records is saved_state.Stored {
     proved require kept_firsts
 
     // A pledge relies on this, or a door that was used up could be handed out again.
-    reports_last = after.reported.all_changes(before.reported, (_, earlier, later) => {
+    visits_last = after.visit_history.all_changes(before.visit_history, (_, earlier, later) => {
       later is some(id) and id >= (earlier else id)
     })
 
-    kept_reports = tx.keeps_rule("a volunteer's report is never forgotten", reports_last)
-    proved require kept_reports
+    kept_visits = tx.keeps_rule("a volunteer's visit is never forgotten", visits_last)
+    proved require kept_visits
 
-    absences_last = after.calls.all_changes(before.calls, (_, earlier, later) => {
+    misses_last = after.miss_history.all_changes(before.miss_history, (_, earlier, later) => {
       if earlier?.last_counted is some(serial) { has_counted(later, serial) } else { true }
     })
 
-    kept_absences = tx.keeps_rule("an absence that used a door is never forgotten", absences_last)
-    proved require kept_absences
+    kept_misses = tx.keeps_rule("a MISSED that used a door is never forgotten", misses_last)
+    proved require kept_misses
 
     // `Edition.paths_to_avoid` relies on this to tell that a board is out of date.
     is_marked = after.revision_before_path_change == before.revision
@@ -263,26 +276,28 @@ pub fn Records.add_receipt(edit self, household: Household, receipt: Receipt) ->
   true
 }
 
+// ## Visits
+
 // Returns true if saving the report would add nothing, which makes it a repeat. Receipts alone
 // can't show that, since a household's phone may confirm while a volunteer is at its door.
-pub fn Records.has_report(self, report: Report) -> Bool {
+pub fn Records.has_visit_report(self, report: VisitReport) -> Bool {
   receipts = @receipts_of(report.household.name)
-  latest = @reported.get(report.key()) else return false
+  latest = @visit_history.get(report.key()) else return false
   report.notices.all(id => {
     id <= latest and (not @notices.has(id) or receipts.any(receipt => receipt.notice == id))
   })
 }
 
 // The report names a live notice that its household has no receipt for.
-pub spec fn Records.learns_from(self, report: Report) -> Bool {
+pub spec fn Records.learns_from(self, report: VisitReport) -> Bool {
   any id in report.notices {
     @notices.row(id) is not none and count_for(@held_by(report.household.name), id) == 0
   }
 }
 
-fn Report.key(self) -> (Text, Text) { (@volunteer, @household.name) }
+fn VisitReport.key(self) -> (Text, Text) { (@volunteer, @household.name) }
 
-pub fn Records.add_report(edit self, report: Report) {
+pub fn Records.add_visit_report(edit self, report: VisitReport) {
   // The household then has a receipt for each of those notices that's live.
   claim if succeeds {
     every id in report.notices {
@@ -291,22 +306,22 @@ pub fn Records.add_report(edit self, report: Report) {
   }
 
   // It's on record, and nothing is recorded for another volunteer or household.
-  claim if succeeds { @has_report(report) }
-  claim @reported.differs_only_at(old @reported, report.key())
+  claim if succeeds { @has_visit_report(report) }
+  claim @visit_history.differs_only_at(old @visit_history, report.key())
 
   // It was a repeat exactly if saving it has changed nothing.
   claim if succeeds and not report.notices.is_empty() {
-    (old self).has_report(report)
+    (old self).has_visit_report(report)
       == (@held_by(report.household.name) == (old self).held_by(report.household.name)
-        and @reported.row(report.key()) == (old self).reported.row(report.key()))
+        and @visit_history.row(report.key()) == (old self).visit_history.row(report.key()))
   }
 
   for notice in report.notices {
     _ = @add_receipt(report.household, Receipt { notice, visitor: report.volunteer })
   }
 
-  latest = max(report.notices.max() else 0, @reported.get(report.key()) else 0)
-  @reported.put(report.key(), latest)
+  latest = max(report.notices.max() else 0, @visit_history.get(report.key()) else 0)
+  @visit_history.put(report.key(), latest)
 }
 
 // ## Misses
@@ -319,24 +334,24 @@ spec fn Records.misses_for(self, household: Text, id: NoticeId) -> Misses? {
   (try @misses.row(household)).get(id)
 }
 
-// The absence names this notice, which is live, has no receipt there and isn't resting there.
-spec fn Records.counts_miss(self, absence: Absence, id: NoticeId) -> Bool {
-  absence.notices.has(id)
+// The report names this notice, which is live, has no receipt there and isn't resting there.
+spec fn Records.counts_miss(self, report: MissReport, id: NoticeId) -> Bool {
+  report.notices.has(id)
     and @notices.row(id) is not none
-    and count_for(@held_by(absence.household.name), id) == 0
-    and not (@misses_for(absence.household.name, id) is some(earlier)
-      and absence.timing.now - earlier.latest < absence.timing.rest)
+    and count_for(@held_by(report.household.name), id) == 0
+    and not (@misses_for(report.household.name, id) is some(earlier)
+      and report.timing.now - earlier.latest < report.timing.rest)
 }
 
 // The household has one more miss and a new rest for each such notice, and the others are as
 // before.
-spec fn Records.has_misses_after(self, before: Records, absence: Absence) -> Bool {
-  household = absence.household.name
+spec fn Records.has_misses_after(self, before: Records, report: MissReport) -> Bool {
+  household = report.household.name
   every id: NoticeId {
-    if before.counts_miss(absence, id) {
+    if before.counts_miss(report, id) {
       @misses_for(household, id) is some(later)
         and later.count == (before.misses_for(household, id)?.count else 0) + 1
-        and later.latest == absence.timing.now
+        and later.latest == report.timing.now
     } else {
       @misses_for(household, id) == before.misses_for(household, id)
     }
@@ -344,86 +359,88 @@ spec fn Records.has_misses_after(self, before: Records, absence: Absence) -> Boo
 }
 
 // It counts no miss, and names only what its volunteer reported there less than a rest ago.
-spec fn Records.is_repeat(self, absence: Absence) -> Bool {
-  every id in absence.notices {
-    not @counts_miss(absence, id)
-      and @calls.row(absence.key()) is some(calls)
-      and calls.last_reported.get(id) is some(time)
-      and absence.timing.now - time < absence.timing.rest
+spec fn Records.is_repeat(self, report: MissReport) -> Bool {
+  every id in report.notices {
+    not @counts_miss(report, id)
+      and @miss_history.row(report.key()) is some(history)
+      and history.last_reported.get(id) is some(time)
+      and report.timing.now - time < report.timing.rest
   }
 }
 
-fn Absence.key(self) -> (Text, Text) { (@volunteer, @household.name) }
+fn MissReport.key(self) -> (Text, Text) { (@volunteer, @household.name) }
 
-// Returns true once the absence has been saved, unless it was a repeat. That can't be told
+// Returns true once the report has been saved, unless it was a repeat. That can't be told
 // beforehand, since a RETRY or another volunteer's report may be saved first.
-pub fn Records.has_absence(self, absence: Absence) -> Bool {
-  has_counted(@calls.get(absence.key()), absence.serial)
+pub fn Records.has_miss_report(self, report: MissReport) -> Bool {
+  has_counted(@miss_history.get(report.key()), report.serial)
 }
 
-fn has_counted(calls: Calls?, serial: Serial) -> Bool {
-  calls?.last_counted is some(latest) and latest >= serial
+fn has_counted(history: MissHistory?, serial: Serial) -> Bool {
+  history?.last_counted is some(latest) and latest >= serial
 }
 
-pub fn Records.add_absence(edit self, absence: Absence) {
-  claim if succeeds { @has_misses_after(old self, absence) }
-  claim @misses.differs_only_at(old @misses, absence.household.name)
+pub fn Records.add_miss_report(edit self, report: MissReport) {
+  claim if succeeds { @has_misses_after(old self, report) }
+  claim @misses.differs_only_at(old @misses, report.household.name)
 
   // It's on record as using a door unless it was a repeat, and only for its own volunteer.
   claim if succeeds {
-    @has_absence(absence) == ((old self).has_absence(absence) or not (old self).is_repeat(absence))
+    @has_miss_report(report)
+      == ((old self).has_miss_report(report) or not (old self).is_repeat(report))
   }
 
-  claim @calls.differs_only_at(old @calls, absence.key())
+  claim @miss_history.differs_only_at(old @miss_history, report.key())
 
   // It reaches nobody, and can't make a later visit a repeat.
-  claim identical(@receipts, old @receipts) and identical(@reported, old @reported)
+  claim identical(@receipts, old @receipts) and identical(@visit_history, old @visit_history)
 
-  has_missed = @count_misses(absence)
-  var calls = @calls.get(absence.key()) else Calls { last_reported: Map(), last_counted: none }
-  calls.last_reported.retain((_, time) => absence.timing.is_recent(time))
-  if has_missed or not absence.notices.all(id => calls.last_reported.has(id)) {
-    if not has_counted(calls, absence.serial) { calls.last_counted = absence.serial }
+  has_missed = @count_misses(report)
+  var history = @miss_history.get(report.key())
+    else MissHistory { last_reported: Map(), last_counted: none }
+  history.last_reported.retain((_, time) => report.timing.is_recent(time))
+  if has_missed or not report.notices.all(id => history.last_reported.has(id)) {
+    if not has_counted(history, report.serial) { history.last_counted = report.serial }
   }
 
-  now = absence.timing.now
-  for id in absence.notices {
-    calls.last_reported[id] = max(now, calls.last_reported.get(id) else now)
+  now = report.timing.now
+  for id in report.notices {
+    history.last_reported[id] = max(now, history.last_reported.get(id) else now)
   }
 
-  @calls.put(absence.key(), calls)
+  @miss_history.put(report.key(), history)
 }
 
 // Returns false if it counts none.
-fn Records.count_misses(edit self, absence: Absence) -> Bool {
+fn Records.count_misses(edit self, report: MissReport) -> Bool {
   claim if succeeds {
-    result == any id in absence.notices { (old self).counts_miss(absence, id) }
+    result == any id in report.notices { (old self).counts_miss(report, id) }
   }
 
-  claim if succeeds { @has_misses_after(old self, absence) }
+  claim if succeeds { @has_misses_after(old self, report) }
 
-  earlier = @misses_of(absence.household.name)
+  earlier = @misses_of(report.household.name)
   var later = copy earlier, has_missed = false
-  for at, id in absence.notices {
-    invariant has_missed == any done in absence.notices[..at] { @counts_miss(absence, done) }
+  for at, id in report.notices {
+    invariant has_missed == any done in report.notices[..at] { @counts_miss(report, done) }
     invariant every other: NoticeId {
-      if absence.notices[..at].has(other) and @counts_miss(absence, other) {
+      if report.notices[..at].has(other) and @counts_miss(report, other) {
         later.get(other) is some(misses)
           and misses.count == (earlier.get(other)?.count else 0) + 1
-          and misses.latest == absence.timing.now
+          and misses.latest == report.timing.now
       } else {
         later.get(other) == earlier.get(other)
       }
     }
 
-    is_resting = earlier.get(id) is some(misses) and misses.is_resting(absence.timing)
-    if @lacks_receipt(absence.household, id) and not is_resting {
-      later[id] = Misses { count: (earlier.get(id)?.count else 0) + 1, latest: absence.timing.now }
+    is_resting = earlier.get(id) is some(misses) and misses.is_resting(report.timing)
+    if @lacks_receipt(report.household, id) and not is_resting {
+      later[id] = Misses { count: (earlier.get(id)?.count else 0) + 1, latest: report.timing.now }
       has_missed = true
     }
   }
 
-  if has_missed { @misses.put(absence.household.name, later) }
+  if has_missed { @misses.put(report.household.name, later) }
   has_missed
 }
 
@@ -470,19 +487,20 @@ pub fn Records.add_reading(edit self, reading: Reading) {
   @last_reading = reading
 }
 
-// ## Knocks
+// ## Either kind of report
 
-pub fn Knock.place(self) -> PlaceId {
+pub fn Report.place(self) -> PlaceId {
   match self {
-    :visit(report) => report.household.place
-    :absence(absence) => absence.household.place
+    :visit(visit) => visit.household.place
+    :miss(miss) => miss.household.place
   }
 }
 
-pub fn Records.has_knock(self, knock: Knock) -> Bool {
-  match knock {
-    :visit(report) => @has_report(report)
-    :absence(absence) => @has_absence(absence)
+// Returns true once a report has used its door. A repeat of a visit passes for the first one.
+pub fn Records.has_report(self, report: Report) -> Bool {
+  match report {
+    :visit(visit) => @has_visit_report(visit)
+    :miss(miss) => @has_miss_report(miss)
   }
 }
 

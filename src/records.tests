@@ -8,13 +8,13 @@ fn notice_saying(message: Message) -> Notice {
   Notice { neighborhoods: Set.of([Name("riverside")]), message }
 }
 
-fn visit_to_cruz(volunteer: Name, notices: List<NoticeId>) -> Report {
-  Report { volunteer, household: cruz, notices }
+fn visit_to_cruz(volunteer: Name, notices: List<NoticeId>) -> VisitReport {
+  VisitReport { volunteer, household: cruz, notices }
 }
 
 // A rest lasts 20 seconds.
-fn absence_at(now: Elapsed, volunteer: Name, notices: List<NoticeId>) -> Absence {
-  Absence {
+fn miss_at(now: Elapsed, volunteer: Name, notices: List<NoticeId>) -> MissReport {
+  MissReport {
     volunteer,
     household: cruz,
     notices,
@@ -29,8 +29,8 @@ fn broken_by(make_edit: fn(edit Records) fails Refusal) -> Text {
   var before = Records { revision: 7 }
   for message in [Message("Go"), "Now", "Stay"] { _ = before.publish(notice_saying(message)) }
   before.end_notice(3)
-  before.add_report(visit_to_cruz("ana", [1]))
-  before.add_absence(absence_at(1s, "ana", [2]))
+  before.add_visit_report(visit_to_cruz("ana", [1]))
+  before.add_miss_report(miss_at(1s, "ana", [2]))
   before.closed_paths.put("bridge", Closure {})
 
   var after = copy before, tx = saved_state.fake_tx("", Moment.epoch())
@@ -46,9 +46,10 @@ fn Records.force_receipt(edit self, notice: NoticeId, visitor: Name?) {
 test "the commands' own edits break no rule" {
   expect broken_by(records => { _ = records.publish(notice_saying("Run")) }) == "none"
   expect broken_by(records => records.end_notice(1)) == "none"
-  expect broken_by(records => records.add_report(visit_to_cruz("ben", [1, 2, 2, 3]))) == "none"
-  expect broken_by(records => records.add_report(visit_to_cruz("ben", [1, 3]))) == "none"
-  expect broken_by(records => records.add_absence(absence_at(each(0s, 1m), "ana", [1, 2, 3])))
+  expect broken_by(records => records.add_visit_report(visit_to_cruz("ben", [1, 2, 2, 3])))
+    == "none"
+  expect broken_by(records => records.add_visit_report(visit_to_cruz("ben", [1, 3]))) == "none"
+  expect broken_by(records => records.add_miss_report(miss_at(each(0s, 1m), "ana", [1, 2, 3])))
     == "none"
   expect broken_by(records => records.set_path("bridge", true)) == "none"
 }
@@ -74,17 +75,17 @@ test "a second receipt can't be added, and nor can one for a notice that isn't l
     == "a new receipt is a household's only one for a live notice"
 }
 
-test "a report can't be forgotten" {
-  rule = "a volunteer's report is never forgotten"
-  expect broken_by(records => { records.reported.remove(("ana", "cruz")) }) == rule
-  expect broken_by(records => records.reported.put(("ana", "cruz"), 0)) == rule
+test "a visit can't be forgotten" {
+  rule = "a volunteer's visit is never forgotten"
+  expect broken_by(records => { records.visit_history.remove(("ana", "cruz")) }) == rule
+  expect broken_by(records => records.visit_history.put(("ana", "cruz"), 0)) == rule
 }
 
-test "an absence that used a door can't be forgotten" {
-  rule = "an absence that used a door is never forgotten"
-  calls = Calls { last_reported: Map(), last_counted: Serial { revision: 999, session: 2 } }
-  expect broken_by(records => { records.calls.remove(("ana", "cruz")) }) == rule
-  expect broken_by(records => records.calls.put(("ana", "cruz"), calls)) == rule
+test "a MISSED that used a door can't be forgotten" {
+  rule = "a MISSED that used a door is never forgotten"
+  history = MissHistory { last_reported: Map(), last_counted: Serial { revision: 999, session: 2 } }
+  expect broken_by(records => { records.miss_history.remove(("ana", "cruz")) }) == rule
+  expect broken_by(records => records.miss_history.put(("ana", "cruz"), history)) == rule
 }
 
 test "a path can't change unannounced" {
@@ -97,7 +98,7 @@ test "a path can't change unannounced" {
 test "a notice's receipts end with it, and the others stay" {
   var records = Records {}
   for message in [Message("Go"), "Now"] { _ = records.publish(notice_saying(message)) }
-  records.add_report(visit_to_cruz("ana", [1, 2]))
+  records.add_visit_report(visit_to_cruz("ana", [1, 2]))
   records.end_notice(1)
   expect records.receipts_of("cruz") == [Receipt { notice: 2, visitor: "ana" }]
 }
@@ -110,12 +111,12 @@ fn with_two_notices() -> Records {
   records
 }
 
-// Saves an absence, and returns false if it was a repeat.
+// Saves a MISSED, and returns false if it was a repeat.
 fn Records.miss(edit self, now: Elapsed, volunteer: Name, notices: List<NoticeId>) -> Bool {
-  absence = absence_at(now, volunteer, notices)
-  expect not @has_absence(absence)
-  @add_absence(absence)
-  @has_absence(absence)
+  report = miss_at(now, volunteer, notices)
+  expect not @has_miss_report(report)
+  @add_miss_report(report)
+  @has_miss_report(report)
 }
 
 test "during a rest, nobody's report counts another miss or lengthens it" {
@@ -131,7 +132,7 @@ test "during a rest, nobody's report counts another miss or lengthens it" {
 
 test "a notice with a receipt, or one that has ended, gets no miss, but a knock for it counts" {
   var records = with_two_notices()
-  records.add_report(visit_to_cruz("ana", [1]))
+  records.add_visit_report(visit_to_cruz("ana", [1]))
   records.end_notice(2)
   expect records.miss(0s, "ana", [1])
   expect records.miss(1s, "ana", [1, 2])
@@ -155,7 +156,7 @@ test "a miss delivers nothing, and doesn't make a visit a repeat" {
   records.end_notice(2)
   expect records.miss(0s, "ana", [1, 2])
   expect records.receipts_of("cruz") == []
-  expect not records.has_report(visit_to_cruz("ana", [each(1, 2)]))
+  expect not records.has_visit_report(visit_to_cruz("ana", [each(1, 2)]))
 }
 
 test "the stopwatch's latest reading is kept, whatever the dates" {

@@ -2,12 +2,16 @@
 import fake_net
 import tasks
 import server/scenarios {
-  checkpoint, close, DiskFault, count_writes_containing, move_clock, power_loss, run_command,
+  checkpoint, close, count_writes_containing, DiskFault, move_clock, power_loss, run_command,
   send_sigterm, set_disk_fault, start, wait, write_bytes, write_file,
 }
 import ./scenes {
-  demo_map, exchange, flags, hello, receive, reply_to, restart, send, sign_in, status, token_lines,
-  token_of, with_rest, with_server, with_server_on,
+  demo_map, exchange, flags, hello, paths_closed_at_sign_in, receive, reply_to, restart, send,
+  sign_in, status, token_lines, token_of, wait_until, with_rest, with_server, with_server_on,
+}
+import ./behavior/riverside {
+  after_missing_cruz, expect_ana_to_keep_cruz, list_after_rest, list_during_rest, miss_cruz,
+  send_ana_over_the_bridge, warn_riverside, with_ana_going_to,
 }
 
 with scenarios
@@ -488,13 +492,6 @@ test "an empty line breaks a volunteer's silence" {
   })
 }
 
-// Has the committee publish notice 1 to the riverside, where no phone is on.
-fn warn_riverside() {
-  sign_in(["kapitan", "ana", "ben"])
-  expect reply_to("kapitan", "PUBLISH riverside Go") == "OK 1"
-  for name in ["ana", "ben"] { expect receive(name) == ["NOTICE 1 riverside Go"] }
-}
-
 test "a volunteer's copy has a list of the doors whose phones are off" {
   with_server(() => {
     sign_in(["kapitan", "cruz"])
@@ -623,23 +620,11 @@ test "a closed path stays closed through a power failure" {
 
 // ## Paths on a bad disk
 
-// Ana then has cruz and bautista, over bamboo-bridge.
-fn send_ana_over_the_bridge() {
-  warn_riverside()
-  expect send("ana", "OFFER 2 school").last()
-    == "DOOR bautista 1 landing 320 school-road bamboo-bridge"
-  _ = receive("kapitan")
-}
-
 const detour: List<Text> = [
   "DOORS 2",
   "DOOR peña 1 fishpond 650 school-road chapel-road steel-bridge",
   "DOOR cruz 1 landing 900 school-road chapel-road steel-bridge river-walk",
 ]
-
-fn paths_closed_at_sign_in(name: Str) -> List<Text> {
-  hello(name).filter_map(line => line.strip_prefix("CLOSED ").map(path => copy path))
-}
 
 test "a path closes when the disk fails, and opens only once that's saved" {
   fault = each(DiskFault.full, DiskFault.error)
@@ -878,28 +863,6 @@ test "a volunteer is told to offer again even if their report couldn't be saved 
 
 // ## Missed doors
 
-// Has Ana find nobody at Cruz's, and returns what she's sent. Neither she nor Kapitan has any
-// earlier news waiting.
-fn miss_cruz() -> List<Text> {
-  warn_riverside()
-  _ = send("ana", "OFFER 5 school") + receive("kapitan")
-  send("ana", "MISSED cruz 1")
-}
-
-// Runs the scene just after that miss, with a rest of 20 seconds.
-fn after_missing_cruz(scene: fn()) {
-  with_rest(20, () => {
-    _ = miss_cruz() + receive("kapitan")
-    scene()
-  })
-}
-
-const list_without_cruz: List<Text> = [
-  "DOORS 2",
-  "DOOR bautista 1 landing 0",
-  "DOOR peña 1 fishpond 250 river-walk",
-]
-
 const listing_after_miss: List<Text> = [
   "uncovered cruz missed 1",
   "assigned bautista ana",
@@ -909,20 +872,11 @@ const listing_after_miss: List<Text> = [
 
 test "a missed door leaves the list, and the next route starts from there" {
   with_rest(20, () => {
-    expect miss_cruz() == ["OK"] + list_without_cruz
+    expect miss_cruz() == ["OK"] + list_during_rest
     expect receive("kapitan") == ["UNCOVERED 1 2 cruz ramos", "UNANSWERED 1 1 cruz"]
     expect send("kapitan", "STATUS 1") == ["OK 4"] + listing_after_miss
   })
 }
-
-const list_with_cruz: List<Text> = [
-  "DOORS 3",
-  "DOOR cruz 1 landing 0",
-  "DOOR bautista 1 landing 0",
-  "DOOR peña 1 fishpond 250 river-walk",
-]
-
-fn wait_until(time: Duration, since: MonotonicTime) { wait(since + time - Clock.monotonic()) }
 
 test "a door comes back as its rest ends, with no request, even if the disk is full" {
   fault = each(DiskFault.ok, DiskFault.full)
@@ -934,7 +888,7 @@ test "a door comes back as its rest ends, with no request, even if the disk is f
     set_disk_fault(fault, optional: true)
     wait_until(19_750ms, miss)
     expect receive("ana") == []
-    expect receive("ana") == list_with_cruz
+    expect receive("ana") == list_after_rest
     expect receive("kapitan") == ["UNCOVERED 1 1 ramos"]
     expect status(1)[0] == "assigned cruz ana missed 1"
   })
@@ -946,27 +900,27 @@ test "a rest lasts 30 minutes by default" {
     close("ana")
     wait(30m - 5s)
     sign_in(["ana"])
-    expect send("ana", "OFFER 5 landing") == ["OK"] + list_without_cruz
+    expect send("ana", "OFFER 5 landing") == ["OK"] + list_during_rest
     wait(5s)
-    expect receive("ana") == list_with_cruz
+    expect receive("ana") == list_after_rest
   })
 }
 
 test "untried doors go first, and a door that's missed twice waits for a RETRY" {
   after_missing_cruz(() => {
     wait(20s)
-    expect receive("ana") == list_with_cruz
-    expect send("ana", "OFFER 2 landing") == ["OK"] + list_without_cruz
+    expect receive("ana") == list_after_rest
+    expect send("ana", "OFFER 2 landing") == ["OK"] + list_during_rest
     expect status(1) == listing_after_miss
 
-    expect send("ana", "OFFER 5 landing") == ["OK"] + list_with_cruz
-    expect send("ana", "MISSED cruz 1") == ["OK"] + list_without_cruz
+    expect send("ana", "OFFER 5 landing") == ["OK"] + list_after_rest
+    expect send("ana", "MISSED cruz 1") == ["OK"] + list_during_rest
     expect status(1)[0] == "uncovered cruz missed 2"
     wait(40s)
     expect receive("ana") == []
 
     expect send("kapitan", "RETRY cruz") == ["OK", "UNCOVERED 1 1 ramos", "UNANSWERED 1 0"]
-    expect receive("ana") == list_with_cruz and status(1)[0] == "assigned cruz ana"
+    expect receive("ana") == list_after_rest and status(1)[0] == "assigned cruz ana"
   })
 }
 
@@ -999,7 +953,7 @@ test "a new notice brings a missed door back at once, and the older one keeps it
     ]
     expect status(1)[0] == "assigned cruz ana missed 1" and status(2)[0] == "assigned cruz ana"
     expect reply_to("kapitan", "END 2") == "OK"
-    expect receive("ana") == ["ENDED 2"] + list_without_cruz
+    expect receive("ana") == ["ENDED 2"] + list_during_rest
   })
 }
 
@@ -1088,11 +1042,11 @@ fn go_down_for(time: Duration, clock_step: Duration = 0s) {
 // Ana signs in, and is sent to Cruz between these two lengths of time.
 fn expect_cruz_back(earliest: Duration, latest: Duration, since: MonotonicTime) {
   sign_in(["ana"])
-  expect send("ana", "OFFER 5 landing") == ["OK"] + list_without_cruz
+  expect send("ana", "OFFER 5 landing") == ["OK"] + list_during_rest
   wait_until(earliest - 200ms, since)
   expect receive("ana") == []
   wait_until(latest - 200ms, since)
-  expect receive("ana") == list_with_cruz
+  expect receive("ana") == list_after_rest
 }
 
 // Runs the scene after Ana has missed Cruz, and passes it the time from just before that.
@@ -1129,7 +1083,7 @@ test "a rest can end while the server is down" {
   timed_from_miss(_ => {
     go_down_for(20s)
     sign_in(["ana"])
-    expect send("ana", "OFFER 5 landing") == ["OK"] + list_with_cruz
+    expect send("ana", "OFFER 5 landing") == ["OK"] + list_after_rest
   })
 }
 
@@ -1163,28 +1117,6 @@ test "a rest ends even if the clock is set back and the disk is full" {
 }
 
 // ## Going to a door
-
-// Runs the scene once Ana has cruz and bautista, and has said that she's going to this one.
-fn with_ana_going_to(door: Str, scene: fn()) {
-  with_server(() => {
-    send_ana_over_the_bridge()
-    expect send("ana", "GOING {door}") == ["OK"]
-    scene()
-  })
-}
-
-// Ben offers from the landing, and gets every door but Cruz's.
-fn expect_ana_to_keep_cruz() {
-  expect send("ben", "OFFER 2 landing") == ["OK"] + list_without_cruz
-  expect receive("ana") == ["DOORS 1", "DOOR cruz 1 landing 320 school-road bamboo-bridge"]
-  expect send("kapitan", "STATUS 1").last_items(5) == [
-    "OK 4",
-    "assigned cruz ana",
-    "assigned bautista ben",
-    "assigned peña ben",
-    "uncovered ramos",
-  ]
-}
 
 test "a volunteer keeps the door that they're going to when another comes nearer" {
   with_ana_going_to("cruz", () => {
@@ -1245,7 +1177,8 @@ test "the door is kept through a report on the way" {
   with_server(() => {
     send_ana_over_the_bridge()
     expect send("ana", "OFFER 3 school\nGOING peña").count(line => line == "OK") == 2
-    expect send("ana", "{verb} cruz 1") == ["OK"] + list_without_cruz
+    expect send("ana", "{verb} cruz 1")
+      == ["OK", "DOORS 2", "DOOR bautista 1 landing 0", "DOOR peña 1 fishpond 250 river-walk"]
     expect send("ben", "OFFER 1 fishpond") == ["OK"] and receive("ana") == []
     expect status(1)[1..3] == ["assigned bautista ana", "assigned peña ana"]
   })

@@ -1,5 +1,5 @@
 // Helpers for tests that run the real main. Each connection is named after the person who uses it.
-import server/scenarios { close, power_loss, start, write_bytes }
+import server/scenarios { close, power_loss, start, wait, write_bytes }
 import ./main
 
 pub const demo_map: [u8] = embed "../demo/village.txt"
@@ -60,6 +60,13 @@ pub fn reply_to(connection: Str, request: Str) -> Text {
 pub fn status(notice: Int) -> List<Text> {
   send("kapitan", "STATUS {notice}").filter(line => line[0] is 'a'..='z')
 }
+
+// Signs in, and returns the paths that they're told are closed.
+pub fn paths_closed_at_sign_in(name: Str) -> List<Text> {
+  hello(name).filter_map(line => line.strip_prefix("CLOSED ").map(path => copy path))
+}
+
+pub fn wait_until(time: Duration, since: MonotonicTime) { wait(since + time - Clock.monotonic()) }
 
 // Cuts the power, and starts the server again. The named clients notice that it has gone.
 pub fn restart(connected: [Str]) {

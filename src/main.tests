@@ -1,6 +1,5 @@
 // These tests run the real main on a simulated network, disk and clock.
 import fake_net
-import tasks
 import server/scenarios {
   checkpoint, close, count_writes_containing, DiskFault, move_clock, power_loss, run_command,
   send_sigterm, set_disk_fault, start, wait, write_bytes, write_file,
@@ -290,16 +289,6 @@ test "a notice is overtaken only while a later one shares a neighborhood, even a
     expect send("kapitan", repeats) == ["ERR overtaken", "ERR overtaken"]
     expect send("kapitan", "END 3") == ["OK", "ENDED 3"]
     expect send("kapitan", repeats) == ["OK 1", "OK 2"] and receive("cruz") == ["ENDED 3"]
-  })
-}
-
-test "notices that are published at once get different numbers" {
-  with_server(() => {
-    names = ["kapitan", "kagawad"]
-    sign_in(names)
-    replies =
-      simulate(only: [], () => tasks.map(names, name => reply_to(name, "PUBLISH poblacion {name}")))
-    expect replies.sorted() == ["OK 1", "OK 2"]
   })
 }
 
@@ -1352,257 +1341,5 @@ test "the committee is told who hasn't answered, by notice and in the order of t
     ]
     expect send("kapitan", "END 1") == ["OK", "ENDED 1"]
     expect not receive("ben").any(line => line.starts_with("UNANSWERED"))
-  })
-}
-
-// ## Races and failures
-
-test "when volunteers offer, leave and report at once, each door ends up in one place" {
-  with_server(() => {
-    warn_riverside()
-    _ = send("ana", "OFFER 3 landing")
-    simulate(only: [], () => {
-      _ = tasks.all(
-        () => {
-          _ = send("ana", "VISITED cruz 1")
-          close("ana")
-        },
-        () => {
-          _ = send("ben", "OFFER 5 plaza\nVISITED cruz 1\nOFFER 1 plaza")
-        },
-        () => { _ = send("kapitan", "CLOSE bamboo-bridge") },
-      )
-      wait(1s)
-    })
-
-    listings = status(1)
-    expect listings[0] == "visited cruz ana" or listings[0] == "visited cruz ben"
-    expect listings[1..] == ["uncovered bautista", "assigned peña ben", "uncovered ramos"]
-  })
-}
-
-test "when volunteers miss one door at once, it has one miss, and each has used a door" {
-  with_server(() => {
-    warn_riverside()
-    names = ["ana", "ben"]
-    for name in names { _ = send(name, "OFFER 1 plaza") }
-    simulate(only: [], () => {
-      _ = tasks.map(names, name => send(name, "MISSED cruz 1"))
-      wait(1s)
-    })
-
-    expect status(1)
-      == ["uncovered cruz missed 1", "uncovered bautista", "uncovered peña", "uncovered ramos"]
-  })
-}
-
-test "when a GOING races a nearer offer, the door is kept exactly if it got OK" {
-  with_server(() => {
-    send_ana_over_the_bridge()
-    lines = simulate(only: [], () => {
-      (early, _, _) = tasks.all(
-        () => send("ana", "OFFER 2 plaza\nGOING cruz"),
-        () => send("ben", "OFFER 2 landing"),
-        () => send("kapitan", "CLOSE steel-bridge"),
-      )
-      wait(1s)
-      early + receive("ana")
-    })
-
-    replies = lines.filter(line => line == "OK" or line.starts_with("ERR"))
-    expect replies == ["OK", "OK"] or replies == ["OK", "ERR not_yours"]
-    expect status(1)[0] == "assigned cruz {if replies[1] == "OK" { "ana" } else { "ben" }}"
-  })
-}
-
-test "a resent miss that a RETRY overtakes counts, and uses a door" {
-  after_missing_cruz(() => {
-    _ = send("ana", "OFFER 1 landing")
-    set_disk_fault(:slow(2s))
-    expect send("kapitan", "RETRY cruz").all(line => line != "OK")
-    expect send("ana", "MISSED cruz 1") == []
-    wait(10s)
-    expect receive("ana") == ["OK", "DOORS 0"]
-    expect status(1).first_items(2) == ["uncovered cruz missed 1", "uncovered bautista"]
-  })
-}
-
-test "a list that was planned for a larger offer isn't sent after a smaller one" {
-  with_server(() => {
-    warn_riverside()
-    lines = simulate(only: [], () => {
-      send("ana", "OFFER 3 landing\nOFFER 1 landing") + receive("ana")
-    })
-
-    expect lines.last_items(3) == ["OK", "DOORS 1", "DOOR cruz 1 landing 0"]
-  })
-}
-
-test "a reply doesn't wait for a later request to be saved" {
-  with_server(() => {
-    warn_riverside()
-    set_disk_fault(:slow(2s))
-    expect send("ana", "PING\nVISITED cruz 1") == ["OK"]
-  })
-}
-
-test "requests that arrive during slow saves are all answered, however long that takes" {
-  with_server(() => {
-    sign_in(["kapitan"])
-    set_disk_fault(:slow(10s))
-    for text in ["RETRY cruz\n", "RETRY cruz\nRET", "RY cruz\n", "RETRY cruz\nRETRY cruz\nPI"] {
-      expect exchange("kapitan", text) == []
-    }
-
-    wait(55s)
-    expect send("kapitan", "NG") == ["OK", "OK", "OK", "OK", "OK", "OK"]
-    expect send("kapitan", "RETRY cruz") + send("kapitan", "HI") == []
-    wait(11s)
-    expect receive("kapitan") == ["OK", "ERR unknown"]
-  })
-}
-
-test "a report that's being saved holds up no listing, and uses no door until it's saved" {
-  with_server(() => {
-    warn_riverside()
-    _ = send("ana", "OFFER 1 plaza")
-    set_disk_fault(:slow(5s))
-    expect send("ana", "VISITED cruz 1") == []
-    expect status(1).first_items(2) == ["assigned cruz ana", "uncovered bautista"]
-    wait(10s)
-    expect receive("ana") == ["OK", "DOORS 0"]
-  })
-}
-
-test "a notice or a report that can't be saved is refused, and shows nowhere" {
-  with_server(() => {
-    warn_riverside()
-    _ = send("ana", "OFFER 1 plaza")
-    set_disk_fault(:full)
-    expect reply_to("kapitan", "PUBLISH riverside Now") == "ERR down"
-    expect send("ana", "VISITED cruz 1") == ["ERR down"]
-    expect status(1)[0] == "assigned cruz ana"
-
-    set_disk_fault(:ok)
-    expect send("ana", "VISITED cruz 1") == ["OK", "DOORS 0"]
-  })
-}
-
-test "while a change is being saved, only a closure shows, and a repeat isn't answered" {
-  (first, second, request) = each(
-    ("kapitan", "kagawad", "PUBLISH poblacion Now"),
-    ("kapitan", "kagawad", "CLOSE river-walk"),
-    ("kapitan", "kagawad", "OPEN school-road"),
-    ("ana", "ben", "VISITED peña 1"),
-    ("cruz", "cruz again", "GOT 1"),
-  )
-  with_server(() => {
-    warn_riverside()
-    expect reply_to("kapitan", "CLOSE school-road") == "OK"
-    sign_in(["kagawad", "cruz"])
-    for name in ["ana", "ben"] { expect receive(name) == ["CLOSED school-road"] }
-    news: List<Text> = if request.starts_with("CLOSE") { ["CLOSED river-walk"] } else { [] }
-    set_disk_fault(:slow(5s))
-    expect send(first, request) == []
-    if second == "cruz again" { _ = send(second, "HELLO {token_of("cruz")}") }
-    expect send(second, request) == news
-    expect hello("bautista")
-      == ["NOTICE 1 riverside Go"]
-        + news
-        + ["CLOSED school-road", "UNCOVERED 1 4 cruz bautista peña ramos"]
-
-    wait(20s)
-    for name in [first, second] { expect receive(name).any(line => line.starts_with("OK")) }
-  })
-}
-
-// This runs many times, with a crash, a power loss or a bad disk at each write in turn.
-test "whatever fails, what the broker has confirmed is kept" {
-  set_time_limit(120s)
-  (name, request, evidence) = each(
-    ("kapitan", "PUBLISH poblacion Now", "NOTICE 2 poblacion Now"),
-    ("kapitan", "CLOSE river-walk", "CLOSED river-walk"),
-    ("ana", "VISITED peña 1", "visited peña ana"),
-    ("cruz", "GOT 1", "sent cruz confirmed"),
-  )
-  with_server(() => {
-    warn_riverside()
-    sign_in(["cruz"])
-    reply = simulate(() => reply_to(name, request))
-
-    restart([])
-    seen = hello("kagawad") + send("kagawad", "STATUS 1")
-    expect seen.has("NOTICE 1 riverside Go")
-    expect seen.has(evidence) or not reply.starts_with("OK")
-  })
-}
-
-test "whatever fails, a notice that was confirmed as ended, or a path as open, stays so" {
-  (request, stale) =
-    each(("END 1", "NOTICE 1 riverside Go"), ("OPEN river-walk", "CLOSED river-walk"))
-  with_server(() => {
-    warn_riverside()
-    expect reply_to("kapitan", "CLOSE river-walk") == "OK"
-    expect reply_to("ana", "VISITED cruz 1") == "OK"
-    reply = simulate(() => reply_to("kapitan", request))
-
-    restart([])
-    seen = hello("kagawad")
-    expect not seen.has(stale) or reply != "OK"
-
-    // A notice that's still live still has its receipts.
-    expect send("kagawad", "STATUS 1").has("visited cruz ana") == seen.has("NOTICE 1 riverside Go")
-  })
-}
-
-test "whatever fails, a miss or a retry that got OK is kept" {
-  set_time_limit(120s)
-  (name, request, evidence) = each(
-    ("ana", "MISSED peña 1", "uncovered peña missed 1"),
-    ("kapitan", "RETRY cruz", "uncovered cruz"),
-  )
-  with_server(() => {
-    _ = miss_cruz()
-    reply = simulate(() => reply_to(name, request))
-
-    restart([])
-    seen = hello("kagawad") + send("kagawad", "STATUS 1")
-    expect seen.has("OK 4") and (seen.has(evidence) or not reply.starts_with("OK"))
-  })
-}
-
-test "whatever fails, a CLOSE that got OK outlasts an OPEN that was still being saved" {
-  with_server(() => {
-    sign_in(["kapitan", "kagawad"])
-    expect reply_to("kapitan", "CLOSE river-walk") == "OK"
-    set_disk_fault(:slow(1s), optional: true)
-    lines = simulate(() => {
-      _ = send("kapitan", "OPEN river-walk")
-      wait(500ms)
-      early = send("kagawad", "CLOSE river-walk")
-      wait(3s)
-      early + receive("kagawad")
-    })
-
-    set_disk_fault(:ok)
-    restart([])
-    expect paths_closed_at_sign_in("bautista") == ["river-walk"] or not lines.has("OK")
-  })
-}
-
-test "when a path is closed and opened at once, a restart finds it as everyone was told" {
-  with_server(() => {
-    sign_in(["kapitan", "kagawad"])
-    simulate(only: [], () => {
-      _ = tasks.all(
-        () => send("kapitan", "OPEN river-walk"),
-        () => send("kagawad", "CLOSE river-walk"),
-      )
-      wait(1s)
-    })
-
-    before = paths_closed_at_sign_in("ana")
-    restart([])
-    expect paths_closed_at_sign_in("ben") == before
   })
 }

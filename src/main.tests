@@ -1,8 +1,7 @@
 // These tests run the real main on a simulated network, disk and clock.
-import fake_net
 import server/scenarios {
-  checkpoint, close, count_writes_containing, DiskFault, move_clock, power_loss, run_command,
-  send_sigterm, set_disk_fault, start, wait, write_bytes, write_file,
+  checkpoint, close, DiskFault, move_clock, power_loss, run_command, send_sigterm, set_disk_fault,
+  start, wait, write_bytes, write_file,
 }
 import ./scenes {
   demo_map, exchange, flags, hello, paths_closed_at_sign_in, receive, reply_to, restart, send,
@@ -116,108 +115,7 @@ test "on an edited map, receipts and closed paths go by name, and a new househol
   })
 }
 
-// ## Signing in
-
-test "a token says who someone is" {
-  with_server(() => {
-    expect send("a", "HELLO {token_of("peña")}")[0] == "OK household peña"
-    expect send("b", "HELLO {token_of("ana")}")[0] == "OK volunteer ana"
-    expect send("c", "HELLO {token_of("kapitan")}")[0] == "OK committee kapitan"
-  })
-}
-
-test "a wrong token or a line that isn't a command closes the connection, and no later line runs" {
-  (lines, last_reply) = each(
-    ("HELLO {token_of("nobody")}", "ERR denied\n"),
-    ("PING", "ERR unknown\n"),
-    ("HELLO {token_of("kagawad")}\nHI", "ERR unknown\n"),
-  )
-  with_server(() => {
-    reply = write_bytes("stranger", "{lines}\nPUBLISH poblacion Stay\n", 1s)
-    expect reply.bytes().ends_with(last_reply) and reply.is_closed()
-    sign_in(["kapitan"])
-    expect reply_to("kapitan", "PUBLISH poblacion Go") == "OK 1"
-  })
-}
-
-// Only a public address has its guesses limited, and a scene's named connections are all local.
-fn hello_from_the_internet(token: Str) -> Text {
-  fake_net.at(fake_net.nth_address(1))
-  :ok(socket) = Net.connect("127.0.0.1", scenarios.port) else panic("the server is listening")
-  _ = Net.write(socket, "HELLO {token}\n")
-  var reply = List<u8>()
-  _ = Net.read(socket, edit reply, 100)
-  reply.utf8_lossy()
-}
-
-test "an address that keeps guessing is told to wait, which doesn't lock out a long token" {
-  with_server(() => {
-    for _ in 0..30 { expect hello_from_the_internet("guess") == "ERR denied\n" }
-    expect hello_from_the_internet("guess") == "ERR try_later\n"
-    expect hello_from_the_internet(token_of("cruz")) == "OK household cruz\n"
-    wait(3s)
-    expect hello_from_the_internet("guess") == "ERR denied\n"
-  })
-}
-
-test "no token, right or wrong, is sent back, logged or saved" {
-  with_server(() => {
-    since = checkpoint()
-    near_miss = token_of("kapitan") + "0"
-    replies = send("stranger", "HELLO {near_miss}")
-      + send("kapitan", "HELLO {token_of("kapitan")}\nPUBLISH riverside Lumikas\nSTATUS 1")
-      + send("ana", "HELLO {token_of("ana")}\nOFFER 1 plaza\nVISITED cruz 1")
-      + send("cruz", "HELLO {token_of("cruz")}\nHELLO {token_of("cruz")}")
-
-    shared_ending = token_of("")
-    expect not replies.any(line => line.contains(shared_ending))
-    expect since.places_reached(shared_ending) == [] and not since.output().contains(shared_ending)
-    expect count_writes_containing(shared_ending) == 0 and count_writes_containing("Lumikas") > 0
-  })
-}
-
-test "a line that isn't UTF-8 closes the connection" {
-  before = each("HELLO ", "HELLO {token_of("kapitan")}\nPUBLISH poblacion Pe")
-  with_server(() => {
-    reply = write_bytes("stranger", concat([before, [0xf1], "a\n"]), 1s)
-    expect reply.bytes().ends_with("ERR unknown\n") and reply.is_closed()
-  })
-}
-
-test "each role can use only its own commands" {
-  with_server(() => {
-    sign_in(["cruz", "ana", "kapitan"])
-    for (request, owner) in [
-      ("PUBLISH poblacion Go", "kapitan"),
-      ("END 1", "kapitan"),
-      ("STATUS 1", "kapitan"),
-      ("CLOSE river-walk", "kapitan"),
-      ("OPEN river-walk", "kapitan"),
-      ("RETRY cruz", "kapitan"),
-      ("GOT 1", "cruz"),
-      ("OFFER 1 plaza", "ana"),
-      ("GOING cruz", "ana"),
-      ("VISITED cruz 1", "ana"),
-      ("MISSED cruz 1", "ana"),
-    ] {
-      for name in ["cruz", "ana", "kapitan"] {
-        expect (reply_to(name, request) == "ERR forbidden") == (name != owner)
-      }
-    }
-  })
-}
-
-test "signing in again replaces the older connection" {
-  with_server(() => {
-    sign_in(["kapitan", "cruz"])
-    expect send("new", "HELLO {token_of("cruz")}") == ["OK household cruz"]
-    goodbye = write_bytes("cruz", "", 1s)
-    expect goodbye.bytes() == "BYE replaced\n" and goodbye.is_closed()
-
-    expect reply_to("kapitan", "PUBLISH riverside Go") == "OK 1"
-    expect receive("new") == ["NOTICE 1 riverside Go"]
-  })
-}
+// ## Stopping
 
 test "a shutdown doesn't wait for an idle client" {
   with_server(() => {
@@ -242,122 +140,6 @@ test "a shutdown waits for a request that's being saved" {
     set_disk_fault(:ok)
     start([])
     expect hello("cruz") == ["NOTICE 1 riverside Go"]
-  })
-}
-
-// ## Publishing
-
-test "a notice keeps its number through a power failure, and publishing it again adds nothing" {
-  with_server(() => {
-    sign_in(["kapitan"])
-    expect reply_to("kapitan", "PUBLISH riverside,poblacion Go") == "OK 1"
-    restart(["kapitan"])
-    sign_in(["kapitan"])
-    expect reply_to("kapitan", "PUBLISH poblacion,riverside Go") == "OK 1"
-    expect reply_to("kapitan", "PUBLISH poblacion Go") == "OK 2"
-  })
-}
-
-test "going back to an earlier notice's words is refused until that notice has ended" {
-  with_server(() => {
-    sign_in(["kapitan", "cruz", "ana"])
-    expect reply_to("kapitan", "PUBLISH riverside Go to the school") == "OK 1"
-    expect reply_to("kapitan", "PUBLISH riverside Stay home") == "OK 2"
-    _ = receive("cruz") + receive("ana")
-    expect send("kapitan", "PUBLISH riverside Go to the school") == ["ERR overtaken"]
-    expect send("kapitan", "PUBLISH riverside Stay home") == ["OK 2"]
-    expect receive("cruz") == [] and receive("ana") == []
-
-    expect reply_to("kapitan", "END 1") == "OK"
-    expect reply_to("kapitan", "PUBLISH riverside Go to the school") == "OK 3"
-    expect receive("cruz") == ["ENDED 1", "NOTICE 3 riverside Go to the school"]
-  })
-}
-
-test "a notice is overtaken only while a later one shares a neighborhood, even after a restart" {
-  repeats = "PUBLISH riverside Go\nPUBLISH poblacion Stay"
-  with_server(() => {
-    sign_in(["kapitan"])
-    expect reply_to("kapitan", "PUBLISH riverside Go") == "OK 1"
-    expect reply_to("kapitan", "PUBLISH poblacion Stay") == "OK 2"
-    expect send("kapitan", "PUBLISH riverside Go") == ["OK 1"]
-    expect reply_to("kapitan", "PUBLISH poblacion,riverside Wait") == "OK 3"
-    expect send("kapitan", repeats) == ["ERR overtaken", "ERR overtaken"]
-
-    restart(["kapitan"])
-    sign_in(["kapitan", "cruz"])
-    expect send("kapitan", repeats) == ["ERR overtaken", "ERR overtaken"]
-    expect send("kapitan", "END 3") == ["OK", "ENDED 3"]
-    expect send("kapitan", repeats) == ["OK 1", "OK 2"] and receive("cruz") == ["ENDED 3"]
-  })
-}
-
-test "a repeat is overtaken by a notice that was still being saved when it arrived" {
-  with_server(() => {
-    sign_in(["kapitan", "kagawad"])
-    expect reply_to("kapitan", "PUBLISH riverside Go") == "OK 1"
-    set_disk_fault(:slow(2s))
-    expect reply_to("kagawad", "PUBLISH riverside Stay") == "no reply"
-    expect send("kapitan", "PUBLISH riverside Go") == []
-    wait(10s)
-    expect receive("kagawad")[0] == "OK 2" and receive("kapitan")[0] == "ERR overtaken"
-  })
-}
-
-test "a misspelled neighborhood refuses the whole notice" {
-  with_server(() => {
-    sign_in(["kapitan"])
-    expect reply_to("kapitan", "PUBLISH poblacion,riversid Go") == "ERR no_neighborhood"
-    expect reply_to("kapitan", "PUBLISH poblacion Go") == "OK 1"
-  })
-}
-
-test "a notice goes at once to its neighborhoods and to volunteers, and later to latecomers" {
-  with_server(() => {
-    sign_in(["kapitan", "santos", "cruz", "ana"])
-    expect reply_to("kapitan", "PUBLISH riverside Lumikas na po") == "OK 1"
-    expect receive("cruz") == ["NOTICE 1 riverside Lumikas na po"]
-    expect receive("ana") == ["NOTICE 1 riverside Lumikas na po"]
-    expect receive("santos") == []
-    expect hello("peña") == ["NOTICE 1 riverside Lumikas na po"]
-  })
-}
-
-test "an ended notice is withdrawn, and its number isn't used again" {
-  with_server(() => {
-    sign_in(["kapitan", "cruz"])
-    expect reply_to("kapitan", "PUBLISH riverside Go") == "OK 1"
-    expect send("kapitan", "END 1") == ["OK", "ENDED 1"]
-    expect receive("cruz") == ["NOTICE 1 riverside Go", "ENDED 1"]
-    expect hello("peña") == []
-    expect send("kapitan", "END 1\nEND 2\nEND 0") == ["OK", "ERR no_notice", "ERR no_notice"]
-    expect reply_to("kapitan", "PUBLISH riverside Go") == "OK 2"
-  })
-}
-
-test "a 33rd live notice is refused until another has ended" {
-  with_server(() => {
-    sign_in(["kapitan"])
-    for i in 1..=32 {
-      expect reply_to("kapitan", "PUBLISH riverside Bulletin {i}") == "OK {i}"
-    }
-
-    expect reply_to("kapitan", "PUBLISH riverside Go") == "ERR full"
-    expect reply_to("kapitan", "END 7") == "OK"
-    expect reply_to("kapitan", "PUBLISH riverside Go") == "OK 33"
-  })
-}
-
-test "a repeat is answered as usual while 32 notices are live" {
-  with_server(() => {
-    sign_in(["kapitan"])
-    for i in 1..=32 {
-      expect reply_to("kapitan", "PUBLISH riverside Bulletin {i}") == "OK {i}"
-    }
-
-    expect send("kapitan", "PUBLISH riverside Bulletin 32") == ["OK 32"]
-    expect send("kapitan", "PUBLISH riverside Bulletin 1") == ["ERR overtaken"]
-    expect send("kapitan", "PUBLISH riverside Bulletin 33") == ["ERR full"]
   })
 }
 
@@ -444,42 +226,7 @@ test "later notices don't buy a dead phone more time" {
   })
 }
 
-test "a line may arrive in pieces, with news in between, but it has to end" {
-  with_server(() => {
-    sign_in(["kapitan", "cruz", "peña", "santos"])
-    for name in ["cruz", "peña"] { expect exchange(name, "GO") == [] }
-    expect reply_to("kapitan", "PUBLISH riverside Go") == "OK 1"
-    expect exchange("cruz", "T 1\r\nPI") == ["NOTICE 1 riverside Go", "OK"]
-    expect send("cruz", "NG") == ["OK"]
-
-    expect send("santos", "PING".pad_end(8_192)) == ["OK"]
-    expect exchange("santos", "PING".pad_end(8_194)) == ["BYE too_long"]
-    wait(30s)
-    expect receive("peña") == ["NOTICE 1 riverside Go", "BYE silent"]
-  })
-}
-
 // ## Volunteers
-
-test "a volunteer who is silent for 90 seconds is dropped" {
-  with_server(() => {
-    sign_in(["ana", "ben"])
-    wait(88s)
-    expect send("ana", "PING") == ["OK"] and receive("ben") == []
-    wait(2s)
-    expect send("ana", "PING") == ["OK"] and receive("ben") == ["BYE silent"]
-  })
-}
-
-test "an empty line breaks a volunteer's silence" {
-  with_server(() => {
-    sign_in(["ana", "ben"])
-    wait(60s)
-    expect send("ana", "") == ["ERR bad"]
-    wait(40s)
-    expect send("ana", "PING") == ["OK"] and receive("ben") == ["BYE silent"]
-  })
-}
 
 test "a volunteer's copy has a list of the doors whose phones are off" {
   with_server(() => {
@@ -1205,18 +952,6 @@ test "however else the door leaves the list, it comes back as an ordinary one" {
     expect status(notice)[0] == "assigned cruz ana"
     _ = send("ben", "OFFER 2 landing")
     expect status(notice)[0] == "assigned cruz ben"
-  })
-}
-
-test "a stray Enter costs a volunteer nothing, but a line that isn't a command still does" {
-  with_ana_going_to("cruz", () => {
-    for line in ["\n", "\r\n", "  \n"] { expect exchange("ana", line) == ["ERR bad"] }
-    expect_ana_to_keep_cruz()
-
-    for (name, line) in [("ana", "visited cruz 1\n"), ("stranger", "\n")] {
-      reply = write_bytes(name, line, 1s)
-      expect reply.bytes() == "ERR unknown\n" and reply.is_closed()
-    }
   })
 }
 

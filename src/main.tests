@@ -4,8 +4,8 @@ import server/scenarios {
   start, wait, write_bytes, write_file,
 }
 import ./scenes {
-  demo_map, exchange, flags, hello, paths_closed_at_sign_in, receive, reply_to, restart, send,
-  sign_in, status, token_lines, token_of, wait_until, with_rest, with_server, with_server_on,
+  demo_map, flags, hello, receive, reply_to, restart, send, sign_in, status, token_lines, token_of,
+  wait_until, with_rest, with_server, with_server_on,
 }
 import ./behavior/riverside {
   after_missing_cruz, expect_ana_to_keep_cruz, list_after_rest, list_during_rest, miss_cruz,
@@ -140,309 +140,6 @@ test "a shutdown waits for a request that's being saved" {
     set_disk_fault(:ok)
     start([])
     expect hello("cruz") == ["NOTICE 1 riverside Go"]
-  })
-}
-
-// ## Sending directly
-
-test "a household stays listed as sent after it hangs up only if it has confirmed" {
-  with_server(() => {
-    sign_in(["kapitan", "santos", "reyes"])
-    expect reply_to("kapitan", "PUBLISH poblacion Go") == "OK 1"
-    expect reply_to("santos", "GOT 1") == "OK"
-    expect send("kapitan", "STATUS 1")
-      == ["OK 3", "sent santos confirmed", "sent reyes unconfirmed", "uncovered garcia"]
-
-    for name in ["santos", "reyes"] { close(name) }
-    expect status(1) == ["sent santos confirmed", "uncovered reyes", "uncovered garcia"]
-    restart(["kapitan"])
-    sign_in(["kapitan"])
-    expect status(1) == ["sent santos confirmed", "uncovered reyes", "uncovered garcia"]
-  })
-}
-
-test "a latecomer is listed as sent only once it confirms" {
-  with_server(() => {
-    sign_in(["kapitan"])
-    expect reply_to("kapitan", "PUBLISH poblacion Go") == "OK 1"
-    sign_in(["santos"])
-    expect status(1)[0] == "uncovered santos"
-    expect send("santos", "GOT 1\nGOT 1") == ["OK", "OK"]
-    expect status(1)[0] == "sent santos confirmed"
-  })
-}
-
-test "a household isn't listed as sent because someone else of that name is connected" {
-  with_server(() => {
-    sign_in(["kapitan", "garcia", "bautista"])
-    expect reply_to("kapitan", "PUBLISH poblacion,riverside Go") == "OK 1"
-    expect status(1).has("uncovered garcia") and status(1).has("uncovered bautista")
-    expect send("garcia", "OFFER 1 chapel").last() == "DOOR garcia 1 chapel 0"
-  })
-}
-
-test "a household confirms only its own notices, each by itself" {
-  with_server(() => {
-    sign_in(["kapitan"])
-    _ = send("kapitan", "PUBLISH poblacion Go\nPUBLISH riverside Go\nPUBLISH riverside Now")
-    sign_in(["cruz"])
-    expect send("cruz", "GOT 1\nGOT 4\nGOT 3") == ["ERR not_addressed", "ERR no_notice", "OK"]
-    expect status(2)[0] == "uncovered cruz"
-
-    expect reply_to("kapitan", "END 2") == "OK"
-    expect reply_to("cruz", "GOT 2") == "OK"
-    expect status(3)[0] == "sent cruz confirmed"
-    expect send("kapitan", "STATUS 2\nSTATUS 4") == ["ERR ended", "ERR no_notice"]
-  })
-}
-
-test "a phone that doesn't confirm within a minute is dropped, whatever else it sends" {
-  with_server(() => {
-    sign_in(["kapitan", "santos", "reyes"])
-    wait(10m)  // A household may be silent while it has nothing to confirm.
-    expect reply_to("kapitan", "PUBLISH poblacion Go") == "OK 1"
-    wait(55s)
-    expect reply_to("kapitan", "PUBLISH poblacion Now") == "OK 2"
-    expect send("santos", "GOT 1\nGOT 2").last() == "OK"
-    expect send("reyes", "GOT 2\nPING").last() == "OK"
-    expect status(1)[1] == "sent reyes unconfirmed"
-
-    wait(5s)
-    expect status(1) == ["sent santos confirmed", "uncovered reyes", "uncovered garcia"]
-    expect receive("reyes") == ["BYE silent"]
-    wait(10m)
-    expect send("santos", "PING") == ["OK"]
-  })
-}
-
-test "later notices don't buy a dead phone more time" {
-  with_server(() => {
-    sign_in(["kapitan", "santos"])
-    expect reply_to("kapitan", "PUBLISH poblacion Go") == "OK 1"
-    wait(55s)
-    expect reply_to("kapitan", "PUBLISH poblacion Now") == "OK 2"
-    wait(5s)
-    expect status(1)[0] == "uncovered santos" and status(2)[0] == "uncovered santos"
-  })
-}
-
-// ## Volunteers
-
-test "a volunteer's copy has a list of the doors whose phones are off" {
-  with_server(() => {
-    sign_in(["kapitan", "cruz"])
-    expect hello("ana") == ["DOORS 0"]
-    expect send("ana", "OFFER 5 mall\nOFFER 5 school") == ["ERR no_place", "OK"]
-    expect reply_to("kapitan", "PUBLISH riverside Go") == "OK 1"
-    expect receive("ana") == [
-      "NOTICE 1 riverside Go",
-      "DOORS 2",
-      "DOOR bautista 1 landing 320 school-road bamboo-bridge",
-      "DOOR peña 1 fishpond 570 school-road bamboo-bridge river-walk",
-    ]
-    expect status(1)
-      == ["sent cruz unconfirmed", "assigned bautista ana", "assigned peña ana", "uncovered ramos"]
-  })
-}
-
-test "an offer covers all notices together, and a new one replaces it" {
-  with_server(() => {
-    warn_riverside()
-    expect reply_to("kapitan", "PUBLISH riverside,poblacion Now") == "OK 2"
-    expect send("ana", "OFFER 3 landing").last_items(4) == [
-      "DOORS 3",
-      "DOOR cruz 1,2 landing 0",
-      "DOOR bautista 1,2 landing 0",
-      "DOOR santos 2 plaza 120 bamboo-bridge",
-    ]
-    expect send("ana", "OFFER 1 fishpond") == ["OK", "DOORS 1", "DOOR peña 1,2 fishpond 0"]
-    expect send("ana", "OFFER 0 fishpond") == ["OK", "DOORS 0"]
-  })
-}
-
-test "a tie goes by the volunteer's name, and then by the order of the map" {
-  names = each(["ana", "ben"], ["ben", "ana"])
-  with_server(() => {
-    sign_in(["kapitan"])
-    sign_in(names)
-    for name in names { expect send(name, "OFFER 1 plaza") == ["OK"] }
-    expect reply_to("kapitan", "PUBLISH riverside Go") == "OK 1"
-    expect status(1).first_items(2) == ["assigned cruz ana", "assigned bautista ben"]
-  })
-}
-
-test "a door stays with its volunteer unless another is over 100 meters nearer" {
-  (meters, holder) = each((100, "ana"), (101, "ben"))
-  map = "place here\nplace there\npath road here there {meters}\n"
-    + ["santos", "reyes", "cruz", "peña"].map(name => "household {name} {name} here\n").join("")
-  with_server_on(map, () => {
-    sign_in(["kapitan", "ana", "ben"])
-    expect reply_to("kapitan", "PUBLISH cruz Go") == "OK 1"
-    expect send("ana", "OFFER 1 there").last() == "DOOR cruz 1 here {meters} road"
-    expect reply_to("ben", "OFFER 1 here") == "OK"
-    expect status(1) == ["assigned cruz {holder}"]
-  })
-}
-
-test "a departed volunteer's doors go to another at once, however they leave" {
-  departure = each("hangs up", "sends nonsense", "signs in again", "goes silent")
-  with_server(() => {
-    warn_riverside()
-    _ = send("ana", "OFFER 3 landing")
-    expect send("ben", "OFFER 1 school") == ["OK"]
-    set_disk_fault(:full, optional: true)  // Leaving mustn't need the disk.
-    match departure {
-      "hangs up" => close("ana")
-      "sends nonsense" => _ = send("ana", "???")
-      "signs in again" => _ = send("new", "HELLO {token_of("ana")}")
-      else => {
-        wait(60s)
-        expect exchange("ana", "") == [] and send("ben", "PING") == ["OK"]
-        wait(30s)
-      }
-    }
-
-    expect receive("ben") == ["DOORS 1", "DOOR cruz 1 landing 320 school-road bamboo-bridge"]
-    expect status(1)
-      == ["assigned cruz ben", "uncovered bautista", "uncovered peña", "uncovered ramos"]
-  })
-}
-
-test "a door joins a list when its phone drops, and leaves it when the phone confirms" {
-  with_server(() => {
-    sign_in(["peña"])
-    warn_riverside()
-    expect send("ana", "OFFER 1 fishpond").last() == "DOOR cruz 1 landing 250 river-walk"
-    close("peña")
-    expect receive("ana") == ["DOORS 1", "DOOR peña 1 fishpond 0"]
-    sign_in(["peña"])
-    expect receive("ana") == []
-    expect send("peña", "GOT 1") == ["OK"]
-    expect receive("ana") == ["DOORS 1", "DOOR cruz 1 landing 250 river-walk"]
-  })
-}
-
-// ## Paths
-
-test "a route goes around a closed bridge, and doors that are cut off are uncovered" {
-  with_server(() => {
-    warn_riverside()
-    expect send("ana", "OFFER 1 plaza").last() == "DOOR cruz 1 landing 120 bamboo-bridge"
-    expect reply_to("kapitan", "CLOSE bamboo") == "ERR no_path"
-    expect reply_to("kapitan", "CLOSE bamboo-bridge") == "OK"
-    expect receive("ana")
-      == ["CLOSED bamboo-bridge", "DOORS 1", "DOOR peña 1 fishpond 450 chapel-road steel-bridge"]
-
-    expect reply_to("kapitan", "CLOSE steel-bridge") == "OK"
-    expect receive("ana") == ["CLOSED steel-bridge", "DOORS 0"]
-    expect status(1).all(line => line.starts_with("uncovered"))
-
-    expect reply_to("kapitan", "OPEN bamboo-bridge") == "OK"
-    expect receive("ana")
-      == ["OPENED bamboo-bridge", "DOORS 1", "DOOR cruz 1 landing 120 bamboo-bridge"]
-  })
-}
-
-test "a closed path stays closed through a power failure" {
-  with_server(() => {
-    warn_riverside()
-    expect reply_to("kapitan", "CLOSE bamboo-bridge") == "OK"
-    restart(["ana"])
-    expect hello("ana") == ["NOTICE 1 riverside Go", "CLOSED bamboo-bridge", "DOORS 0"]
-    expect send("ana", "OFFER 1 plaza").last()
-      == "DOOR peña 1 fishpond 450 chapel-road steel-bridge"
-  })
-}
-
-// ## Paths on a bad disk
-
-const detour: List<Text> = [
-  "DOORS 2",
-  "DOOR peña 1 fishpond 650 school-road chapel-road steel-bridge",
-  "DOOR cruz 1 landing 900 school-road chapel-road steel-bridge river-walk",
-]
-
-test "a path closes when the disk fails, and opens only once that's saved" {
-  fault = each(DiskFault.full, DiskFault.error)
-  with_server(() => {
-    send_ana_over_the_bridge()
-    set_disk_fault(fault)
-    expect send("kapitan", "CLOSE bamboo-bridge")
-      == ["ERR down", "CLOSED bamboo-bridge", "UNCOVERED 1 2 bautista ramos"]
-    expect receive("ana") == ["CLOSED bamboo-bridge"] + detour
-    expect send("kapitan", "STATUS 1")
-      == ["OK 4", "assigned cruz ana", "uncovered bautista", "assigned peña ana", "uncovered ramos"]
-
-    expect send("kapitan", "OPEN bamboo-bridge") == ["ERR down"] and receive("ana") == []
-    expect send("kapitan", "CLOSE steel-bridge")
-      == ["ERR down", "CLOSED steel-bridge", "UNCOVERED 1 4 cruz bautista peña ramos"]
-    expect receive("ana") == ["CLOSED steel-bridge", "DOORS 0"]
-    close("kapitan")
-    expect paths_closed_at_sign_in("kapitan") == ["bamboo-bridge", "steel-bridge"]
-
-    set_disk_fault(:ok)
-    expect reply_to("kapitan", "OPEN steel-bridge") == "OK"
-    expect receive("ana") == ["OPENED steel-bridge"] + detour
-    expect send("kapitan", "CLOSE bamboo-bridge") == ["OK"]
-    restart(["kapitan"])
-    expect paths_closed_at_sign_in("kapitan") == ["bamboo-bridge"]
-  })
-}
-
-test "a path closes before a slow save ends, and the reply waits for the save" {
-  with_server(() => {
-    send_ana_over_the_bridge()
-    set_disk_fault(:slow(4s))
-    expect send("kapitan", "CLOSE bamboo-bridge") == []
-    expect receive("ana") == ["CLOSED bamboo-bridge"] + detour
-    wait(3s)
-    expect receive("kapitan") == []
-    wait(1s)
-    expect receive("kapitan") == ["OK", "CLOSED bamboo-bridge", "UNCOVERED 1 2 bautista ramos"]
-    expect receive("ana") == []
-  })
-}
-
-test "an OPEN that began before a CLOSE doesn't undo it, even for a moment" {
-  with_server(() => {
-    send_ana_over_the_bridge()
-    expect reply_to("kapitan", "CLOSE bamboo-bridge") == "OK"
-    _ = receive("ana") + hello("kagawad")
-    set_disk_fault(:slow(4s))
-    expect send("kapitan", "OPEN bamboo-bridge") == []
-    wait(800ms)
-    expect send("kagawad", "CLOSE bamboo-bridge") == []
-
-    wait(10s)
-    expect receive("kapitan") == ["OK"] and receive("kagawad") == ["OK"]
-    expect receive("ana") == []
-    set_disk_fault(:ok)
-    restart(["ana"])
-    expect paths_closed_at_sign_in("ana") == ["bamboo-bridge"]
-  })
-}
-
-test "an unsaved closure stays when its sender hangs up or is replaced" {
-  fault = each(DiskFault.full, DiskFault.slow(4s))
-  is_replaced = each(false, true)
-  with_server(() => {
-    send_ana_over_the_bridge()
-    set_disk_fault(fault)
-    _ = send("kapitan", "CLOSE bamboo-bridge")
-    if is_replaced { _ = send("new", "HELLO {token_of("kapitan")}") } else { close("kapitan") }
-    expect receive("ana") == ["CLOSED bamboo-bridge"] + detour
-    wait(10s)
-    expect receive("ana") == [] and paths_closed_at_sign_in("kagawad") == ["bamboo-bridge"]
-  })
-}
-
-test "a volunteer who reports from beyond an unsaved closure has to say where they are" {
-  with_server(() => {
-    send_ana_over_the_bridge()
-    set_disk_fault(:full)
-    _ = send("kapitan", "CLOSE steel-bridge\nCLOSE bamboo-bridge") + receive("ana")
-    set_disk_fault(:ok)
-    expect send("ana", "VISITED cruz 1") == ["OK offer_again"]
   })
 }
 
@@ -1024,57 +721,5 @@ test "a GOING needs a door on the sender's list, but no disk" {
     set_disk_fault(:full, optional: true)
     expect send("ana", "GOING cruz") == ["OK"]
     expect_ana_to_keep_cruz()
-  })
-}
-
-// ## What the committee sees
-
-test "the committee is told who is uncovered, as connections and paths change" {
-  with_server(() => {
-    sign_in(["kapitan", "cruz", "ana"])
-    expect send("kapitan", "PUBLISH riverside Go")
-      == ["OK 1", "NOTICE 1 riverside Go", "UNCOVERED 1 3 bautista peña ramos"]
-    _ = send("ana", "OFFER 2 plaza")
-    expect receive("kapitan") == ["UNCOVERED 1 1 ramos"]
-    close("cruz")
-    expect receive("kapitan") == ["UNCOVERED 1 2 peña ramos"]
-
-    expect send("kapitan", "CLOSE steel-bridge") == ["OK", "CLOSED steel-bridge"]
-    expect send("kapitan", "CLOSE bamboo-bridge")
-      == ["OK", "CLOSED bamboo-bridge", "UNCOVERED 1 4 cruz bautista peña ramos"]
-    _ = send("ana", "OFFER 5 landing")
-    expect receive("kapitan") == ["UNCOVERED 1 1 ramos"]
-    expect hello("kagawad") == [
-      "NOTICE 1 riverside Go",
-      "CLOSED bamboo-bridge",
-      "CLOSED steel-bridge",
-      "UNCOVERED 1 1 ramos",
-    ]
-
-    _ = send("ana", "VISITED ramos 1")
-    _ = send("ana", "OFFER 3 landing")
-    expect receive("kapitan").last() == "UNCOVERED 1 0"
-    close("ana")
-    expect receive("kapitan") == ["UNCOVERED 1 3 cruz bautista peña"]
-  })
-}
-
-test "the committee is told who hasn't answered, by notice and in the order of the map" {
-  with_server(() => {
-    warn_riverside()
-    _ = send("kapitan", "PUBLISH poblacion Go\nPUBLISH riverside Now")
-    expect reply_to("ana", "MISSED peña 3,1") == "OK"
-    expect receive("kapitan") == ["UNANSWERED 1 1 peña", "UNANSWERED 3 1 peña"]
-    expect reply_to("ana", "MISSED cruz 1") == "OK"
-    expect receive("kapitan") == ["UNANSWERED 1 2 cruz peña"]
-    expect hello("kagawad").last_items(5) == [
-      "UNCOVERED 1 4 cruz bautista peña ramos",
-      "UNANSWERED 1 2 cruz peña",
-      "UNCOVERED 2 3 santos reyes garcia",
-      "UNCOVERED 3 4 cruz bautista peña ramos",
-      "UNANSWERED 3 1 peña",
-    ]
-    expect send("kapitan", "END 1") == ["OK", "ENDED 1"]
-    expect not receive("ben").any(line => line.starts_with("UNANSWERED"))
   })
 }

@@ -5,11 +5,12 @@ import server/saved_state
 import ./closures { Closed }
 import ./commands
 import ./follower { Follower }
-import ./people { committee_member, volunteer_named }
+import ./people { committee_member, Person, volunteer_named }
 import ./presence { Seat }
 import ./protocol
 import ./stopwatch { Stopwatch }
 import ./village as maps
+import ./words { Name }
 
 const demo_map: [u8] = embed "../demo/village.txt"
 
@@ -20,10 +21,15 @@ with saved_state.Store = database.open_in("data", saved_state.Options {})
 with Stopwatch = stopwatch.start(none, 20s)
 with Online = presence.new(), Closed = closures.new(), Latest = new(demo_village())
 
+// This begins a session as signing in does.
+fn join(person: Person) -> Seat { presence.join(person, database.state().next_notice) }
+
+fn join_as_volunteer(name: Name) -> Seat { join(volunteer_named(name)) }
+
 // Runs `scene` once notice 1 has gone to the riverside, and passes it the committee's seat.
 fn with_notice(scene: fn(Seat)) {
   database.upkeep().run(() => {
-    kapitan = presence.join(committee_member(), 1)
+    kapitan = join(committee_member())
     ask(kapitan, "PUBLISH riverside Go")
     scene(kapitan)
   })
@@ -51,7 +57,7 @@ fn Follower.hear(edit self, seat: Seat) -> List<Text> {
 
 test "a list that was planned before a bridge closed goes around it, until the next is ready" {
   with_notice(kapitan => {
-    ana = presence.join(volunteer_named("ana"), 2)
+    ana = join_as_volunteer("ana")
     var follower = Follower(ana.person)
     ask(ana, "OFFER 1 plaza")
     over_the_bridge = begin_board()
@@ -73,7 +79,7 @@ test "a list that was planned before a bridge closed goes around it, until the n
 
 test "a list that goes around a new closure has the nearest door first, and none that's cut off" {
   with_notice(kapitan => {
-    ana = presence.join(volunteer_named("ana"), 2)
+    ana = join_as_volunteer("ana")
     var follower = Follower(ana.person)
     ask(ana, "OFFER 3 plaza")
     first = begin_board()
@@ -95,7 +101,7 @@ test "a list that goes around a new closure has the nearest door first, and none
 
 test "a volunteer is told of a detour though another path closes while it's being planned" {
   with_notice(kapitan => {
-    ana = presence.join(volunteer_named("ana"), 2)
+    ana = join_as_volunteer("ana")
     var follower = Follower(ana.person)
     ask(ana, "OFFER 1 plaza")
     ask(kapitan, "CLOSE bamboo-bridge")
@@ -114,11 +120,11 @@ test "a volunteer is told of a detour though another path closes while it's bein
 
 test "a new connection isn't sent the list of the one that it replaced" {
   with_notice(_ => {
-    older = presence.join(volunteer_named("ana"), 2)
+    older = join_as_volunteer("ana")
     ask(older, "OFFER 1 plaza")
     release(begin_board())
 
-    newer = presence.join(volunteer_named("ana"), 2)
+    newer = join_as_volunteer("ana")
     var follower = Follower(newer.person)
     expect follower.hear(newer) == []
     release(begin_board())
@@ -149,7 +155,7 @@ fn reply_before_board(seat: Seat, line: Str) -> Text {
 
 test "a listing or a report waits for a board that has every change so far" {
   with_notice(kapitan => {
-    ana = presence.join(volunteer_named("ana"), 2)
+    ana = join_as_volunteer("ana")
     release(begin_board())
     ask(ana, "OFFER 1 plaza")
     expect reply_before_board(ana, "VISITED ramos 1") == "OK offer_again"
@@ -187,7 +193,7 @@ test "a listing or a report waits for an earlier change to a path, but not for a
 
 test "a PING or a STATUS doesn't hold back the news in a busy hour" {
   with_notice(kapitan => {
-    ana = presence.join(volunteer_named("ana"), 2)
+    ana = join_as_volunteer("ana")
     var volunteer = Follower(ana.person), committee = Follower(kapitan.person)
     volunteer.ask(ana, "OFFER 1 plaza")
     committee.ask(kapitan, "CLOSE bamboo-bridge")
@@ -198,7 +204,7 @@ test "a PING or a STATUS doesn't hold back the news in a busy hour" {
       () => committee.ask(kapitan, "STATUS 1"),
       () => {
         _ = tasks.sleep(1s)
-        _ben = presence.join(volunteer_named("ben"), 2)
+        _ben = join_as_volunteer("ben")
         release(next)
       },
     )
@@ -211,7 +217,7 @@ test "a PING or a STATUS doesn't hold back the news in a busy hour" {
 
 test "a rest that ends while a board is being made calls for another" {
   with_notice(_ => {
-    ana = presence.join(volunteer_named("ana"), 2)
+    ana = join_as_volunteer("ana")
     var follower = Follower(ana.person)
     ask(ana, "OFFER 5 landing")
     release(begin_board())
@@ -228,7 +234,7 @@ test "a rest that ends while a board is being made calls for another" {
 
 // Ana then has cruz and bautista, on the latest board.
 fn ana_at_the_school() -> Seat {
-  ana = presence.join(volunteer_named("ana"), 2)
+  ana = join_as_volunteer("ana")
   ask(ana, "OFFER 2 school")
   release(begin_board())
   ana
@@ -245,7 +251,7 @@ test "a GOING is judged by a board that has every change so far" {
   with_notice(_ => {
     ana = ana_at_the_school()
     ask(ana, "GOING bautista")
-    ben = presence.join(volunteer_named("ben"), 2)
+    ben = join_as_volunteer("ben")
     ask(ben, "OFFER 2 landing")
     expect reply_before_board(ana, "GOING cruz") fails :not_yours
     expect holder_of("cruz") == "ben" and holder_of("bautista") == "ana"
@@ -263,7 +269,7 @@ test "a board that was begun before a GOING doesn't give that door away" {
       () => ask(ana, "GOING cruz"),
       () => {
         _ = tasks.sleep(1s)
-        ben = presence.join(volunteer_named("ben"), 2)
+        ben = join_as_volunteer("ben")
         ask(ben, "OFFER 2 landing")
         release(first)
         (ben, begin_board())
@@ -294,7 +300,7 @@ test "a volunteer's own request that takes their door away ends the GOING before
       () => {
         _ = tasks.sleep(1s)
         next = begin_board()
-        _ = presence.join(volunteer_named("ben"), 2)  // Her list doesn't wait for this too.
+        _ = join_as_volunteer("ben")  // Her list doesn't wait for this too.
         release(next)
       },
     )
@@ -316,7 +322,7 @@ test "a closure that's undone before the volunteer is sent a list doesn't end a 
     release(begin_board())
     expect follower.hear(ana) == []
 
-    ben = presence.join(volunteer_named("ben"), 2)
+    ben = join_as_volunteer("ben")
     ask(ben, "OFFER 2 landing")
     release(begin_board())
     expect holder_of("cruz") == "ana"
@@ -325,7 +331,7 @@ test "a closure that's undone before the volunteer is sent a list doesn't end a 
 
 test "a GOING that ends is followed by a list, even if that's the same as the last" {
   with_notice(kapitan => {
-    ana = presence.join(volunteer_named("ana"), 2)
+    ana = join_as_volunteer("ana")
     var follower = Follower(ana.person)
     release(begin_board())
     expect follower.hear(ana).last() == "DOORS 0"
@@ -345,7 +351,7 @@ test "a door that was lent to another comes back, unless they're going to it by 
     ana = ana_at_the_school()
     var follower = Follower(ana.person)
     follower.ask(ana, "GOING cruz")
-    ben = presence.join(volunteer_named("ben"), 2)
+    ben = join_as_volunteer("ben")
     ask(ben, "OFFER 2 landing")
     ask(kapitan, "CLOSE school-road")
     release(begin_board())
@@ -421,7 +427,7 @@ test "no late list has a closed path or a door too many, and no good board is he
   steps: Steps,
 ) {
   with_notice(kapitan => {
-    ana = presence.join(volunteer_named("ana"), 2)
+    ana = join_as_volunteer("ana")
     ask(ana, "OFFER 3 plaza")
     var follower = Follower(ana.person), begun = begin_board()
     var closed = Set<Text>(), room = 3, visits = 0
@@ -443,7 +449,7 @@ test "no late list has a closed path or a door too many, and no good board is he
           is_released_good = is_begun_good
         }
         :ping => follower.ask(ana, "PING")
-        :come_and_go => _ = presence.join(volunteer_named("ben"), 2)
+        :come_and_go => _ = join_as_volunteer("ben")
         :hear => {
           is_new = follower.board_told != last_made().version
           news = follower.hear(ana)
@@ -491,7 +497,7 @@ test "a volunteer is going to a door until they're sent a list without it, and n
 ) {
   with_notice(kapitan => {
     ana = ana_at_the_school()
-    ben = presence.join(volunteer_named("ben"), 2)
+    ben = join_as_volunteer("ben")
     var follower = Follower(ana.person), begun = begin_board()
     var is_open = true, is_live = true, has_ben = false, is_going = false, notice = 1
     for step in [GoingStep.going] + steps + [:begin, :release, :hear] {

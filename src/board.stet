@@ -2,8 +2,9 @@
 // the rest. The committee's listings and the volunteers' door lists are both read from it.
 part listings, errands
 
+import ./matching { load }
 import ./misses { Elapsed, Misses, Timing }
-import ./plan { Need, Offer, Plan }
+import ./plan { Door, Need, Offer, Plan }
 import ./records { Notice, NoticeId, Receipt }
 import ./village { Household, HouseholdId, PlaceId, Village }
 import ./walking { is_open, Route, Terrain }

@@ -84,6 +84,17 @@ pub fn Board.errands(self, volunteer: Str) -> List<Errand> {
     }
   }
 
+  // It's the plan's list, which is what `errands_avoiding` is compared with.
+  claim if @plan.find_offer(volunteer) is some(at) {
+    result.size == load(@plan.owners, at) and every household in 0..@contacts.size {
+      if @plan.owners[household] == at {
+        any errand in result {
+          errand.household == household and errand.notices == @awaited_by(household)
+        }
+      }
+    }
+  }
+
   prove every household in 0..@contacts.size {
     @plan.needs[household].is_due == (any id, _ in @notices { @is_due(household, id) })
       and (@plan.needs[household] is :untried)
@@ -93,42 +104,38 @@ pub fn Board.errands(self, volunteer: Str) -> List<Errand> {
   }
 
   at = @plan.find_offer(volunteer) else return []
+  errands = @errands_at(@plan.doors(at))
+  prove every errand in errands { @plan.owners[errand.household] == at }
   prove every id, _ in @notices {
     every household in @uncovered(id) {
-      every door in @plan.doors(at) {
+      every errand in errands {
         if @is_untried(household, id)
             and @plan.terrain.connects(@plan.offers[at].place, @place_of(household)) {
-          @plan.needs[door.household] is :untried
+          any other, _ in @notices { @is_untried(errand.household, other) }
         }
       }
     }
+  } by {
+    needs_follow_the_rules(self, errand.household)
   }
 
-  @plan.doors(at).map(door => Errand {
-    household: door.household,
-    notices: @awaited_by(door.household),
-    route: door.route,
-  })
+  errands
 }
 
-// Returns the list to send once these paths are closed, which may be more than the plan allowed
-// for. Its doors are shared out afresh only on the next board.
+// Returns the list to send once these paths are closed, which may be more than the plan knew of.
 pub fn Board.errands_avoiding(self, volunteer: Str, closed: Set<Text>) -> List<Errand> {
   claim every errand in result {
     every path in errand.route.paths { is_open(@village(), closed, path) }
   }
 
-  claim if identical(closed, @plan.terrain.closed) { result == @errands(volunteer) }
-  claim is_part_of(result, @errands(volunteer))
+  claim if @errands(volunteer) returns planned {
+    is_part_of(result, planned)
+      and (result == planned or not identical(closed, @plan.terrain.closed))
+  }
 
-  planned = @errands(volunteer)
-  if closed == @plan.terrain.closed { return planned }
-  is_blocked =
-    planned.any(errand => errand.route.paths.any(id => closed.has(@village().paths[id].name)))
-  if not is_blocked { return planned }
-
-  at = @plan.find_offer(volunteer) else panic("only someone with an offer has a route")
-  reroute(planned, @plan.offers[at].place, Terrain(@plan.terrain.village, closed))
+  if closed == @plan.terrain.closed { return @errands(volunteer) }
+  at = @plan.find_offer(volunteer) else return []
+  @errands_at(@plan.doors_avoiding(at, closed))
 }
 
 // The list is no longer, and each of its doors is a planned one, with the same notices.
@@ -140,36 +147,12 @@ spec fn is_part_of(errands: [Errand], planned: [Errand]) -> Bool {
   }
 }
 
-fn reroute(planned: [Errand], start: PlaceId, terrain: Terrain) -> List<Errand> {
-  claim is_part_of(result, planned)
-  claim every errand in result {
-    every path in errand.route.paths { is_open(terrain.village, terrain.closed, path) }
-  }
-
-  claim every errand in result {
-    terrain.is_best_route(start, errand.route, terrain.village.households[errand.household].place)
-  }
-
-  claim every next in 1..result.size { result[next - 1].route.meters <= result[next].route.meters }
-
-  // A door is left out only if it's cut off.
-  claim every door in planned {
-    if terrain.connects(start, terrain.village.households[door.household].place) {
-      any errand in result { errand.household == door.household }
-    }
-  }
-
-  walks = terrain.walks_from(start)
-  var errands = List<Errand>()
-  for door in planned {
-    place = terrain.village.households[door.household].place
-    if walks.meters_to(place) is not none {
-      errands.push(Errand { ..door, route: terrain.route(walks, place) })
-    }
-  }
-
-  errands.sort_by(errand => (errand.route.meters, errand.household))
-  errands
+inline fn Board.errands_at(self, doors: [Door]) -> List<Errand> {
+  doors.map(door => Errand {
+    household: door.household,
+    notices: @awaited_by(door.household),
+    route: door.route,
+  })
 }
 
 fn Board.awaited_by(self, household: HouseholdId) -> List<NoticeId> {

@@ -273,6 +273,8 @@ pub fn Plan.is_cut_off(self, volunteer: Str, place: PlaceId) -> Bool {
   @find_offer(volunteer) is some(at) and @walks[at].meters_to(place) is none
 }
 
+// ## A volunteer's doors
+
 pub data Door { household: HouseholdId, route: Route }
 
 // Returns the doors of the volunteer who made `offers[at]`, nearest first.
@@ -302,15 +304,87 @@ pub fn Plan.doors(self, at: Size) -> List<Door> {
     )
   }
 
+  @route_doors(at, @terrain, @walks[at])
+}
+
+// Returns the same doors once these paths are closed, which may be more than the plan allowed for,
+// less any that they cut off. The doors are shared out afresh only by the next plan.
+pub fn Plan.doors_avoiding(self, at: Size, closed: Set<Text>) -> List<Door> {
+  require at < @offers.size
+  claim every door in result {
+    every path in door.route.paths { is_open(@terrain.village, closed, path) }
+  }
+
+  claim result.size <= load(@owners, at)
+  claim every door in result { @owners.get(door.household) == some(some(at)) }
+
+  planned = @doors(at)
+  is_blocked =
+    planned.any(door => door.route.paths.any(id => closed.has(@terrain.village.paths[id].name)))
+  if is_blocked { @reroute(at, Terrain(@terrain.village, closed)) } else { planned }
+}
+
+fn Plan.reroute(self, at: Size, terrain: Terrain) -> List<Door> {
+  proved require at < @offers.size and identical(terrain.village, @terrain.village)
+
+  spec start = @offers[at].place
+
+  claim result.size <= load(@owners, at)
+  claim every next in 1..result.size { result[next - 1].route.meters <= result[next].route.meters }
+  claim every door in result {
+    @owners.get(door.household) == some(some(at))
+      and terrain.is_best_route(start, door.route, terrain.village.households[door.household].place)
+      and every path in door.route.paths { is_open(terrain.village, terrain.closed, path) }
+  }
+
+  // A door is left out only if no open path leads there.
+  claim every home in 0..@owners.size {
+    if @owners[home] == at and terrain.connects(start, terrain.village.households[home].place) {
+      any door in result { door.household == home }
+    }
+  }
+
+  @route_doors(at, terrain, terrain.walks_from(@offers[at].place))
+}
+
+// Routes and orders every list, over the plan's own terrain or a later one. Ties go by the map.
+fn Plan.route_doors(self, at: Size, terrain: Terrain, walks: Walks) -> List<Door> {
+  proved require identical(terrain.village, @terrain.village) and terrain.has_no_shortcut(walks)
+
+  // It has only this volunteer's doors, once each, and the nearest is first.
+  claim every door in result { @owners.get(door.household) == some(some(at)) }
+  claim every home in 0..@owners.size { result.count(door => door.household == home) <= 1 }
+  claim every next in 1..result.size { result[next - 1].route.meters <= result[next].route.meters }
+
+  // It has each of theirs that the walks reach.
+  claim every home in 0..@owners.size {
+    if @owners[home] == at and can_reach(terrain, walks, home) {
+      any door in result { door.household == home }
+    }
+  }
+
+  claim result.size <= load(@owners, at)
+  claim result.size == load(@owners, at)
+    or any home in 0..@owners.size { @owners[home] == at and not can_reach(terrain, walks, home) }
+
+  claim every door in result {
+    every path in door.route.paths { is_open(terrain.village, terrain.closed, path) }
+  }
+
+  claim every door in result {
+    terrain.is_best_route(walks.start, door.route, terrain.village.households[door.household].place)
+  }
+
   var doors = List<Door>()
   for household, owner in @owners {
     invariant every home in 0..@owners.size {
       doors.count(door => door.household == home) <= Int(home < household)
     }
 
-    if owner == at {
-      place = @terrain.village.households[household].place
-      doors.push(Door { household, route: @terrain.route(@walks[at], place) })
+    if owner != at { continue }
+    place = terrain.village.households[household].place
+    if walks.meters_to(place) is not none {
+      doors.push(Door { household, route: terrain.route(walks, place) })
     }
   }
 

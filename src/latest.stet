@@ -74,10 +74,18 @@ pub fn Edition.paths_to_avoid(self) -> Set<Text> {
       and @version.closures == current)
 
   planned = @board.plan.terrain.closed
-  is_current = @version.records > database.state().revision_before_path_change
-    and @version.closures == closures.revision()
-  if is_current { return planned }
+  if @version.has_every_path_change() { return planned }
   planned.union(Set.of(closed_paths().filter(path => not planned.has(path)).sorted()))
+}
+
+// This spares each of a board's readers a look at every closed path. Those are kept in two places,
+// and neither's counter sees a change to the other. A CLOSE counts in memory before it's saved, and
+// may never be. The records change only as a save ends, which may be after its request has given
+// up, and they alone have the closures from before a restart.
+fn Version.has_every_path_change(self) -> Bool {
+  // `revision` goes up with every receipt too, so the records mark their last change to a path.
+  has_saved_ones = @records > database.state().revision_before_path_change
+  has_saved_ones and @closures == closures.revision()
 }
 
 // A path may be listed twice.

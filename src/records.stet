@@ -130,7 +130,7 @@ pub Records is saved_state.Stored {
     kept_misses = tx.keeps_rule("a MISSED that used a door is never forgotten", misses_last)
     proved require kept_misses
 
-    // `Edition.paths_to_avoid` relies on this to tell that a board is out of date.
+    // `Version.has_every_path_change` relies on this to tell that a board is out of date.
     is_marked = after.revision_before_path_change == before.revision
     changes_show = after.revision > before.revision
       and (is_marked or after.revision_before_path_change == before.revision_before_path_change)

@@ -1,15 +1,15 @@
 #!/usr/bin/env python3
 # Runs the built server at its limits: 2,000 places, 5,000 paths, 5,000 households, 200 volunteers
-# and 32 of the longest notices. The test runner sets PROGRAM and PORT.
+# and 32 of the longest notices.
 import asyncio
 import collections
 import contextlib
-import os
 import resource
-import subprocess
+import signal
 import time
 
-PORT = int(os.environ["PORT"])
+from harness import Client, run_server, until, write_map, write_tokens
+
 WIDTH, HEIGHT, HOUSEHOLDS, VOLUNTEERS, NOTICES = 50, 40, 5000, 200, 32
 REST = 5  # seconds
 
@@ -21,6 +21,7 @@ def long_name(kind, number):
 places = [long_name("place", n) for n in range(WIDTH * HEIGHT)]
 households = [long_name("house", n) for n in range(HOUSEHOLDS)]
 volunteers = [long_name("volunteer", n) for n in range(VOLUNTEERS)]
+committee = [long_name("kapitan", 0)]
 neighborhoods = [long_name("purok", n) for n in range(100)]
 
 # A grid, with enough diagonals to reach the limit.
@@ -31,69 +32,25 @@ paths = [long_name("path", n) for n in range(len(ends))]
 
 
 def write_files():
-    with open("village.txt", "w") as file:
-        for place in places:
-            print("place", place, file=file)
-        for n, (a, b) in enumerate(ends):
-            print("path", paths[n], places[a], places[b], 20 + n * 37 % 90, file=file)
-        for n, name in enumerate(households):
-            print("household", name, neighborhoods[n % 100], places[n % len(places)], file=file)
-    with open("tokens.txt", "w") as file:
-        for role, names in enumerate([households, volunteers, [long_name("kapitan", 0)]]):
-            for name in names:
-                print(name, role, f"token-{name}", file=file)
+    write_map(
+        places,
+        [(paths[n], places[a], places[b], 20 + n * 37 % 90) for n, (a, b) in enumerate(ends)],
+        [(h, neighborhoods[n % 100], places[n % len(places)]) for n, h in enumerate(households)],
+    )
+    write_tokens(households, volunteers, committee)
 
 
-class Client:
-    """Follows what it's told. A household confirms each notice."""
+class Phone(Client):
+    """Confirms each notice."""
 
-    async def connect(self, name):
-        self.is_household = name.startswith("house")
-        self.replies = asyncio.Queue()
-        self.doors, self.listings, self.uncovered, self.unanswered = [], [], {}, {}
-        self.reader, self.writer = await asyncio.open_connection("127.0.0.1", PORT, limit=1 << 20)
-        self.task = asyncio.create_task(self.follow())
-        await self.ask(f"HELLO token-{name}")
-        return self
-
-    async def follow(self):
-        async for line in self.reader:
-            verb, *words = line.decode().split()
-            if verb in ("OK", "ERR", "BYE"):
-                self.replies.put_nowait([verb, *words])
-            elif verb == "NOTICE" and self.is_household:
-                self.writer.write(f"GOT {words[0]}\n".encode())
-            elif verb == "DOORS":
-                self.doors = []
-            elif verb == "DOOR":
-                self.doors.append(words)
-            elif verb == "UNCOVERED":
-                self.uncovered[int(words[0])] = int(words[1])
-            elif verb == "UNANSWERED":
-                self.unanswered[int(words[0])] = int(words[1])
-            elif verb.islower():
-                self.listings.append(verb)
-        self.doors = []  # A list ends with its connection.
-
-    async def reply(self):
-        verb, *words = await self.replies.get()
-        assert verb == "OK", (verb, words)
-        return words
-
-    async def ask(self, request):
-        self.writer.write(f"{request}\n".encode())
-        return await self.reply()
-
-    async def tally(self, notice):
-        self.listings = []
-        await self.ask(f"STATUS {notice}")
-        await self.ask("PING")
-        return collections.Counter(self.listings)
+    def note(self, line):
+        super().note(line)
+        if line.startswith("NOTICE "):
+            self.send(f"GOT {line.split(maxsplit=2)[1]}")
 
 
-async def until(condition):
-    while not condition():
-        await asyncio.sleep(0.01)
+async def tally(client, notice):
+    return collections.Counter(line.split()[0] for line in await client.status(notice))
 
 
 @contextlib.contextmanager
@@ -103,15 +60,15 @@ def timed(what):
     print(f"{time.monotonic() - start:6.2f} s  {what}", flush=True)
 
 
-async def connect_all(names):
+async def connect_all(names, kind=Client):
     clients = []
     for at in range(0, len(names), 250):
-        clients += await asyncio.gather(*(Client().connect(name) for name in names[at : at + 250]))
+        clients += await asyncio.gather(*(kind.sign_in(name) for name in names[at : at + 250]))
     return clients
 
 
 async def before_the_kill():
-    [kapitan] = await connect_all([long_name("kapitan", 0)])
+    [kapitan] = await connect_all(committee)
     walkers = await connect_all(volunteers)
 
     def listed():
@@ -140,23 +97,22 @@ async def before_the_kill():
         await change_paths("CLOSE", others)
         await until(lambda: all(set(others).isdisjoint(d) for w in walkers for d in w.doors))
         await change_paths("OPEN", others)
-        assert await kapitan.tally(NOTICES) == {"assigned": HOUSEHOLDS}
-        for _ in range(2):  # The list from that board comes before the second reply, at the latest.
-            await asyncio.gather(*(walker.ask("PING") for walker in walkers))
+        assert await tally(kapitan, NOTICES) == {"assigned": HOUSEHOLDS}
+        await asyncio.gather(*(walker.catch_up() for walker in walkers))
         assert listed() == sorted(households)
     with timed("everyone with a list reports a visit"):
         busy = [walker for walker in walkers if walker.doors]
         await asyncio.gather(*(w.ask(f"VISITED {w.doors[0][0]} {w.doors[0][1]}") for w in busy))
         waiting = HOUSEHOLDS - len(busy)
-        assert await kapitan.tally(NOTICES) == {"visited": len(busy), "assigned": waiting}
+        assert await tally(kapitan, NOTICES) == {"visited": len(busy), "assigned": waiting}
     with timed("all but 50 volunteers leave"):
         for walker in walkers[50:]:
-            walker.writer.close()
+            walker.hang_up()
         del walkers[50:]
         room = sum(49 if walker in busy else 50 for walker in walkers)
         await until(lambda: kapitan.uncovered[NOTICES] == waiting - room)
     with timed("5,000 phones connect, and each confirms 32 notices"):
-        phones = await connect_all(households)
+        phones = await connect_all(households, Phone)
         for phone in phones:
             for _ in range(NOTICES):
                 await phone.reply()
@@ -169,12 +125,12 @@ async def before_the_kill():
 
 
 async def after_the_kill():
-    [kapitan] = await connect_all([long_name("kapitan", 0)])
-    assert await kapitan.tally(NOTICES + 1) == {"sent": HOUSEHOLDS}
+    [kapitan] = await connect_all(committee)
+    assert await tally(kapitan, NOTICES + 1) == {"sent": HOUSEHOLDS}
 
 
 async def with_nobody_home():
-    [kapitan] = await connect_all([long_name("kapitan", 0)])
+    [kapitan] = await connect_all(committee)
     walkers = await connect_all(volunteers)
     for n in range(NOTICES):
         await kapitan.ask(f"PUBLISH {','.join(neighborhoods)} {str(n).ljust(2000, '!')}")
@@ -192,7 +148,7 @@ async def with_nobody_home():
     await asyncio.sleep(last_miss + REST - time.monotonic())
     with timed("the last rest ends, and every door is on a list again"):
         await until(lambda: sum(len(walker.doors) for walker in walkers) == HOUSEHOLDS)
-        assert await kapitan.tally(NOTICES) == {"assigned": HOUSEHOLDS}
+        assert await tally(kapitan, NOTICES) == {"assigned": HOUSEHOLDS}
     with timed("a household is retried"):
         await kapitan.ask(f"RETRY {households[0]}")
         await until(lambda: kapitan.unanswered[NOTICES] == HOUSEHOLDS - 1)
@@ -201,14 +157,14 @@ async def with_nobody_home():
 
 
 async def with_the_misses_saved():
-    [kapitan] = await connect_all([long_name("kapitan", 0)])
+    [kapitan] = await connect_all(committee)
     await until(lambda: NOTICES in kapitan.unanswered)
     assert kapitan.unanswered == {n: HOUSEHOLDS - 1 for n in range(2, NOTICES + 1)}
 
 
 async def with_everyone_going():
     """This goes on from the misses, so every door is tried but the one that was retried."""
-    [kapitan] = await connect_all([long_name("kapitan", 0)])
+    [kapitan] = await connect_all(committee)
     walkers = await connect_all(volunteers)
 
     async def all_offer(doors, place):
@@ -219,9 +175,8 @@ async def with_everyone_going():
         return [goal for w, goal in zip(walkers, goals) if any(goal == door[0] for door in w.doors)]
 
     await all_offer(25, places[0])
-    await kapitan.tally(NOTICES)
-    for _ in range(2):  # The list from that board comes before the second reply, at the latest.
-        await asyncio.gather(*(walker.ask("PING") for walker in walkers))
+    await tally(kapitan, NOTICES)
+    await asyncio.gather(*(walker.catch_up() for walker in walkers))
     first_neighborhood = set(households[::100])
     goals = [next(d[0] for d in w.doors if d[0] not in first_neighborhood) for w in walkers]
     with timed("200 volunteers each say where they're going"):
@@ -238,24 +193,16 @@ async def with_everyone_going():
         await until(lambda: len(kept()) == VOLUNTEERS - 50)
 
 
-def run_server(scene, stop, data="data"):
-    flags = f"--listen 127.0.0.1:{PORT} --map village.txt --tokens tokens.txt"
-    flags += f" --data {data} --rest {REST}"
-    server = subprocess.Popen([os.environ["PROGRAM"], *flags.split()], stdout=subprocess.PIPE)
-    try:
-        assert server.stdout.readline().startswith(b"listening on")
-        asyncio.run(asyncio.wait_for(scene(), 300))
-        stop(server)
-        return server.wait(20)
-    finally:
-        server.kill()
+def run(scene, data, stop):
+    exit_code = run_server(scene(), data, f"--rest {REST}", stop=stop, timeout=300)
+    assert stop == signal.SIGKILL or exit_code == 0
 
 
 _, most_files = resource.getrlimit(resource.RLIMIT_NOFILE)
 resource.setrlimit(resource.RLIMIT_NOFILE, (min(most_files, 20_000), most_files))
 write_files()
-run_server(before_the_kill, subprocess.Popen.kill)
-assert run_server(after_the_kill, subprocess.Popen.terminate) == 0
-run_server(with_nobody_home, subprocess.Popen.kill, "missed")
-assert run_server(with_the_misses_saved, subprocess.Popen.terminate, "missed") == 0
-assert run_server(with_everyone_going, subprocess.Popen.terminate, "missed") == 0
+run(before_the_kill, "reached", signal.SIGKILL)
+run(after_the_kill, "reached", signal.SIGTERM)
+run(with_nobody_home, "missed", signal.SIGKILL)
+run(with_the_misses_saved, "missed", signal.SIGTERM)
+run(with_everyone_going, "missed", signal.SIGTERM)

@@ -20,15 +20,15 @@
 - A door is a household, however many notices it lacks. Two households at one place are two doors.
 - Doors that volunteers are going to are handed out first, then untried doors, and then the other due ones. Of each kind, the shortest walks go first, each measured from where the volunteer is, and no walk is too long. Ties go by the volunteer's name, and then by the order of the map.
 - A volunteer counts as 100 meters nearer to a door that they already have. Beyond that, a door that they aren't going to can move to someone nearer, or give way to a nearer door or an untried one.
-- A `GOING` is judged by the volunteer's list as it stands after every earlier change. A door that two volunteers are going to stays with whoever has it, or else goes to the first by name, and the other is sent a list without it. Where rule 10 takes such doors, it takes one for each untried door that would be uncovered, from whoever is nearest to that.
+- A `GOING` is judged by the volunteer's list as it stands after every earlier change. A door that two volunteers are going to stays with whoever has it, or else goes to the first by name, and the other is sent a list without it. Where rule 10 takes doors that volunteers are going to, it takes one for each untried door that would be uncovered, from whoever is nearest to that.
 
 ### Phones and reports
-- A phone that was connected when a notice went out is listed as `sent … unconfirmed` until it confirms or drops, and a miss there meanwhile counts, and shows if it drops. A phone that connects later keeps its volunteer until it confirms. Neither has to confirm a notice that it has confirmed before, or that a volunteer has reported bringing.
+- A phone that was connected when a notice went out is listed as `sent … unconfirmed` until it confirms or drops, and a miss there meanwhile counts, and shows if it drops. A phone that connects later keeps its volunteer until it confirms. No phone has to confirm a notice that it has confirmed before, or that a volunteer has reported bringing.
 - A household's first receipt for a notice stands. A receipt for an ended notice is accepted and ignored.
 - Any volunteer may report a visit or a miss at any addressed household, on their list or not, since they may have lost their signal on the way. So someone who knocks unasked can count a third miss, or more.
 - A report uses a door and moves its volunteer unless it's a repeat, even if the household had the notice by then, or the notice has ended. A `VISITED` is a repeat if it adds no receipt, and names no later notice than the same volunteer has reported taking to that household, which a `MISSED` doesn't count as. A `MISSED` is a repeat if it counts no miss, and names only what the same volunteer reported missing there less than a rest's length ago, even in a repeat. Both outlast a restart, a `RETRY` and the notice's end.
 - A visit or a miss counts once it's saved. A list that was being planned just then may still have the door, and the next one follows at once.
-- A rest is timed from when the broker took up the report, and lists change within a second of its end, even if the disk is full. While the server runs, a rest takes its true length, whatever is done to the clock, so a clock that's set forward shortens it only while the server is down. After a restart with another `--rest`, earlier misses rest for the new length.
+- A rest is timed from when the broker took up the report, and lists change within a second of its end, even if the disk is full, except on the long road that README.md warns of. While the server runs, a rest takes its true length, whatever is done to the clock, so a clock that's set forward shortens it only while the server is down. After a restart with another `--rest`, earlier misses rest for the new length.
 - `RETRY` gives back no door. A notice's misses also go when it ends.
 
 ### Connections and closures
@@ -40,13 +40,3 @@
 ### Maps
 - Case goes by Unicode's default rules when neighborhoods are checked. So `ß` matches `SS`, and Turkish `ı` doesn't match `I`.
 - A household that's added to the map is addressed by its neighborhood's live notices. One that's renamed needs them again.
-
-### What a client or its user has to allow for
-- A `GOING` replaces any earlier one, and a refusal replaces nothing. A door that stays on the list after a report, for another notice, is still the one that they're going to. The list that ends a `GOING` is sent even if it's the same as the last. Until then, the reply to that volunteer's `OFFER`, `VISITED` or `MISSED` waits for lists that allow for it.
-- If a volunteer reports a door that no open path joins to where they were, their offer is withdrawn, since they could be on either side. That holds even if the report can't be saved, and each report that's accepted gets `OK offer_again` until they offer again.
-- A client that's dropped for not reading its replies counts as having hung up.
-- After a request other than `PING` or `STATUS`, a volunteer's or the committee's news waits for lists that allow for it. So sending such requests without a pause delays one's own news.
-- While the disk is full, nothing can be published, confirmed, reported or retried. Offers, `GOING`, departures and closures still take effect.
-- A closure may wait for two things. One is a connection's own request, so a volunteer whose report is being saved hears of a closure, or of a rest's end, only after its reply. The other is the store's upkeep, for which the whole server waits. The store rewrites its files a minute after the start, and then at least every eight hours if anything was saved, which took 16 seconds on a disk where each sync took two.
-- An `OPEN` that a `CLOSE` has overtaken still gets `OK`, and opens nothing.
-- The server won't start if the map lacks a closed path, a live notice's neighborhood or a household that has a token. Open the path or end the notice before you rename it.

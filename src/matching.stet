@@ -106,7 +106,10 @@ pub fn assign(
   candidates.sort_by_int(pair => pair.cost)
   candidates.sort_by_int(pair => Int(is_tried[pair.door]))  // A sort keeps the order of ties.
 
+  // Sorting adds no candidate.
   prove every pair in candidates { (old candidates).has(pair) }
+
+  // Nor does it lose one.
   prove every pair in old candidates { candidates.has(pair) }
 
   // Starting again hands out the doors just as if those that were given up had never been kept.
